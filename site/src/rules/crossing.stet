@@ -1,0 +1,73 @@
+// One stretch of ocean between two whales, and the rule for what the listener hears.
+import ./curve { Curve }
+import ./noise { Noise }
+import ./rays { Ray, Source }
+import ./sea { Sea }
+import ./song { Note, Pitch }
+
+const voice_decibels = 100
+
+// The singer swims forward as it dives.
+pub const dive_from_x = 600
+pub const dive_to_x = 2000
+
+// `dive` gives the singer's depth at each millisecond.
+pub data Crossing { sea: Sea, dive: Curve, noises: List<Noise> = [] }
+
+pub fn Crossing.dive_ms(self) -> Int { @dive[@dive.size - 1].0 }
+
+pub fn Crossing.singer_at(self, ms: Int) -> Source {
+  swum = curve.mix(F64(dive_from_x), F64(dive_to_x), F64(ms) / F64(@dive_ms()))
+  Source {
+    x: swum.round().to_int_clamped(dive_from_x, dive_to_x),
+    depth: sea.nearest_depth(curve.value_at(@dive, ms)),
+  }
+}
+
+pub fn Crossing.rays_at(self, ms: Int) -> List<Ray> { rays.trace_fan(@sea, @singer_at(ms)) }
+
+// A note that was sung `sung_at` milliseconds into a dive, and the paths that it takes.
+pub data Call { note: Note, sung_at: Int, rays: List<Ray> }
+
+pub fn Call.end_of(self, ray: Ray) -> Int { @sung_at + ray.end.ms }
+
+// Whether every ray has come to its end by `now`.
+pub fn Call.is_spent(self, now: Int) -> Bool { @rays.all(ray => @end_of(ray) <= now) }
+
+// The sea absorbs high notes a little more than low ones.
+pub fn loudness(pitch: Pitch, loss: Int) -> Int { voice_decibels - pitch / 2 - loss }
+
+// A ray is heard if it arrives, and is louder than the noise at the moment that it does.
+pub fn Crossing.is_audible(self, call: Call, ray: Ray) -> Bool {
+  claim result == match ray.ending {
+    :seabed | :astray => false
+    :arrived(loss) => {
+      heard = loudness(call.note.pitch, loss)
+      heard > noise.calm and every other in @noises {
+        heard > other.level(call.note.pitch, call.sung_at + ray.end.ms)
+      }
+    }
+  }
+
+  :arrived(loss) = ray.ending else return false
+  loudness(call.note.pitch, loss) > noise.level(@noises, call.note.pitch, call.end_of(ray))
+}
+
+// When the listener first hears the call. Any later ray is only an echo.
+pub fn Crossing.heard_at(self, call: Call) -> Int? {
+  claim (result is none) == (every ray in call.rays { not @is_audible(call, ray) })
+  claim if result is some(first) {
+    any ray in call.rays { @is_audible(call, ray) and call.end_of(ray) == first }
+      and every ray in call.rays {
+        if @is_audible(call, ray) { first <= call.end_of(ray) }
+      }
+  }
+
+  call.rays.filter(ray => @is_audible(call, ray)).map(ray => call.end_of(ray)).min()
+}
+
+pub fn Crossing.has_heard(self, call: Call, now: Int) -> Bool {
+  claim result == any ray in call.rays { @is_audible(call, ray) and call.end_of(ray) <= now }
+
+  @heard_at(call) is some(first) and first <= now
+}
