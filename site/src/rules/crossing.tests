@@ -1,13 +1,4 @@
-// The whale stays in the middle of the channel, level with its listener.
-pub fn easy_crossing(noises: List<Noise> = []) -> Crossing {
-  water = Sea {
-    seabed: sea.smooth([(0, 2150)]),
-    channel: sea.smooth([(0, 800)]),
-    listener_depth: 800,
-  }
-
-  Crossing { sea: water, dive: [(0, 800), (10_000, 800)], noises }
-}
+import ./helpers { easy_crossing }
 
 fn call_at(ms: Int, pitch: Pitch) -> Call {
   Call { note: Note { place: 0, pitch }, sung_at: ms, rays: easy_crossing().rays_at(ms) }

@@ -1,4 +1,4 @@
-const scales: Tune = [0, 1, 2, 3, 4, 5, 6, 7, 7, 6, 5, 4]
+import ./helpers { scales }
 
 test "notes that come late or come twice are kept once, in the song's order" {
   song = Song(scales)

@@ -1,0 +1,96 @@
+// One whale's dive: which notes it has sung, and which of them its listener has heard.
+import ./crossing { Call, Crossing }
+import ./noise { Racket }
+import ./song { Note, Song }
+
+// What has become of a note.
+pub type Fate = waiting | traveling | heard | drowned(Racket?) | seabed | astray | unsung
+
+pub type Dive {
+  pub readonly crossing: Crossing,
+  pub readonly song: Song,
+  pub readonly calls: List<Call> = [],
+  // The milliseconds since the whale left the surface.
+  pub readonly now: Int = 0,
+}
+  claim @now >= 0
+  // The whale sings the notes that it knows in order, and neither skips nor repeats one.
+  claim @calls.size <= @song.notes.size
+  claim every i in 0..@calls.size { @calls[i].note == @song.notes[i] }
+  // It sings only during the dive, and finishes each note before it starts the next.
+  claim every call in @calls {
+    0 <= call.sung_at <= @now and call.sung_at < @crossing.dive_ms()
+  }
+  claim every i in 1..@calls.size {
+    @calls[i].sung_at >= @calls[i - 1].sung_at + @calls[i - 1].note.length_ms()
+  }
+  // Each note's rays were traced from where the whale was when it sang.
+  claim every call in @calls { call.rays == @crossing.rays_at(call.sung_at) }
+
+pub fn Dive.new(take crossing: Crossing, take song: Song) -> Dive { Dive { crossing, song } }
+
+// Lets time pass. While the button is held, each note begins just as the last one ends, so the song
+// is the same whatever the frame rate.
+pub fn Dive.advance(edit self, ms: u16, is_holding: Bool) {
+  claim @now == old @now + ms
+  claim identical(@crossing, old @crossing) and identical(@song, old @song)
+  claim @calls.size >= old @calls.size and @calls[..old @calls.size] == old @calls
+  claim if not is_holding { @calls == old @calls }
+
+  end = @now + ms
+  while is_holding and @next_note() is some(note) {
+    sung_at = max(@now, @voice_free_at())
+    if sung_at > end or sung_at >= @crossing.dive_ms() { break }
+    @now = sung_at
+    @calls.push(Call { note, sung_at, rays: @crossing.rays_at(sung_at) })
+  }
+
+  @now = end
+}
+
+// It's none once the song is finished, or the whale is back at the surface.
+pub fn Dive.next_note(self) -> Note? {
+  if @now >= @crossing.dive_ms() { none } else { @song.notes.get(@calls.size) }
+}
+
+pub fn Dive.voice_free_at(self) -> Int {
+  latest = @calls.last() else return 0
+  latest.sung_at + latest.note.length_ms()
+}
+
+// Whether there's nothing left to sing, and no sound is still on its way.
+pub fn Dive.is_over(self) -> Bool {
+  @next_note() is none and @calls.all(call => call.is_spent(@now))
+}
+
+// The song as the listener has it so far.
+pub fn Dive.heard(self) -> Song {
+  // A note is in it just when it was sung, and one of its rays has arrived louder than the noise.
+  claim every note: Note {
+    result.notes.has(note)
+      == any call in @calls { call.note == note and @crossing.has_heard(call, @now) }
+  }
+
+  claim result.is_part_of(@song)
+  claim every note in result.notes { @song.notes[..@calls.size].has(note) }
+
+  @song.only(@calls.filter(call => @crossing.has_heard(call, @now)).map(call => call.note))
+}
+
+// What has become of the note at this index of the whale's song.
+pub fn Dive.fate(self, index: Size) -> Fate {
+  require index < @song.notes.size
+  claim (result == :heard) == @heard().notes.has(@song.notes[index])
+
+  call = @calls.get(index) else return if @next_note() is none { :unsung } else { :waiting }
+  if @crossing.has_heard(call, @now) { return :heard }
+  if not call.is_spent(@now) { return :traveling }
+  if call.rays.first_where(ray => ray.ending is :arrived(_)) is some(ray) {
+    return :drowned(noise.loudest(@crossing.noises, call.note.pitch, call.end_of(ray)))
+  }
+
+  buried = call.rays.count(ray => ray.ending == :seabed)
+  if 2 * buried > call.rays.size { :seabed } else { :astray }
+}
+
+pub fn Dive.fates(self) -> List<Fate> { List.filled_by(@song.notes.size, index => @fate(index)) }

@@ -1,0 +1,74 @@
+import ./helpers { easy_crossing, scales }
+import ./noise { Noise }
+
+fn places(song: Song) -> List<Int> { song.notes.map(note => Int(note.place)) }
+
+// Sings the first note `ms` into the dive, and says what became of it.
+fn first_fate(water: Crossing, ms: u16) -> Fate {
+  var dive = Dive(water, Song(scales))
+  dive.advance(ms, false)
+  dive.advance(0, true)
+  dive.advance(6000, false)
+  dive.fate(0)
+}
+
+test "holding the button sings a note on each beat, and holds the end of a phrase for two" {
+  var dive = Dive(easy_crossing(), Song(scales))
+  dive.advance(100, false)
+  dive.advance(2000, true)
+  expect dive.calls.map(call => call.sung_at) == [100, 480, 860, 1240, 2000]
+}
+
+test "the notes are sung at the same moments whatever the frame rate" (frames: List<u8>) {
+  var smooth = Dive(easy_crossing(), Song(scales)), jerky = Dive(easy_crossing(), Song(scales))
+  for ms in frames { jerky.advance(ms, true) }
+  jerky.advance(1000, true)
+  smooth.advance(u16(min(jerky.now, 60_000)), true)
+  expect smooth.calls.map(call => call.sung_at) == jerky.calls.map(call => call.sung_at)
+}
+
+test "tapping quickly doesn't hurry the song" {
+  var dive = Dive(easy_crossing(), Song(scales))
+  for _ in 0..7 {
+    dive.advance(0, true)
+    dive.advance(100, false)
+  }
+
+  expect dive.calls.map(call => call.sung_at) == [0, 400]
+}
+
+test "a note that arrives by seven paths is heard once" {
+  var dive = Dive(easy_crossing(), Song(scales))
+  dive.advance(0, true)
+  dive.advance(5000, false)
+  expect dive.calls[0].rays.count(ray => dive.crossing.is_audible(dive.calls[0], ray)) == 7
+  expect places(dive.heard()) == [0]
+}
+
+// The ice is louder than these notes from about 2.2 s to 3.8 s, when the second to the fourth come.
+test "a burst of noise takes the notes that arrive during it, and leaves the rest in order" {
+  var dive = Dive(easy_crossing([Noise { racket: :ice, loudest_at: 3000 }]), Song(scales))
+  dive.advance(10_000, true)
+  expect places(dive.heard()) == [0, 4, 5, 6, 7, 8, 9, 10, 11]
+  expect dive.fates()[..3] == [:heard, :drowned(:ice), :drowned(:ice)]
+}
+
+test "notes that are left when the whale surfaces are never sung, but one on its way can arrive" {
+  var dive = Dive(easy_crossing(), Song(scales))
+  dive.advance(9900, false)
+  expect dive.fate(1) == :waiting
+  dive.advance(500, true)
+  expect dive.fates()[..2] == [:traveling, :unsung] and not dive.is_over()
+  dive.advance(3000, true)
+  expect places(dive.heard()) == [0] and dive.is_over()
+}
+
+test "a lost note says how it was lost" {
+  var ridged = easy_crossing(), lonely = easy_crossing()
+  ridged.sea.seabed[100] = 300
+  lonely.sea.listener_depth = 1500
+  expect first_fate(ridged, 0) == :seabed
+  expect first_fate(lonely, 0) == :astray
+  expect first_fate(easy_crossing([Noise { racket: :ship, loudest_at: 5000 }]), 3000)
+    == :drowned(:ship)
+}

@@ -1,0 +1,17 @@
+import ./crossing { Crossing }
+import ./noise { Noise }
+import ./sea { Sea }
+import ./song { Tune }
+
+pub const scales: Tune = [0, 1, 2, 3, 4, 5, 6, 7, 7, 6, 5, 4]
+
+// For ten seconds the whale stays in the middle of the channel, level with its listener.
+pub fn easy_crossing(noises: List<Noise> = []) -> Crossing {
+  water = Sea {
+    seabed: sea.smooth([(0, 2150)]),
+    channel: sea.smooth([(0, 800)]),
+    listener_depth: 800,
+  }
+
+  Crossing { sea: water, dive: [(0, 800), (10_000, 800)], noises }
+}
