@@ -27,15 +27,15 @@ pub fn Crossing.singer_at(self, ms: Int) -> Source {
 pub fn Crossing.rays_at(self, ms: Int) -> List<Ray> { rays.trace_fan(@sea, @singer_at(ms)) }
 
 // A note that was sung `sung_at` milliseconds into a dive, and the paths that it takes.
-pub data Call { note: Note, sung_at: Int, rays: List<Ray> }
+pub data Call { note: Note, sung_at: u32, rays: List<Ray> }
 
-pub fn Call.end_of(self, ray: Ray) -> Int { @sung_at + ray.end.ms }
+pub fn Call.end_of(self, ray: Ray) -> Int { Int(@sung_at) + ray.end.ms }
 
 // Whether every ray has come to its end by `now`.
 pub fn Call.is_spent(self, now: Int) -> Bool { @rays.all(ray => @end_of(ray) <= now) }
 
 // The sea absorbs high notes a little more than low ones.
-pub fn loudness(pitch: Pitch, loss: Int) -> Int { voice_decibels - pitch / 2 - loss }
+pub fn loudness(pitch: Pitch, loss: u32) -> Int { voice_decibels - pitch / 2 - loss }
 
 // A ray is heard if it arrives, and is louder than the noise at the moment that it does.
 pub fn Crossing.is_audible(self, call: Call, ray: Ray) -> Bool {
@@ -43,9 +43,8 @@ pub fn Crossing.is_audible(self, call: Call, ray: Ray) -> Bool {
     :seabed | :astray => false
     :arrived(loss) => {
       heard = loudness(call.note.pitch, loss)
-      heard > noise.calm and every other in @noises {
-        heard > other.level(call.note.pitch, call.sung_at + ray.end.ms)
-      }
+      heard > noise.calm
+        and every other in @noises { heard > other.level(call.note.pitch, call.end_of(ray)) }
     }
   }
 

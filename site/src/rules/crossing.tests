@@ -1,6 +1,6 @@
 import ./helpers { easy_crossing }
 
-fn call_at(ms: Int, pitch: Pitch) -> Call {
+fn call_at(ms: u32, pitch: Pitch) -> Call {
   Call { note: Note { place: 0, pitch }, sung_at: ms, rays: easy_crossing().rays_at(ms) }
 }
 

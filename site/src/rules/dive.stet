@@ -18,9 +18,7 @@ pub type Dive {
   claim @calls.size <= @song.notes.size
   claim every i in 0..@calls.size { @calls[i].note == @song.notes[i] }
   // It sings only during the dive, and finishes each note before it starts the next.
-  claim every call in @calls {
-    0 <= call.sung_at <= @now and call.sung_at < @crossing.dive_ms()
-  }
+  claim every call in @calls { call.sung_at <= @now and call.sung_at < @crossing.dive_ms() }
   claim every i in 1..@calls.size {
     @calls[i].sung_at >= @calls[i - 1].sung_at + @calls[i - 1].note.length_ms()
   }
@@ -42,7 +40,7 @@ pub fn Dive.advance(edit self, ms: u16, is_holding: Bool) {
     sung_at = max(@now, @voice_free_at())
     if sung_at > end or sung_at >= @crossing.dive_ms() { break }
     @now = sung_at
-    @calls.push(Call { note, sung_at, rays: @crossing.rays_at(sung_at) })
+    @calls.push(Call { note, sung_at: u32(sung_at), rays: @crossing.rays_at(sung_at) })
   }
 
   @now = end
@@ -55,7 +53,7 @@ pub fn Dive.next_note(self) -> Note? {
 
 pub fn Dive.voice_free_at(self) -> Int {
   latest = @calls.last() else return 0
-  latest.sung_at + latest.note.length_ms()
+  Int(latest.sung_at) + latest.note.length_ms()
 }
 
 // Whether there's nothing left to sing, and no sound is still on its way.

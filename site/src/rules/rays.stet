@@ -27,7 +27,7 @@ pub data Source { x: SingerX, depth: Depth }
 pub data Point { x: Int, depth: Depth, ms: u16 }
 
 // A ray that arrives has lost some decibels on the way.
-pub type Ending = seabed | astray | arrived(loss: Int)
+pub type Ending = seabed | astray | arrived(loss: u32)
 
 // A ray passes through each point of its `path`, and stops at `end`.
 pub data Ray { path: List<Point>, end: Point, ending: Ending }
@@ -51,7 +51,7 @@ pub fn trace(water: Sea, source: Source, slope: F64) -> Ray {
 
     miss = (here.depth - water.listener_depth).abs()
     if column == listener_column and miss <= earshot {
-      return Ray { path, end: here, ending: :arrived(front.loss(miss, water.bounce_loss)) }
+      return Ray { path, end: here, ending: :arrived(u32(front.loss(miss, water.bounce_loss))) }
     }
 
     path.push(here)

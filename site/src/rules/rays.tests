@@ -53,7 +53,7 @@ test "where the channel is at the surface, a ray skips along it and pays for eac
 
   :arrived(loss) = free.ending else panic("the ray should arrive")
   expect bounces >= 2
-  expect level_ray(Sea { ..polar, bounce_loss: 5 }, 200).ending == :arrived(loss + 5 * bounces)
+  expect level_ray(Sea { ..polar, bounce_loss: 5 }, 200).ending == :arrived(loss + 5 * u32(bounces))
 }
 
 test "time runs forward along every ray" (source: Source) {

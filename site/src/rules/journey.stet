@@ -1,0 +1,66 @@
+// A song's journey across the ocean, in which each whale that listens becomes the next to sing.
+import ./crossing { Crossing }
+import ./dive { Dive }
+import ./song { Song }
+
+pub type Route = List<Crossing> where it.size >= 1
+
+pub type Journey {
+  pub readonly route: Route,
+  pub readonly original: Song,
+  // The dives whose notes have been passed on. One that was tried again isn't among them.
+  pub readonly passed: List<Dive> = [],
+  pub readonly dive: Dive,
+}
+  claim @passed.size < @route.size and identical(@dive.crossing, @route[@passed.size])
+  // The first whale has the original, and each of the others has just what it heard.
+  claim @dive.song == if @passed.last() is some(before) { before.heard() } else { @original }
+  claim every i in 0..@passed.size {
+    @passed[i].song == if i == 0 { @original } else { @passed[i - 1].heard() }
+  }
+  // No note is made up or changed on the way, and one that's been lost never comes back.
+  claim @dive.song.is_part_of(@original)
+  claim every earlier in @passed { @dive.song.is_part_of(earlier.heard()) }
+
+pub fn Journey.new(take route: Route, take original: Song) -> Journey {
+  Journey { dive: Dive(route[0], original), route, original }
+}
+
+pub fn Journey.advance(edit self, ms: u16, is_holding: Bool) { @dive.advance(ms, is_holding) }
+
+// The same whale starts over. Its listener keeps nothing from the last try.
+pub fn Journey.dive_again(edit self) {
+  claim @dive.calls.is_empty() and @dive.song == old @dive.song
+  claim identical(@passed, old @passed)
+
+  @dive = Dive(@dive.crossing, @dive.song)
+}
+
+pub fn Journey.is_last_crossing(self) -> Bool { @passed.size == @route.size - 1 }
+
+// Whether the dive is over, and some of the song got through.
+pub fn Journey.has_crossed(self) -> Bool { @dive.is_over() and not @dive.heard().notes.is_empty() }
+
+// Makes the listener the singer. This does nothing until the song has crossed, or at the last
+// whale.
+pub fn Journey.pass_on(edit self) {
+  claim if old (@has_crossed() and not @is_last_crossing()) {
+    @dive.song == old @dive.heard() and @passed.size == old @passed.size + 1
+  } else {
+    identical(self, old self)
+  }
+
+  if not @has_crossed() or @is_last_crossing() { return }
+  next = Dive(@route[@passed.size + 1], @dive.heard())
+  @passed.push(replace(edit @dive, next))
+}
+
+// The song as each whale so far has had it, from the first singer to the latest listener.
+pub fn Journey.versions(self) -> List<Song> {
+  claim result.size == @passed.size + 2
+  claim result[0] == @original and result[result.size - 1] == @dive.heard()
+  claim every i in 1..result.size { result[i].is_part_of(result[i - 1]) }
+  claim result[result.size - 1].is_part_of(@original)
+
+  [@original] + @passed.map(earlier => earlier.heard()) + [@dive.heard()]
+}
