@@ -1,0 +1,40 @@
+// The canvas, which is painted afresh in every frame.
+import browser
+import ./game
+import ./paint/frame { Camera, Frame }
+import ./paint/scene
+import ./story
+
+pub view Ocean() {
+  <canvas
+    role="img"
+    aria-label="The sea from {story.whales[game.leg].home} to {story.whales[game.leg + 1].home}"
+    on.mount={await animate(element)}
+  ></canvas>
+}
+
+fn animate(canvas: HTMLCanvasElement) {
+  pen = canvas.get_context("2d") else return
+  loop {
+    now = await Window.next_frame()
+    (width, height) = fit_to_screen(canvas, pen)
+    camera = Camera { from: F64(game.leg) }
+    scene.paint(Frame { pen, width, height, camera, seconds: now / 1000.0 }, game.journey)
+  }
+}
+
+// Gives the canvas a pixel for each of the screen's, and returns its size in CSS pixels.
+fn fit_to_screen(canvas: HTMLCanvasElement, pen: CanvasRenderingContext2D) -> (F64, F64) {
+  (width, height) = (F64(max(canvas.client_width, 1)), F64(max(canvas.client_height, 1)))
+
+  // More than two pixels to the point costs a phone its frame rate, and looks no better.
+  ratio = min(window.device_pixel_ratio, 2.0)
+  (across, down) = ((width * ratio).to_int_clamped(), (height * ratio).to_int_clamped())
+  if canvas.width != across or canvas.height != down {
+    canvas.width = across
+    canvas.height = down
+  }
+
+  pen.set_transform(ratio, 0, 0, ratio, 0, 0)
+  (width, height)
+}

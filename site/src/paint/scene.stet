@@ -1,0 +1,43 @@
+// Puts the whole picture together, from back to front.
+import ../rules/crossing { Crossing }
+import ../rules/curve
+import ../rules/journey { Journey }
+import ../rules/sea
+import ./frame { Frame }
+import ./sky
+import ./water
+import ./whale { Pose }
+
+pub fn paint(frame: Frame, journey: Journey) {
+  sky.paint(frame)
+  water.paint(frame)
+  for leg, crossing in journey.route {
+    if frame.is_showing(leg) { water.paint_depths(frame.in_sea(leg), crossing.sea) }
+  }
+
+  for leg, crossing in journey.route {
+    if frame.is_showing(leg) { water.paint_seabed(frame.in_sea(leg), crossing.sea.seabed) }
+  }
+
+  water.paint_depth_scale(frame)
+  here = frame.in_sea(journey.passed.size)
+  whale.paint(here, singer_pose(journey.dive.crossing, journey.dive.now))
+  whale.paint(here, listener_pose(journey.dive.crossing))
+}
+
+// The whale leans into its dive, though less steeply than its path on the screen.
+fn singer_pose(crossing: Crossing, ms: Int) -> Pose {
+  at = crossing.singer_at(ms)
+  sinking = curve.value_at(crossing.dive, ms + 500) - curve.value_at(crossing.dive, ms - 100)
+  lean = if ms < 600 { F64(ms) / 600.0 } else { 1.0 }
+  Pose { x: F64(at.x), depth: F64(at.depth), tilt: lean * (sinking / 85.0).atan() }
+}
+
+fn listener_pose(crossing: Crossing) -> Pose {
+  Pose {
+    x: F64(sea.listener_x),
+    depth: F64(crossing.sea.listener_depth),
+    facing: -1.0,
+    stroke: 2.0,
+  }
+}

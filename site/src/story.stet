@@ -1,0 +1,38 @@
+// The names and words of the journey. Chapter n is crossing n of the Atlantic, from whale n to the
+// next.
+
+pub data Whale { name: Text, home: Text }
+
+pub const whales: List<Whale> = [
+  Whale { name: "Marea", home: "Silver Bank" },
+  Whale { name: "Cahow", home: "Bermuda" },
+  Whale { name: "Pico", home: "the Azores" },
+  Whale { name: "Fia", home: "Ireland" },
+  Whale { name: "Hekla", home: "Iceland" },
+  Whale { name: "Isa", home: "Svalbard" },
+]
+
+pub data Chapter { title: Text, advice: Text }
+
+pub const chapters: List<Chapter> = [
+  Chapter {
+    title: "The Sound Channel",
+    advice: "Sound bends toward the glowing layer, and is carried along it. Sing when your faint rays reach the far whale.",
+  },
+  Chapter {
+    title: "The Ridge",
+    advice: "A mountain stands in the channel, and only some depths arch over it. Save a phrase for the way back up.",
+  },
+  Chapter {
+    title: "The Shipping Lane",
+    advice: "A ship over the listener drowns the song, and low notes most of all. A note takes two seconds to cross, so look ahead.",
+  },
+  Chapter {
+    title: "The Gale",
+    advice: "The channel climbs between two seamounts, and a squall is coming. Rain is hardest on high notes.",
+  },
+  Chapter {
+    title: "Under the Ice",
+    advice: "In cold water the channel rises to the surface. Each bounce off the ice weakens a note, and the floes crack without much warning.",
+  },
+]
