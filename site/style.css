@@ -20,7 +20,7 @@ body { margin: 0; background: var(--abyss) }
 }
 
 .game :is(h1, h2, p) { margin: 0 }
-.game :is(h1, h2) { font-weight: 400; letter-spacing: 0.01em; line-height: 1.15 }
+.game :is(h1, h2) { font-family: var(--font-heading); font-weight: 400; letter-spacing: 0.01em; line-height: 1.15 }
 
 .stage { position: relative }
 .stage canvas { position: absolute; inset: 0; width: 100%; height: 100% }
@@ -35,3 +35,101 @@ body { margin: 0; background: var(--abyss) }
 }
 
 .top h1 { font-size: 1.25rem; font-style: italic; white-space: nowrap }
+
+/* A long press has to sing, and not scroll the page or select anything. */
+.playing, .sing {
+  touch-action: none;
+  user-select: none;
+  -webkit-user-select: none;
+  -webkit-touch-callout: none;
+  -webkit-tap-highlight-color: transparent;
+}
+
+/* Its height is the same all through a journey, so that the sea above it never jumps. */
+.dock {
+  display: grid;
+  grid-template-columns: minmax(0, 25rem) minmax(0, 38rem) 13rem;
+  justify-content: space-between;
+  align-items: center;
+  gap: 0.5rem 3rem;
+  min-height: 11.5rem;
+  padding: 0.75rem 2rem;
+}
+
+.telling { display: grid; gap: 0.35rem; align-content: start }
+.telling h2 { font-size: 1.75rem }
+.telling p { color: var(--faint-ink); font-size: 0.9rem; line-height: 1.4 }
+
+.game .eyebrow {
+  color: var(--primary-text);
+  font-size: 0.7rem;
+  letter-spacing: 0.12em;
+  text-transform: uppercase;
+}
+
+.song { display: grid; gap: 0.75rem }
+
+.tally {
+  display: flex;
+  justify-content: center;
+  gap: 1.25rem;
+  margin: 0;
+  padding: 0;
+  list-style: none;
+  color: var(--faint-ink);
+  font-size: 0.8rem;
+  font-variant-numeric: tabular-nums;
+}
+
+.tally li { margin: 0 }
+.tally b { color: var(--ink) }
+
+.actions { display: grid; gap: 0.6rem; text-align: center }
+.actions small { color: var(--faint-ink) }
+.actions button { min-height: 2.75rem; border-radius: 3rem; font-size: 0.95rem }
+.actions .primary { min-height: 3.25rem }
+.game button.quiet { border: 1px solid #34506a; background: transparent; color: var(--ink) }
+.game button.quiet:hover { background: #12263a }
+
+.actions .sing {
+  min-height: 5rem;
+  border: 2px solid var(--primary);
+  background: #0b2c3a;
+  color: var(--ink);
+  font: italic 1.45rem var(--font-heading);
+  transition: background-color 0.1s, box-shadow 0.2s, opacity 0.3s;
+}
+
+.actions .sing.singing { background: #c8fff6; color: var(--abyss); box-shadow: 0 0 2.5rem #4fd6cf99 }
+.actions .sing[aria-disabled="true"] { opacity: 0.35 }
+
+@media (width < 60rem) {
+  .top { gap: 0.5rem; padding: 0.4rem 0.5rem 0.4rem 1rem }
+  .top h1 { font-size: 1.05rem }
+  .dock { grid-template: 7.25rem auto 4rem / minmax(0, 1fr); padding: 0.75rem 1rem 1rem }
+  .telling { align-self: start }
+  .telling h2 { font-size: 1.4rem }
+  .telling p { font-size: 0.82rem }
+  .song { gap: 0.4rem }
+  .tally { gap: 0.9rem }
+  .actions { grid-auto-flow: column; grid-auto-columns: 1fr; align-items: center }
+  .actions small { display: none }
+  .actions :is(button, .primary) { min-height: 3.25rem }
+  .actions .sing { min-height: 4rem }
+}
+
+/* A phone on its side has no height to spare. */
+@media (height < 32rem) and (width >= 35rem) {
+  .game { grid-template-rows: minmax(12rem, 1fr) auto }
+  .top { padding-block: 0.1rem }
+  .dock { grid-template: 6.5rem / 5fr 4fr 10rem; gap: 1rem; min-height: 0; padding: 0.4rem 1rem }
+  .telling { gap: 0.15rem; align-self: center }
+  .telling h2 { font-size: 1.1rem }
+  .telling p { font-size: 0.72rem; line-height: 1.25 }
+  .song { gap: 0.3rem }
+  .tally { gap: 0.6rem; font-size: 0.68rem }
+  .actions { grid-auto-flow: row; gap: 0.3rem }
+  .actions small { display: none }
+  .actions :is(button, .primary) { min-height: 2.5rem; font-size: 0.85rem }
+  .actions .sing { min-height: 4rem; font-size: 1.2rem }
+}

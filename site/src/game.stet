@@ -1,8 +1,81 @@
-// The state of the game.
+// The state of the game, and the moves that change it.
 import ./rules/atlantic
 import ./rules/journey { Journey }
 import ./rules/song { Song }
+import ./story
 
+// A hidden tab gets no frames, so a long gap counts as a short one.
+const longest_frame_ms = 250
+
+pub type Phase = ready | diving | review
+
+// Anything that can hold the button down. The whale sings until the last of them lets go.
+pub type Holder = key(Text) | pointer(Int)
+
+pub var phase = Phase.ready
 pub var journey = Journey(atlantic.route, Song([1, 3, 4, 5, 6, 5, 4, 3, 4, 2, 1, 0]))
+var holders = Set<Holder>()
 
 pub live leg = @journey.passed.size
+pub live singer = story.whales[@leg]
+pub live listener = story.whales[@leg + 1]
+pub live fates = @journey.dive.fates()
+pub live can_sing = @phase == :diving and @journey.dive.next_note() is not none
+pub live is_singing = @can_sing and not @holders.is_empty()
+
+pub fn start_dive() {
+  @journey.dive_again()
+  @holders = Set<Holder>()
+  @phase = :diving
+}
+
+pub fn hold(holder: Holder) {
+  if @phase != :diving { return }
+  @holders.add(holder)
+  sing_one_note()
+}
+
+// A press can be over before the next frame, so its note starts at once.
+pub fn sing_one_note() {
+  if @phase == :diving { @journey.advance(0, true) }
+}
+
+// Returns whether it was holding the button.
+pub fn let_go(holder: Holder) -> Bool { @holders.swap_remove(holder) }
+
+// A key that's let go in another window is never reported.
+task let_go_on_leaving {
+  loop {
+    await Window.wait_for(["blur"])
+    @holders = Set<Holder>()
+  }
+}
+
+task keep_time {
+  var counted = await Window.next_frame()
+  loop {
+    now = await Window.next_frame()
+    elapsed = (now - counted).floor()
+    counted += elapsed
+    tick(u16(elapsed.to_int_clamped(0, longest_frame_ms)))
+  }
+}
+
+fn tick(ms: u16) {
+  match @phase {
+    :ready => {}
+    :diving => @journey.advance(ms, @is_singing)
+    // The whale goes on to the surface, if it finished its song early.
+    :review => if @journey.dive.now < @journey.dive.crossing.dive_ms() + 5000 {
+      @journey.advance(ms, false)
+    }
+  }
+}
+
+// The short wait keeps a late tap on Sing from landing on the button that takes its place.
+task finish_dive {
+  run while @phase == :diving and @journey.dive.is_over()
+
+  await sleep(700ms)
+  @phase = :review
+}

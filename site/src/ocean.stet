@@ -1,14 +1,18 @@
 // The canvas, which is painted afresh in every frame.
 import browser
+import ./controls
 import ./game
 import ./paint/frame { Camera, Frame }
 import ./paint/scene
-import ./story
 
 pub view Ocean() {
   <canvas
     role="img"
-    aria-label="The sea from {story.whales[game.leg].home} to {story.whales[game.leg + 1].home}"
+    aria-label="The sea from {game.singer.home} to {game.listener.home}"
+    class.playing={game.phase == :diving}
+    on.pointerdown={controls.press_pointer(event)}
+    on.pointermove={}
+    on.contextmenu={if game.phase == :diving { event.prevent_default() }}
     on.mount={await animate(element)}
   ></canvas>
 }

@@ -1,9 +1,12 @@
 // Puts the whole picture together, from back to front.
 import ../rules/crossing { Crossing }
 import ../rules/curve
+import ../rules/dive { Dive }
 import ../rules/journey { Journey }
 import ../rules/sea
+import ./beams
 import ./frame { Frame }
+import ./marks
 import ./sky
 import ./water
 import ./whale { Pose }
@@ -20,9 +23,18 @@ pub fn paint(frame: Frame, journey: Journey) {
   }
 
   water.paint_depth_scale(frame)
-  here = frame.in_sea(journey.passed.size)
-  whale.paint(here, singer_pose(journey.dive.crossing, journey.dive.now))
-  whale.paint(here, listener_pose(journey.dive.crossing))
+  paint_dive(frame.in_sea(journey.passed.size), journey.dive)
+}
+
+fn paint_dive(frame: Frame, dive: Dive) {
+  aim = if dive.next_note() is none { [] } else { dive.crossing.rays_at(dive.now) }
+  beams.paint_aim(frame, aim)
+  beams.paint_calls(frame, dive)
+  marks.paint_track(frame, dive)
+  marks.paint_ripples(frame, dive)
+  marks.paint_earshot(frame, dive.crossing, aim.any(ray => ray.ending is :arrived(_)))
+  whale.paint(frame, singer_pose(dive.crossing, dive.now))
+  whale.paint(frame, listener_pose(dive.crossing))
 }
 
 // The whale leans into its dive, though less steeply than its path on the screen.

@@ -1,0 +1,42 @@
+// The ways to sing: Space, the Sing button, or a press anywhere on the sea.
+import ./game
+
+pub fn press_key(event: KeyEvent) {
+  if event.key != " " and event.key != "Enter" { return }
+
+  // A key that's still down when a dive ends mustn't press the button that gets the focus.
+  if event.repeat {
+    event.prevent_default()
+  } else if event.key == " " and game.phase == :diving {
+    event.prevent_default()
+    game.hold(:key(event.key))
+  }
+}
+
+pub fn release_key(event: KeyEvent) {
+  if game.let_go(:key(event.key)) { event.prevent_default() }
+}
+
+pub fn press_pointer(event: PointerEvent) {
+  if event.button == 0 { game.hold(:pointer(event.id)) }
+}
+
+pub fn release_pointer(event: PointerEvent) { _ = game.let_go(:pointer(event.id)) }
+
+pub view SingButton() {
+  <button
+    class="sing"
+    class.singing={game.is_singing}
+    aria-disabled={not game.can_sing}
+    autofocus
+    on.pointerdown={press_pointer(event)}
+    // With this handler, the button follows a pointer that slides off it.
+    on.pointermove={}
+    on.contextmenu.prevent={}
+    on.keydown.enter.prevent={if not event.repeat { game.hold(:key(event.key)) }}
+    // A screen reader clicks without pressing anything.
+    on.click={if event.click_count == 0 { game.sing_one_note() }}
+  >
+    "Hold to sing"
+  </button>
+}

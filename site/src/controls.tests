@@ -1,0 +1,80 @@
+import test_tabs { BrowserTab, css, wait }
+import ./playing { finish_dive, heading, open_game, start_diving, tally }
+
+with test_tabs
+
+fn left_to_sing(tab: BrowserTab) -> Text { tab.texts(css(".tally b"))[0] }
+
+test "Space starts the dive without singing, and then a tap sings one note" {
+  tab = open_game()
+  tab.press("space")
+  wait(1s)
+  expect tab.is_focused("Hold to sing") and left_to_sing(tab) == "12"
+  tab.press("space")
+  wait(1s)
+  expect left_to_sing(tab) == "11"
+}
+
+test "holding Space, Enter, the button or the sea sings until it's let go" {
+  tab = start_diving()
+  match each("space", "enter", "button", "sea") {
+    "button" => {
+      tab.hover("Hold to sing")
+      tab.pointer_down()
+      wait(1s)
+      tab.point_at(css("canvas"), 200.0, 200.0)
+      tab.pointer_up()
+    }
+    "sea" => {
+      tab.finger_down(css("canvas"), 200.0, 200.0)
+      wait(1s)
+      tab.finger_up()
+    }
+    key => {
+      tab.key_down(key)
+      wait(1s)
+      tab.key_up(key)
+    }
+  }
+
+  wait(1s)
+  expect left_to_sing(tab) == "9"
+}
+
+test "a touch that's interrupted stops the song" {
+  tab = start_diving()
+  tab.finger_down(css("canvas"), 200.0, 200.0)
+  tab.cancel_touch()
+  wait(1s)
+  expect left_to_sing(tab) == "11"
+}
+
+test "with two fingers down, the whale sings until both are lifted" {
+  tab = start_diving()
+  tab.finger_down(css("canvas"), 100.0, 200.0)
+  tab.finger_down(css("canvas"), 300.0, 200.0, finger: 2)
+  tab.finger_up()
+  wait(1s)
+  tab.finger_up(finger: 2)
+  wait(1s)
+  expect left_to_sing(tab) == "9"
+}
+
+test "the sea can't be sung to before the dive" {
+  tab = open_game()
+  tab.click(css("canvas"))
+  wait(1s)
+  expect tally(tab) == "12 to sing, 0 on the way, 0 heard, 0 lost"
+}
+
+test "a key that's still held when the dive ends doesn't press the next button" {
+  key = each("space", "enter")
+  tab = start_diving()
+  wait(4s)
+  tab.key_down(key)
+  finish_dive(tab)
+  tab.key_repeat(key)
+  tab.key_up(key)
+  wait(200ms)
+  expect heading(tab) == "Cahow heard all 12 notes"
+}

@@ -1,0 +1,88 @@
+// What's drawn around the two whales: the singer's track, and the listener's earshot.
+import browser
+import math
+import ../rules/crossing { Crossing }
+import ../rules/dive { Dive }
+import ../rules/rays
+import ../rules/sea
+import ../scale
+import ./beams
+import ./frame { Frame, tint }
+
+const ripple_ms = 900
+
+// The whole dive is dotted in, with a mark wherever a note was sung.
+pub fn paint_track(frame: Frame, dive: Dive) {
+  pen = frame.pen
+  pen.stroke_style = tint("200 228 245", 0.4)
+  pen.line_width = 1.2
+  pen.set_line_dash([1.5, 6.0])
+  stroke_track(frame, dive.crossing, 0, dive.crossing.dive_ms())
+  pen.set_line_dash(List<Int>())
+
+  for i, call in dive.calls {
+    at = dive.crossing.singer_at(call.sung_at)
+    if dive.fate(i) is :heard | :traveling {
+      pen.fill_style = tint(scale.tone(call.note.pitch).color, 1.0)
+      frame.fill_circle(frame.x(F64(at.x)), frame.y(F64(at.depth)), 1.5 + 2.0 * frame.zoom())
+    } else {
+      beams.paint_cross(frame, F64(at.x), F64(at.depth))
+    }
+  }
+}
+
+fn stroke_track(frame: Frame, crossing: Crossing, from_ms: Int, to_ms: Int) {
+  frame.pen.begin_path()
+  for ms in from_ms..=to_ms by 100 {
+    at = crossing.singer_at(ms)
+    frame.pen.line_to(frame.x(F64(at.x)), frame.y(F64(at.depth)))
+  }
+
+  frame.pen.stroke()
+}
+
+// A ray has to pass through this hoop. It lights up while a note sung now would.
+pub fn paint_earshot(frame: Frame, crossing: Crossing, is_lit: Bool) {
+  pen = frame.pen
+  (x, y) = listener_at(frame, crossing)
+  reach = frame.y(F64(rays.earshot)) - frame.y(0.0)
+  if is_lit { frame.glow(x, y, reach * 2.0, "170 255 240", 0.3) }
+  pen.stroke_style = tint("190 250 245", if is_lit { 0.95 } else { 0.4 })
+  pen.line_width = if is_lit { 2.0 } else { 1.2 }
+  pen.begin_path()
+  pen.ellipse(x, y, 9.0 * frame.zoom(), reach, 0, 0, math.tau)
+  pen.stroke()
+}
+
+// A ring spreads from the singer as each note starts, and from the listener when it's first heard.
+pub fn paint_ripples(frame: Frame, dive: Dive) {
+  for call in dive.calls {
+    color = scale.tone(call.note.pitch).color
+    at = dive.crossing.singer_at(call.sung_at)
+    paint_ripple(
+      frame,
+      (frame.x(F64(at.x)), frame.y(F64(at.depth))),
+      dive.now - call.sung_at,
+      color,
+    )
+    if dive.crossing.heard_at(call) is some(heard_at) {
+      paint_ripple(frame, listener_at(frame, dive.crossing), dive.now - heard_at, color)
+    }
+  }
+}
+
+fn paint_ripple(frame: Frame, center: (F64, F64), age: Int, color: Str) {
+  if not (0 <= age < ripple_ms) { return }
+  spread = F64(age) / F64(ripple_ms)
+  radius = (14.0 + 60.0 * spread.sqrt()) * frame.zoom()
+  frame.glow(center.0, center.1, radius, color, 0.6 * (1.0 - spread))
+  frame.pen.stroke_style = tint(color, 0.8 * (1.0 - spread))
+  frame.pen.line_width = 1.5
+  frame.pen.begin_path()
+  frame.pen.arc(center.0, center.1, radius, 0, math.tau)
+  frame.pen.stroke()
+}
+
+pub fn listener_at(frame: Frame, crossing: Crossing) -> (F64, F64) {
+  (frame.x(F64(sea.listener_x)), frame.y(F64(crossing.sea.listener_depth)))
+}

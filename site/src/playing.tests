@@ -1,0 +1,37 @@
+// Steps that the page tests share.
+import test_tabs { BrowserTab, becomes_true, css, open_blank_tab, wait }
+
+// Every frame is painted in software, so these tests use a small window and few frames.
+pub fn open_game(address: Str = "/") -> BrowserTab {
+  tab = open_blank_tab()
+  tab.resize(500, 640)
+  tab.visit(address)
+  tab.set_frame_rate(5)
+  tab
+}
+
+pub fn start_diving() -> BrowserTab {
+  tab = open_game()
+  tab.click("Dive")
+  tab
+}
+
+pub fn sing_for(tab: BrowserTab, time: Duration) {
+  tab.key_down("space")
+  wait(time)
+  tab.key_up("space")
+}
+
+pub fn finish_dive(tab: BrowserTab) { expect becomes_true(30s, () => tab.is_visible("Dive again")) }
+
+pub fn heading(tab: BrowserTab) -> Text { tab.texts(css("h2")).join(" | ") }
+
+pub fn tally(tab: BrowserTab) -> Text { tab.texts(css(".tally li")).join(", ") }
+
+// What a score says of each of its twelve notes.
+pub fn labels(tab: BrowserTab, score: Str = ".score") -> List<Text> {
+  List.filled_by(12, i => {
+    label = tab.name_of(css("{score} li:nth-of-type({i + 1})"))
+    Text(label.strip_prefix("Note {i + 1}: ") else panic("\"{label}\" is out of place"))
+  })
+}
