@@ -25,17 +25,6 @@ body { margin: 0; background: var(--abyss) }
 .stage { position: relative }
 .stage canvas { position: absolute; inset: 0; width: 100%; height: 100% }
 
-.top {
-  position: absolute;
-  inset: 0 0 auto;
-  display: flex;
-  align-items: center;
-  gap: 1.5rem;
-  padding: 0.6rem 1.5rem;
-}
-
-.top h1 { font-size: 1.25rem; font-style: italic; white-space: nowrap }
-
 /* A long press has to sing, and not scroll the page or select anything. */
 .playing, .sing {
   touch-action: none;
@@ -104,8 +93,6 @@ body { margin: 0; background: var(--abyss) }
 .actions .sing[aria-disabled="true"] { opacity: 0.35 }
 
 @media (width < 60rem) {
-  .top { gap: 0.5rem; padding: 0.4rem 0.5rem 0.4rem 1rem }
-  .top h1 { font-size: 1.05rem }
   .dock { grid-template: 7.25rem auto 4rem / minmax(0, 1fr); padding: 0.75rem 1rem 1rem }
   .telling { align-self: start }
   .telling h2 { font-size: 1.4rem }
@@ -121,7 +108,6 @@ body { margin: 0; background: var(--abyss) }
 /* A phone on its side has no height to spare. */
 @media (height < 32rem) and (width >= 35rem) {
   .game { grid-template-rows: minmax(12rem, 1fr) auto }
-  .top { padding-block: 0.1rem }
   .dock { grid-template: 6.5rem / 5fr 4fr 10rem; gap: 1rem; min-height: 0; padding: 0.4rem 1rem }
   .telling { gap: 0.15rem; align-self: center }
   .telling h2 { font-size: 1.1rem }

@@ -1,6 +1,7 @@
 import ./controls
 import ./dock { Dock }
 import ./ocean { Ocean }
+import ./top_bar { TopBar }
 
 view Page() {
   <main
@@ -12,7 +13,7 @@ view Page() {
   >
     <div class="stage">
       <Ocean/>
-      <header class="top"><h1>"Song Across the Deep"</h1></header>
+      <TopBar/>
     </div>
     <Dock/>
   </main>

@@ -1,5 +1,7 @@
 import test_tabs { css, wait }
-import ./playing { finish_dive, heading, labels, sing_for, start_diving, tally }
+import ./playing {
+  become, finish_dive, heading, labels, lose_three_notes, sing_for, start_diving, tally,
+}
 
 with test_tabs
 
@@ -27,6 +29,35 @@ test "a silent dive loses every note, and another try starts with all of them" {
   tab = start_diving()
   finish_dive(tab)
   expect heading(tab) == "Cahow heard nothing" and tab.is_visible("12 never sung.")
+  expect not tab.is_visible("Become Cahow")
   tab.click("Dive again")
   expect tally(tab) == "12 to sing, 0 on the way, 0 heard, 0 lost"
+}
+
+test "the listener becomes the singer, with only the notes that it heard" {
+  tab = start_diving()
+  lose_three_notes(tab)
+  tab.click("Become Cahow")
+  expect heading(tab) == "Now you are Cahow"
+  expect tab.is_visible("You rise off Bermuda with 9 notes to pass on.")
+
+  wait(3s)
+  expect heading(tab) == "The Ridge" and tab.is_focused("Dive")
+  expect labels(tab) == List<Text>.filled(3, "lost earlier") + List<Text>.filled(9, "still to sing")
+  tab.click("Dive")
+  expect tab.name_of(css(".bead.next")) == "Note 4: still to sing"
+  tab.resize(1280, 800)
+  expect tab.texts(css(".route li")) == ["12 Marea", "9 Cahow", "Pico", "Fia", "Hekla", "Isa"]
+}
+
+test "diving again can't bring back a note that an earlier whale lost" {
+  tab = start_diving()
+  lose_three_notes(tab)
+  become(tab, "Cahow")
+  tab.click("Dive")
+  wait(3s)
+  sing_for(tab, 3900ms)
+  finish_dive(tab)
+  tab.click("Dive again")
+  expect tally(tab) == "9 to sing, 0 on the way, 0 heard, 0 lost"
 }

@@ -7,35 +7,53 @@ import ./words
 
 pub view Dock() {
   <section class="dock">
-    <div class="telling" role="status">
-      <p class="eyebrow">
-        "Crossing {game.leg + 1} of {story.chapters.size} · {game.singer.name} to {game.listener.name}"
-      </p>
-      if game.phase == :review {
-        <h2>{words.outcome(game.listener.name, game.fates)}</h2>
-        <p>{words.losses(game.fates)}</p>
-      } else {
-        <h2>{story.chapters[game.leg].title}</h2>
-        <p>{story.chapters[game.leg].advice}</p>
-      }
-    </div>
+    <div class="telling" role="status"><Telling/></div>
     <div class="song">
       <DiveScore/>
       <Tally/>
     </div>
-    <div class="actions">
-      match game.phase {
-        :ready => <button class="primary" autofocus on.click={game.start_dive()}>"Dive"</button>
-        :diving => {
-          <SingButton/>
-          <small class="wide-only">"or hold " <kbd>"Space"</kbd></small>
-        }
-        :review => <button class="quiet" autofocus on.click={game.start_dive()}>
-          "Dive again"
-        </button>
-      }
-    </div>
+    <div class="actions"><Actions/></div>
   </section>
+}
+
+view Telling() {
+  <p class="eyebrow">
+    "Crossing {game.leg + 1} of {story.chapters.size} · {game.singer.name} to {game.listener.name}"
+  </p>
+  match game.phase {
+    :ready | :diving => {
+      <h2>{story.chapters[game.leg].title}</h2>
+      <p>{story.chapters[game.leg].advice}</p>
+    }
+    :review => {
+      <h2>{words.outcome(game.listener.name, game.fates)}</h2>
+      <p>{words.losses(game.fates)}</p>
+    }
+    :handover => {
+      <h2>"Now you are {game.singer.name}"</h2>
+      <p>
+        "You rise off {game.singer.home} with {game.fates.size.with_noun("note", "notes")} to pass on."
+      </p>
+    }
+  }
+}
+
+view Actions() {
+  match game.phase {
+    :ready => <button class="primary" autofocus on.click={game.start_dive()}>"Dive"</button>
+    :diving => {
+      <SingButton/>
+      <small>"or hold " <kbd>"Space"</kbd></small>
+    }
+    :review if game.journey.has_crossed() => {
+      <button class="primary" autofocus on.click={game.pass_on()}>
+        "Become {game.listener.name}"
+      </button>
+      <button class="quiet" on.click={game.start_dive()}>"Dive again"</button>
+    }
+    :review => <button class="primary" autofocus on.click={game.start_dive()}>"Dive again"</button>
+    :handover => {}
+  }
 }
 
 view Tally() {

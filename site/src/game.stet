@@ -7,12 +7,18 @@ import ./story
 // A hidden tab gets no frames, so a long gap counts as a short one.
 const longest_frame_ms = 250
 
-pub type Phase = ready | diving | review
+const handover_ms = 2800
+
+// During a handover, the listener swims up for a breath and becomes the singer.
+pub type Phase = ready | diving | review | handover
 
 // Anything that can hold the button down. The whale sings until the last of them lets go.
 pub type Holder = key(Text) | pointer(Int)
 
 pub var phase = Phase.ready
+
+// How long the camera has been moving.
+var glide_ms = 0
 pub var journey = Journey(atlantic.route, Song([1, 3, 4, 5, 6, 5, 4, 3, 4, 2, 1, 0]))
 var holders = Set<Holder>()
 
@@ -21,12 +27,20 @@ pub live singer = story.whales[@leg]
 pub live listener = story.whales[@leg + 1]
 pub live fates = @journey.dive.fates()
 pub live can_sing = @phase == :diving and @journey.dive.next_note() is not none
+pub live handover = if @phase == :handover { F64(@glide_ms) / F64(handover_ms) } else { 1.0 }
 pub live is_singing = @can_sing and not @holders.is_empty()
 
 pub fn start_dive() {
   @journey.dive_again()
   @holders = Set<Holder>()
   @phase = :diving
+}
+
+pub fn pass_on() {
+  if @phase != :review or not @journey.has_crossed() or @journey.is_last_crossing() { return }
+  @journey.pass_on()
+  @glide_ms = 0
+  @phase = :handover
 }
 
 pub fn hold(holder: Holder) {
@@ -64,6 +78,10 @@ task keep_time {
 fn tick(ms: u16) {
   match @phase {
     :ready => {}
+    :handover => {
+      @glide_ms += ms
+      if @glide_ms >= handover_ms { @phase = :ready }
+    }
     :diving => @journey.advance(ms, @is_singing)
     // The whale goes on to the surface, if it finished its song early.
     :review => if @journey.dive.now < @journey.dive.crossing.dive_ms() + 5000 {

@@ -4,6 +4,7 @@ import ./controls
 import ./game
 import ./paint/frame { Camera, Frame }
 import ./paint/scene
+import ./rules/curve
 
 pub view Ocean() {
   <canvas
@@ -22,8 +23,12 @@ fn animate(canvas: HTMLCanvasElement) {
   loop {
     now = await Window.next_frame()
     (width, height) = fit_to_screen(canvas, pen)
-    camera = Camera { from: F64(game.leg) }
-    scene.paint(Frame { pen, width, height, camera, seconds: now / 1000.0 }, game.journey)
+    camera = Camera { from: F64(game.leg) - 1.0 + curve.ease(game.handover) }
+    scene.paint(
+      Frame { pen, width, height, camera, seconds: now / 1000.0 },
+      game.journey,
+      game.handover,
+    )
   }
 }
 

@@ -35,3 +35,17 @@ pub fn labels(tab: BrowserTab, score: Str = ".score") -> List<Text> {
     Text(label.strip_prefix("Note {i + 1}: ") else panic("\"{label}\" is out of place"))
   })
 }
+
+// Sings the first three notes from too near the surface, and the other nine in the channel.
+pub fn lose_three_notes(tab: BrowserTab) {
+  wait(1600ms)
+  sing_for(tab, 1s)
+  wait(1s)
+  sing_for(tab, 5s)
+  finish_dive(tab)
+}
+
+pub fn become(tab: BrowserTab, whale: Str) {
+  tab.click("Become {whale}")
+  expect becomes_true(4s, () => tab.is_visible("Dive"))
+}

@@ -78,9 +78,9 @@ fn paint_flight(frame: Frame, ray: Ray, age: Int, color: Str) {
   pen.line_width = 1
   pen.stroke_style = tint(color, 0.16 * life)
   stroke_between(frame, ray, 0, age)
-  for part in 1..=3 {
-    pen.line_width = 0.6 + 0.5 * F64(part) * frame.zoom()
-    pen.stroke_style = tint(color, 0.24)
+  for part in 1..=2 {
+    pen.line_width = F64(part)
+    pen.stroke_style = tint(color, 0.34)
     stroke_between(frame, ray, age - tail_ms / (part * part), age)
   }
 

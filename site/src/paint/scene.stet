@@ -1,4 +1,5 @@
 // Puts the whole picture together, from back to front.
+import math
 import ../rules/crossing { Crossing }
 import ../rules/curve
 import ../rules/dive { Dive }
@@ -11,19 +12,46 @@ import ./sky
 import ./water
 import ./whale { Pose }
 
-pub fn paint(frame: Frame, journey: Journey) {
+// `handover` goes from 0 to 1 while the last listener swims to the start of its own dive.
+pub fn paint(frame: Frame, journey: Journey, handover: F64) {
+  paint_scenery(frame, journey.route)
+  here = frame.in_sea(journey.passed.size)
+  if handover < 1.0 and journey.passed.last() is some(before) {
+    paint_handover(here, before, journey.dive, handover)
+  } else {
+    paint_dive(here, journey.dive)
+  }
+}
+
+fn paint_scenery(frame: Frame, route: [Crossing]) {
   sky.paint(frame)
   water.paint(frame)
-  for leg, crossing in journey.route {
+  for leg, crossing in route {
     if frame.is_showing(leg) { water.paint_depths(frame.in_sea(leg), crossing.sea) }
   }
 
-  for leg, crossing in journey.route {
+  for leg, crossing in route {
     if frame.is_showing(leg) { water.paint_seabed(frame.in_sea(leg), crossing.sea.seabed) }
   }
 
   water.paint_depth_scale(frame)
-  paint_dive(frame.in_sea(journey.passed.size), journey.dive)
+}
+
+fn paint_handover(frame: Frame, before: Dive, next: Dive, progress: F64) {
+  behind = frame.in_sea(frame.leg - 1)
+  for call in before.calls { beams.paint_trace(behind, before.crossing, call) }
+  whale.paint(behind, singer_pose(before.crossing, before.now))
+  whale.paint(frame, listener_pose(next.crossing))
+
+  (from, to) = (listener_pose(before.crossing), singer_pose(next.crossing, 0))
+  swum = curve.ease(progress)
+  whale.paint(frame, Pose {
+    x: curve.mix(from.x - F64(sea.width), to.x, swum),
+    depth: curve.mix(from.depth, to.depth, swum),
+    tilt: -0.7 * (swum * math.pi).sin(),
+    facing: curve.mix(from.facing, to.facing, curve.ease(progress * 5.0)),
+    stroke: curve.mix(from.stroke, to.stroke + 2.0 * math.tau, swum),
+  })
 }
 
 fn paint_dive(frame: Frame, dive: Dive) {
