@@ -1,5 +1,7 @@
 import ./controls
 import ./dock { Dock }
+import ./game
+import ./gauges { Gauges }
 import ./ocean { Ocean }
 import ./top_bar { TopBar }
 
@@ -14,6 +16,7 @@ view Page() {
     <div class="stage">
       <Ocean/>
       <TopBar/>
+      if game.phase != :handover { <Gauges/> }
     </div>
     <Dock/>
   </main>

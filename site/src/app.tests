@@ -1,6 +1,7 @@
 import test_tabs { css, wait }
 import ./playing {
-  become, finish_dive, heading, labels, lose_three_notes, sing_for, start_diving, tally,
+  become, dive_and_sing, open_game, finish_dive, heading, labels, lose_three_notes, sing_for,
+  start_diving, tally,
 }
 
 with test_tabs
@@ -60,4 +61,22 @@ test "diving again can't bring back a note that an earlier whale lost" {
   finish_dive(tab)
   tab.click("Dive again")
   expect tally(tab) == "9 to sing, 0 on the way, 0 heard, 0 lost"
+}
+
+// The first ship is over Fia at 9.5 s, when it makes 102 dB, less 2 for each step up the scale.
+test "a ship drowns notes that would have been heard, and the gauges show it" {
+  set_time_limit(120s)
+  tab = open_game()
+  dive_and_sing(tab, after: 3400ms, singing: 6s)
+  become(tab, "Cahow")
+  dive_and_sing(tab, after: 7s, singing: 6s)
+  become(tab, "Pico")
+  expect tab.texts(css(".gauges div")) == ["Pico’s depth 40 m", "Noise at Fia 62 dB"]
+
+  tab.click("Dive")
+  wait(7s)
+  expect tab.texts(css(".gauges dd")) == ["1,300 m", "80 dB"]
+  sing_for(tab, 500ms)
+  wait(4s)
+  expect labels(tab)[..3] == ["drowned by a ship", "drowned by a ship", "still to sing"]
 }

@@ -49,3 +49,11 @@ pub fn become(tab: BrowserTab, whale: Str) {
   tab.click("Become {whale}")
   expect becomes_true(4s, () => tab.is_visible("Dive"))
 }
+
+// Waits, sings for a while, and waits for the rest of the dive.
+pub fn dive_and_sing(tab: BrowserTab, after: Duration, singing: Duration) {
+  tab.click("Dive")
+  wait(after)
+  sing_for(tab, singing)
+  finish_dive(tab)
+}

@@ -21,7 +21,7 @@ pub const chapters: List<Chapter> = [
   },
   Chapter {
     title: "The Ridge",
-    advice: "A mountain stands in the channel, and only some depths arch over it. Save a phrase for the way back up.",
+    advice: "A mountain stands in the channel, and only rays from some depths arch over it. Save a phrase for the way back up.",
   },
   Chapter {
     title: "The Shipping Lane",
@@ -33,6 +33,6 @@ pub const chapters: List<Chapter> = [
   },
   Chapter {
     title: "Under the Ice",
-    advice: "In cold water the channel rises to the surface. Each bounce off the ice weakens a note, and the floes crack without much warning.",
+    advice: "In cold water the channel rises to the surface. Each bounce off the ice weakens a note, and a floe glows before it cracks.",
   },
 ]

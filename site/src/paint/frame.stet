@@ -55,6 +55,17 @@ pub fn Frame.glow(self, x: F64, y: F64, radius: F64, color: Str, strength: F64) 
   @fill_circle(x, y, radius)
 }
 
+// A gradient that has one color for each sea, and blends them where the seas meet.
+pub fn Frame.across_seas(self, colors: [Text]) -> CanvasGradient {
+  gradient = @pen.create_linear_gradient(@in_sea(0).x(0.0), 0, @in_sea(colors.size).x(0.0), 0)
+  for leg, color in colors {
+    gradient.add_color_stop((F64(leg) + 0.15) / F64(colors.size), color)
+    gradient.add_color_stop((F64(leg) + 0.85) / F64(colors.size), color)
+  }
+
+  gradient
+}
+
 pub fn Frame.label(self, text: Str, x: F64, y: F64, color: Str, align: CanvasTextAlign = :center) {
   @pen.font = "{if @width < 600.0 { 10 } else { 12 }}px system-ui, sans-serif"
   @pen.text_align = align

@@ -1,4 +1,5 @@
 // Puts the whole picture together, from back to front.
+import browser
 import math
 import ../rules/crossing { Crossing }
 import ../rules/curve
@@ -10,6 +11,7 @@ import ./frame { Frame }
 import ./marks
 import ./sky
 import ./water
+import ./weather
 import ./whale { Pose }
 
 // `handover` goes from 0 to 1 while the last listener swims to the start of its own dive.
@@ -39,7 +41,11 @@ fn paint_scenery(frame: Frame, route: [Crossing]) {
 
 fn paint_handover(frame: Frame, before: Dive, next: Dive, progress: F64) {
   behind = frame.in_sea(frame.leg - 1)
+  weather.paint(behind, before.crossing, before.now)
+  weather.paint(frame, next.crossing, 0)
+  frame.pen.global_alpha = 1.0 - progress
   for call in before.calls { beams.paint_trace(behind, before.crossing, call) }
+  frame.pen.global_alpha = 1
   whale.paint(behind, singer_pose(before.crossing, before.now))
   whale.paint(frame, listener_pose(next.crossing))
 
@@ -56,6 +62,7 @@ fn paint_handover(frame: Frame, before: Dive, next: Dive, progress: F64) {
 
 fn paint_dive(frame: Frame, dive: Dive) {
   aim = if dive.next_note() is none { [] } else { dive.crossing.rays_at(dive.now) }
+  weather.paint(frame, dive.crossing, dive.now)
   beams.paint_aim(frame, aim)
   beams.paint_calls(frame, dive)
   marks.paint_track(frame, dive)
@@ -63,6 +70,7 @@ fn paint_dive(frame: Frame, dive: Dive) {
   marks.paint_earshot(frame, dive.crossing, aim.any(ray => ray.ending is :arrived(_)))
   whale.paint(frame, singer_pose(dive.crossing, dive.now))
   whale.paint(frame, listener_pose(dive.crossing))
+  weather.paint_static(frame, dive.crossing, dive.noise_now())
 }
 
 // The whale leans into its dive, though less steeply than its path on the screen.

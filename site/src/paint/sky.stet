@@ -4,18 +4,11 @@ import math
 import ../rules/sea
 import ./frame { Frame, scatter, tint }
 
-const horizons = ["#f3a879", "#8cc4dd", "#d9806c", "#56657a", "#12304a"]
+const horizons: List<Text> = ["#f3a879", "#8cc4dd", "#d9806c", "#56657a", "#12304a"]
 
 pub fn paint(frame: Frame) {
   pen = frame.pen
-  across =
-    pen.create_linear_gradient(frame.in_sea(0).x(0.0), 0, frame.in_sea(horizons.size).x(0.0), 0)
-  for leg, color in horizons {
-    across.add_color_stop((F64(leg) + 0.15) / F64(horizons.size), color)
-    across.add_color_stop((F64(leg) + 0.85) / F64(horizons.size), color)
-  }
-
-  pen.fill_style = across
+  pen.fill_style = frame.across_seas(horizons)
   pen.fill_rect(0, 0, frame.width, frame.surface() + 6.0)
 
   overhead = pen.create_linear_gradient(0, 0, 0, frame.surface())
@@ -27,7 +20,10 @@ pub fn paint(frame: Frame) {
 
   paint_sun(frame.in_sea(0), 6900.0)
   paint_sun(frame.in_sea(2), 2700.0)
-  if frame.is_showing(4) { paint_polar_night(frame.in_sea(4)) }
+  if frame.is_showing(4) {
+    paint_stars(frame.in_sea(4))
+    paint_aurora(frame.in_sea(4))
+  }
 }
 
 fn paint_sun(frame: Frame, x: F64) {
@@ -36,30 +32,34 @@ fn paint_sun(frame: Frame, x: F64) {
   frame.fill_circle(frame.x(x), frame.surface() - 2.0, 17.0 * frame.zoom())
 }
 
-fn paint_polar_night(frame: Frame) {
+fn paint_stars(frame: Frame) {
   pen = frame.pen
   for star in 0..70 {
     pen.fill_style = tint("255 255 255", 0.45 + 0.3 * (frame.seconds + F64(star)).sin())
     x = frame.x(scatter(star, 1) * F64(sea.width))
     pen.fill_rect(x, scatter(star, 2) * frame.surface(), 1.2, 1.2)
   }
+}
 
-  // The aurora is a row of thin curtains, which share one gradient.
-  curtain = pen.create_linear_gradient(0, 0, 0, frame.surface() * 0.8)
+// The aurora is a row of thin curtains. They share one gradient, and each hangs at its own height.
+fn paint_aurora(frame: Frame) {
+  pen = frame.pen
+  height = frame.surface() * 0.8
+  curtain = pen.create_linear_gradient(0, 0, 0, height)
   curtain.add_color_stop(0, tint("150 110 255", 0.0))
-  curtain.add_color_stop(1, tint("90 255 190", 0.6))
+  curtain.add_color_stop(0.75, tint("90 255 190", 0.55))
+  curtain.add_color_stop(1, tint("90 255 190", 0.0))
   pen.fill_style = curtain
   for column in 0..sea.last_column {
     at = F64(column)
-    hem = 0.66
-      + 0.1 * (at * 0.07 + frame.seconds * 0.4).sin()
-      + 0.04 * (at * 0.19 - frame.seconds * 0.7).sin()
-    shimmer = 0.7 + 0.3 * (at * 0.33 + frame.seconds).sin()
+    sway = (at * 0.07 + frame.seconds * 0.4).sin() + 0.3 * (at * 0.19 - frame.seconds * 0.7).sin()
+    shimmer = 0.8 + 0.2 * (at * 0.23 + frame.seconds).sin()
     left = frame.x(at * F64(sea.column_width)).round()
     right = frame.x((at + 1.0) * F64(sea.column_width)).round()
+    pen.save()
+    pen.translate(left, sway * height * 0.14)
     pen.global_alpha = shimmer * (at / F64(sea.last_column) * math.pi).sin()
-    pen.fill_rect(left, 0, right - left, frame.surface() * hem)
+    pen.fill_rect(0, 0, right - left, height)
+    pen.restore()
   }
-
-  pen.global_alpha = 1
 }

@@ -23,6 +23,8 @@ pub fn paint(frame: Frame) {
   pen.line_to(-2, frame.height + 2.0)
   pen.fill_style = depths
   pen.fill()
+  pen.fill_style = frame.across_seas(daylight.map(light => tint("4 14 34", 0.55 * (1.0 - light))))
+  pen.fill()
   pen.stroke_style = tint("200 235 250", 0.45)
   pen.line_width = 1
   pen.stroke()
@@ -130,12 +132,9 @@ pub fn paint_depth_scale(frame: Frame) {
   }
 }
 
-// Each fill reaches a little past its sea, so that no seam shows between two of them.
 fn fill_below(frame: Frame, depths: [F64]) {
   trace_line(frame, depths)
-  right = column_x(frame, sea.last_column) + 1.0
-  frame.pen.line_to(right, frame.y(depths[sea.last_column]))
-  frame.pen.line_to(right, frame.height)
+  frame.pen.line_to(column_x(frame, sea.last_column), frame.height)
   frame.pen.line_to(column_x(frame, 0), frame.height)
   frame.pen.fill()
 }
@@ -145,4 +144,8 @@ fn trace_line(frame: Frame, depths: [F64]) {
   for column, depth in depths { frame.pen.line_to(column_x(frame, column), frame.y(depth)) }
 }
 
-fn column_x(frame: Frame, column: Int) -> F64 { frame.x(F64(column * sea.column_width)) }
+// A sea's two edges are put on whole pixels, so that no seam shows where it meets the next.
+fn column_x(frame: Frame, column: Int) -> F64 {
+  x = frame.x(F64(column * sea.column_width))
+  if column % sea.last_column == 0 { x.round() } else { x }
+}

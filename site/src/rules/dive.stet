@@ -56,6 +56,12 @@ pub fn Dive.voice_free_at(self) -> Int {
   Int(latest.sung_at) + latest.note.length_ms()
 }
 
+// The noise at the listener, at the pitch of the next note, or of the last once they're all sung.
+pub fn Dive.noise_now(self) -> Int {
+  note = @song.notes.get(min(@calls.size, @song.notes.size - 1)) else return noise.calm
+  noise.level(@crossing.noises, note.pitch, @now)
+}
+
 // Whether there's nothing left to sing, and no sound is still on its way.
 pub fn Dive.is_over(self) -> Bool {
   @next_note() is none and @calls.all(call => call.is_spent(@now))

@@ -72,3 +72,10 @@ test "a lost note says how it was lost" {
   expect first_fate(easy_crossing([Noise { racket: :ship, loudest_at: 5000 }]), 3000)
     == :drowned(:ship)
 }
+
+test "the noise is measured at the pitch of the next note" {
+  var dive = Dive(easy_crossing([Noise { racket: :ship, loudest_at: 1000 }]), Song(scales))
+  expect dive.noise_now() == 94
+  dive.advance(1000, true)
+  expect dive.calls.size == 3 and dive.noise_now() == 96
+}
