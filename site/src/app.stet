@@ -3,7 +3,10 @@ import ./dock { Dock }
 import ./game
 import ./gauges { Gauges }
 import ./ocean { Ocean }
+import ./sound/speaker { Speaker, WebAudio }
 import ./top_bar { TopBar }
+
+with Speaker = WebAudio {}
 
 view Page() {
   <main

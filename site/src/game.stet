@@ -1,5 +1,7 @@
 // The state of the game, and the moves that change it.
+import ./audio
 import ./rules/atlantic
+import ./rules/cues
 import ./rules/journey { Journey }
 import ./rules/song { Song }
 import ./story
@@ -31,6 +33,7 @@ pub live handover = if @phase == :handover { F64(@glide_ms) / F64(handover_ms) }
 pub live is_singing = @can_sing and not @holders.is_empty()
 
 pub fn start_dive() {
+  audio.wake()
   @journey.dive_again()
   @holders = Set<Holder>()
   @phase = :diving
@@ -51,7 +54,7 @@ pub fn hold(holder: Holder) {
 
 // A press can be over before the next frame, so its note starts at once.
 pub fn sing_one_note() {
-  if @phase == :diving { @journey.advance(0, true) }
+  if @phase == :diving { advance(0, true) }
 }
 
 // Returns whether it was holding the button.
@@ -82,12 +85,16 @@ fn tick(ms: u16) {
       @glide_ms += ms
       if @glide_ms >= handover_ms { @phase = :ready }
     }
-    :diving => @journey.advance(ms, @is_singing)
+    :diving => advance(ms, @is_singing)
     // The whale goes on to the surface, if it finished its song early.
-    :review => if @journey.dive.now < @journey.dive.crossing.dive_ms() + 5000 {
-      @journey.advance(ms, false)
-    }
+    :review => if @journey.dive.now < @journey.dive.crossing.dive_ms() + 5000 { advance(ms, false) }
   }
+}
+
+fn advance(ms: u16, is_holding: Bool) {
+  (calls_before, ms_before) = (@journey.dive.calls.size, @journey.dive.now)
+  @journey.advance(ms, is_holding)
+  for cue in cues.since(@journey.dive, calls_before, ms_before) { audio.play(cue) }
 }
 
 // The short wait keeps a late tap on Sing from landing on the button that takes its place.

@@ -9,6 +9,10 @@
 
 .top h1 { margin-inline-end: auto; font-size: 1.25rem; font-style: italic; white-space: nowrap }
 
+.top button { border-radius: 2rem; background: none; color: #b4c4d4 }
+.top button[aria-pressed="true"] { color: #c8fff6 }
+.top button:hover { background: #ffffff1f }
+
 .route { display: flex; margin: 0 1rem; padding: 0; list-style: none; font-size: 0.8rem }
 .route li { display: flex; align-items: center; gap: 0.4rem; margin: 0; color: #b4c4d4 }
 .route li + li::before { content: ""; width: 1.25rem; margin-inline-start: 0.4rem; border-top: 1px dotted }

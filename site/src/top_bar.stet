@@ -1,11 +1,22 @@
 // The bar over the sky.
+import icons { Icon }
 import ./game
+import ./prefs
 import ./story
 
 pub view TopBar() {
   <header class="top">
     <h1>"Song Across the Deep"</h1>
     <Route/>
+    <button
+      class="ghost icon"
+      aria-label="Sound"
+      title="Sound"
+      aria-pressed={not prefs.is_muted}
+      on.click={prefs.set_muted(not prefs.is_muted)}
+    >
+      <Icon name={if prefs.is_muted { icons.volume_x } else { icons.volume_2 }}/>
+    </button>
   </header>
 }
 

@@ -1,7 +1,7 @@
 // One whale's dive: which notes it has sung, and which of them its listener has heard.
 import ./crossing { Call, Crossing }
 import ./noise { Racket }
-import ./song { Note, Song }
+import ./song { Note, Pitch, Song }
 
 // What has become of a note.
 pub type Fate = waiting | traveling | heard | drowned(Racket?) | seabed | astray | unsung
@@ -56,10 +56,13 @@ pub fn Dive.voice_free_at(self) -> Int {
   Int(latest.sung_at) + latest.note.length_ms()
 }
 
-// The noise at the listener, at the pitch of the next note, or of the last once they're all sung.
-pub fn Dive.noise_now(self) -> Int {
-  note = @song.notes.get(min(@calls.size, @song.notes.size - 1)) else return noise.calm
-  noise.level(@crossing.noises, note.pitch, @now)
+pub fn Dive.noise_now(self) -> Int { noise.level(@crossing.noises, @pitch_now(), @now) }
+
+pub fn Dive.racket_now(self) -> Racket? { noise.loudest(@crossing.noises, @pitch_now(), @now) }
+
+// The noise that matters is at the pitch of the next note, or of the last once they're all sung.
+fn Dive.pitch_now(self) -> Pitch {
+  @song.notes.get(min(@calls.size, @song.notes.size - 1))?.pitch else 0
 }
 
 // Whether there's nothing left to sing, and no sound is still on its way.

@@ -1,0 +1,51 @@
+import test_tabs { wait }
+import ./playing { lose_three_notes, open_game, sing_for, start_diving }
+import ./rules/noise { Racket }
+import ./rules/song { Note }
+import ./sound/speaker { Voice }
+
+pub data SilentSpeaker {}
+
+pub SilentSpeaker is Speaker {
+  fn wake(self) {}
+  fn sing(self, _note: Note, _voice: Voice) {}
+  fn thud(self) {}
+  fn set_din(self, _racket: Racket?, _excess: Int) {}
+  fn set_muted(self, _is_muted: Bool) {}
+}
+
+// The places of the notes that have been played in this voice, in the order of playing.
+pub fn played(voice: Voice) -> List<Int> {
+  Speaker.sing.calls.filter(call => call.args.voice == voice).map(call => Int(call.args.note.place))
+}
+
+fn is_silenced() -> Bool { Speaker.set_muted.calls.last()?.args.is_muted else false }
+
+test "every note is sung aloud, and those that arrive are heard once from afar"
+    with test_tabs, Speaker = SilentSpeaker {} {
+  lose_three_notes(start_diving())
+  expect played(:singer) == [0, 1, 2, 3, 4, 5, 6, 7, 8, 9, 10, 11]
+  expect played(:listener) == [3, 4, 5, 6, 7, 8, 9, 10, 11]
+  expect Speaker.thud.calls.is_empty()
+}
+
+test "a note from the surface ends in a thud" with test_tabs, Speaker = SilentSpeaker {} {
+  sing_for(start_diving(), 100ms)
+  wait(2s)
+  expect Speaker.thud.calls.size == 1 and played(:listener).is_empty()
+}
+
+test "the sound stays off after a reload, and is off in a hidden tab"
+    with test_tabs, Speaker = SilentSpeaker {} {
+  tab = open_game()
+  tab.click("Sound")
+  tab.reload()
+  tab.click("Dive")
+  expect is_silenced() and tab.attribute("Sound", "aria-pressed") == "false"
+  tab.click("Sound")
+  expect not is_silenced()
+  tab.hide()
+  expect is_silenced()
+  tab.show()
+  expect not is_silenced()
+}

@@ -1,0 +1,76 @@
+// What the game can play. It's a port, so that a test can listen.
+import browser
+import ../rules/noise { Racket }
+import ../rules/song { Note }
+import ../scale
+import ./synth { Synth, Timbre }
+
+// The singer is on the left, and the listener is far off on the right.
+pub type Voice = singer | listener
+
+pub port Speaker {
+  // A browser allows sound only after a click or a key press, so call this from one.
+  wake()
+  sing(note: Note, voice: Voice)
+  thud()
+
+  // The sound of the sea itself, with any racket that's `excess` decibels above the calm.
+  set_din(racket: Racket?, excess: Int)
+  set_muted(is_muted: Bool)
+}
+
+var audio: (AudioContext, Synth)? = none
+
+// A phone suspends the audio for a call, so each press tries to resume it. If the browser refuses,
+// the game goes on in silence.
+action start_audio() {
+  overlap if running
+
+  if @audio is none and window.supports("AudioContext") {
+    created = AudioContext()
+    @audio = (created, Synth(created))
+  }
+
+  (context, _) = @audio else return
+  if context.state != :running {
+    await context.resume() catch _ {}
+  }
+}
+
+pub data WebAudio {}
+
+pub WebAudio is Speaker {
+  fn wake(self) { start_audio() }
+
+  fn sing(self, note: Note, voice: Voice) {
+    (_, synth) = speaker.audio else return
+    synth.moan(scale.tone(note.pitch).hertz, F64(note.length_ms()) / 1000.0, timbre(voice))
+  }
+
+  fn thud(self) {
+    if speaker.audio is some((_, synth)) { synth.thud() }
+  }
+
+  fn set_din(self, racket: Racket?, excess: Int) {
+    (_, synth) = speaker.audio else return
+    (hertz, per_decibel) = din_of(racket)
+    synth.set_din(hertz, 0.04 + per_decibel * F64(excess))
+  }
+
+  fn set_muted(self, is_muted: Bool) {
+    if speaker.audio is some((_, synth)) { synth.set_muted(is_muted) }
+  }
+}
+
+table timbre(voice: Voice) -> Timbre {
+  :singer   => Timbre { volume: 0.42, pan: -0.45, brightness: 4.5 }
+  :listener => Timbre { volume: 0.14, pan: 0.8, brightness: 1.8 }
+}
+
+// Each racket's pitch, and how much volume it gains with each decibel.
+table din_of(racket: Racket?) -> (F64, F64) {
+  none          => (180.0, 0.0)
+  some(:ship)   => (130.0, 0.025)
+  some(:squall) => (2600.0, 0.002)
+  some(:ice)    => (800.0, 0.007)
+}
