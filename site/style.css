@@ -58,6 +58,8 @@ body { margin: 0; background: var(--abyss) }
 
 .song { display: grid; gap: 0.75rem }
 
+.score { display: flex; height: 6rem; margin: 0; padding: 0; list-style: none }
+
 .tally {
   display: flex;
   justify-content: center;
@@ -98,6 +100,7 @@ body { margin: 0; background: var(--abyss) }
   .telling h2 { font-size: 1.4rem }
   .telling p { font-size: 0.82rem }
   .song { gap: 0.4rem }
+  .score { height: 4rem }
   .tally { gap: 0.9rem }
   .actions { grid-auto-flow: column; grid-auto-columns: 1fr; align-items: center }
   .actions small { display: none }
@@ -113,6 +116,7 @@ body { margin: 0; background: var(--abyss) }
   .telling h2 { font-size: 1.1rem }
   .telling p { font-size: 0.72rem; line-height: 1.25 }
   .song { gap: 0.3rem }
+  .score { height: 4rem }
   .tally { gap: 0.6rem; font-size: 0.68rem }
   .actions { grid-auto-flow: row; gap: 0.3rem }
   .actions small { display: none }

@@ -1,5 +1,6 @@
 import ./controls
 import ./dock { Dock }
+import ./finale { Finale }
 import ./game
 import ./gauges { Gauges }
 import ./ocean { Ocean }
@@ -19,8 +20,8 @@ view Page() {
     <div class="stage">
       <Ocean/>
       <TopBar/>
-      if game.phase != :handover { <Gauges/> }
+      if game.phase is :ready | :diving | :review { <Gauges/> }
     </div>
-    <Dock/>
+    if game.phase == :finale { <Finale/> } else { <Dock/> }
   </main>
 }

@@ -1,21 +1,9 @@
 import test_tabs { wait }
-import ./playing { lose_three_notes, open_game, sing_for, start_diving }
-import ./rules/noise { Racket }
-import ./rules/song { Note }
+import ./playing { SilentSpeaker, lose_three_notes, open_game, sing_for, start_diving }
 import ./sound/speaker { Voice }
 
-pub data SilentSpeaker {}
-
-pub SilentSpeaker is Speaker {
-  fn wake(self) {}
-  fn sing(self, _note: Note, _voice: Voice) {}
-  fn thud(self) {}
-  fn set_din(self, _racket: Racket?, _excess: Int) {}
-  fn set_muted(self, _is_muted: Bool) {}
-}
-
 // The places of the notes that have been played in this voice, in the order of playing.
-pub fn played(voice: Voice) -> List<Int> {
+fn played(voice: Voice) -> List<Int> {
   Speaker.sing.calls.filter(call => call.args.voice == voice).map(call => Int(call.args.note.place))
 }
 

@@ -25,7 +25,7 @@ view Telling() {
       <h2>{story.chapters[game.leg].title}</h2>
       <p>{story.chapters[game.leg].advice}</p>
     }
-    :review => {
+    :review | :finale => {
       <h2>{words.outcome(game.listener.name, game.fates)}</h2>
       <p>{words.losses(game.fates)}</p>
     }
@@ -47,12 +47,16 @@ view Actions() {
     }
     :review if game.journey.has_crossed() => {
       <button class="primary" autofocus on.click={game.pass_on()}>
-        "Become {game.listener.name}"
+        if game.journey.is_last_crossing() {
+          "Hear what crossed"
+        } else {
+          "Become {game.listener.name}"
+        }
       </button>
       <button class="quiet" on.click={game.start_dive()}>"Dive again"</button>
     }
     :review => <button class="primary" autofocus on.click={game.start_dive()}>"Dive again"</button>
-    :handover => {}
+    :handover | :finale => {}
   }
 }
 

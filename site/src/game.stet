@@ -1,5 +1,7 @@
 // The state of the game, and the moves that change it.
 import ./audio
+import ./prefs
+import ./recital
 import ./rules/atlantic
 import ./rules/cues
 import ./rules/journey { Journey }
@@ -9,10 +11,10 @@ import ./story
 // A hidden tab gets no frames, so a long gap counts as a short one.
 const longest_frame_ms = 250
 
-const handover_ms = 2800
+const glide_length_ms = 2800
 
 // During a handover, the listener swims up for a breath and becomes the singer.
-pub type Phase = ready | diving | review | handover
+pub type Phase = ready | diving | review | handover | finale
 
 // Anything that can hold the button down. The whale sings until the last of them lets go.
 pub type Holder = key(Text) | pointer(Int)
@@ -29,7 +31,7 @@ pub live singer = story.whales[@leg]
 pub live listener = story.whales[@leg + 1]
 pub live fates = @journey.dive.fates()
 pub live can_sing = @phase == :diving and @journey.dive.next_note() is not none
-pub live handover = if @phase == :handover { F64(@glide_ms) / F64(handover_ms) } else { 1.0 }
+pub live glide = F64(@glide_ms) / F64(glide_length_ms)
 pub live is_singing = @can_sing and not @holders.is_empty()
 
 pub fn start_dive() {
@@ -40,10 +42,24 @@ pub fn start_dive() {
 }
 
 pub fn pass_on() {
-  if @phase != :review or not @journey.has_crossed() or @journey.is_last_crossing() { return }
-  @journey.pass_on()
+  if @phase != :review or not @journey.has_crossed() { return }
   @glide_ms = 0
+  if @journey.is_last_crossing() { return arrive() }
+  @journey.pass_on()
   @phase = :handover
+}
+
+fn arrive() {
+  crossed = @journey.dive.heard()
+  @phase = :finale
+  prefs.record_crossing(crossed.notes.size)
+  recital.play([:original, :crossed], @journey.original, crossed)
+}
+
+pub fn start_over() {
+  recital.stop()
+  @journey = Journey(atlantic.route, @journey.original)
+  @phase = :ready
 }
 
 pub fn hold(holder: Holder) {
@@ -81,9 +97,10 @@ task keep_time {
 fn tick(ms: u16) {
   match @phase {
     :ready => {}
+    :finale => @glide_ms = min(@glide_ms + ms, glide_length_ms)
     :handover => {
       @glide_ms += ms
-      if @glide_ms >= handover_ms { @phase = :ready }
+      if @glide_ms >= glide_length_ms { @phase = :ready }
     }
     :diving => advance(ms, @is_singing)
     // The whale goes on to the surface, if it finished its song early.

@@ -3,13 +3,31 @@ import browser
 import ./controls
 import ./game
 import ./paint/frame { Camera, Frame }
+import ./paint/panorama
 import ./paint/scene
+import ./recital
 import ./rules/curve
+
+// The camera slides to the next sea in a handover, and pulls back to show them all at the end.
+live camera = {
+  (leg, moved) = (F64(game.leg), curve.ease(game.glide))
+  match game.phase {
+    :ready | :diving | :review => Camera { from: leg }
+    :handover => Camera { from: leg - 1.0 + moved }
+    :finale => Camera { from: leg * (1.0 - moved), span: 1.0 + leg * moved }
+  }
+}
 
 pub view Ocean() {
   <canvas
     role="img"
-    aria-label="The sea from {game.singer.home} to {game.listener.home}"
+    aria-label={
+      if game.phase == :finale {
+        "The path of each note across the whole ocean"
+      } else {
+        "The sea from {game.singer.home} to {game.listener.home}"
+      }
+    }
     class.playing={game.phase == :diving}
     on.pointerdown={controls.press_pointer(event)}
     on.pointermove={}
@@ -23,12 +41,15 @@ fn animate(canvas: HTMLCanvasElement) {
   loop {
     now = await Window.next_frame()
     (width, height) = fit_to_screen(canvas, pen)
-    camera = Camera { from: F64(game.leg) - 1.0 + curve.ease(game.handover) }
-    scene.paint(
-      Frame { pen, width, height, camera, seconds: now / 1000.0 },
-      game.journey,
-      game.handover,
-    )
+    paint(Frame { pen, width, height, camera: @camera, seconds: now / 1000.0 })
+  }
+}
+
+fn paint(frame: Frame) {
+  match game.phase {
+    :ready | :diving | :review => scene.paint(frame, game.journey)
+    :handover => scene.paint_handover(frame, game.journey, game.glide)
+    :finale => panorama.paint(frame, game.journey, recital.playing?.1)
   }
 }
 

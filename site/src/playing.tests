@@ -1,5 +1,18 @@
-// Steps that the page tests share.
+// A fake speaker, and steps that the page tests share.
 import test_tabs { BrowserTab, becomes_true, css, open_blank_tab, wait }
+import ./rules/noise { Racket }
+import ./rules/song { Note }
+import ./sound/speaker { Speaker, Voice }
+
+pub data SilentSpeaker {}
+
+pub SilentSpeaker is Speaker {
+  fn wake(self) {}
+  fn sing(self, _note: Note, _voice: Voice) {}
+  fn thud(self) {}
+  fn set_din(self, _racket: Racket?, _excess: Int) {}
+  fn set_muted(self, _is_muted: Bool) {}
+}
 
 // Every frame is painted in software, so these tests use a small window and few frames.
 pub fn open_game(address: Str = "/") -> BrowserTab {
@@ -56,4 +69,21 @@ pub fn dive_and_sing(tab: BrowserTab, after: Duration, singing: Duration) {
   wait(after)
   sing_for(tab, singing)
   finish_dive(tab)
+}
+
+// Plays all five crossings, and brings notes 5 to 8 across. Notes 1 to 3 are sung too shallow, 11
+// and 12 too deep for the ridge, 4 under a ship, 10 as the whale rises, and 9 as the ice cracks.
+pub fn cross_the_ocean(tab: BrowserTab) {
+  tab.click("Dive")
+  lose_three_notes(tab)
+  become(tab, "Cahow")
+  dive_and_sing(tab, after: 6800ms, singing: 5s)
+  become(tab, "Pico")
+  dive_and_sing(tab, after: 8200ms, singing: 5s)
+  become(tab, "Fia")
+  dive_and_sing(tab, after: 3400ms, singing: 5s)
+  become(tab, "Hekla")
+  dive_and_sing(tab, after: 5200ms, singing: 5s)
+  expect tab.is_visible("1 drowned by cracking ice.")
+  tab.click("Hear what crossed")
 }

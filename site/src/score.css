@@ -1,5 +1,3 @@
-.score { display: flex; height: 6rem; margin: 0; padding: 0; list-style: none }
-
 .bead {
   --size: 1rem;
   position: relative;
@@ -23,6 +21,9 @@
 .lit::before { background-color: var(--tone); box-shadow: 0 0 0.8rem -0.1rem var(--tone) }
 .gone::before { border: 1px dashed #52657a }
 
+.sounding { border-radius: 0.6rem; background: #ffffff14 }
+.sounding.lit::before { border-color: white; box-shadow: 0 0 1.4rem 0.2rem var(--tone) }
+
 .lost::before {
   content: "×";
   display: grid;
@@ -34,6 +35,5 @@
 }
 
 @media (width < 60rem), (height < 32rem) {
-  .score { height: 4rem }
   .bead { --size: 0.8rem }
 }

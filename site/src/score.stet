@@ -8,9 +8,10 @@ import ./words
 // A bead is `gone` if its note was lost before it reached this whale.
 pub type Look = hollow | next | flying | lit | lost | gone
 
-pub view Bead(note: Note, look: Look, label: Str) {
+pub view Bead(note: Note, look: Look, label: Str, is_sounding: Bool = false) {
   <li
     class="bead {look.name}"
+    class.sounding={is_sounding}
     aria-label="Note {note.place + 1}: {label}"
     style.flex-grow={note.length_ms() / beat_ms}
     style.--pitch={note.pitch}

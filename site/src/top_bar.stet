@@ -22,13 +22,14 @@ pub view TopBar() {
 
 // The six whales, and how many notes each has had so far.
 view Route() {
+  live current = if game.phase == :finale { game.leg + 1 } else { game.leg }
   live counts = game.journey.versions().map(version => version.notes.size)
 
   <ol class="route" aria-label="The whales">
     for i, whale in story.whales key i {
-      <li aria-current={if i == game.leg { "step" } else { none }} class.reached={i <= game.leg}>
+      <li aria-current={if i == @current { "step" } else { none }} class.reached={i <= @current}>
         <span class="count">
-          if i <= game.leg { "{@counts[i]} " }
+          if i <= @current { "{@counts[i]} " }
         </span>
         <span class="name">{whale.name}</span>
       </li>

@@ -1,5 +1,6 @@
 // What the page says about a dive.
 import ./rules/dive { Fate }
+import ./rules/song
 
 pub table describe(fate: Fate) -> Str {
   :waiting                => "still to sing"
@@ -36,6 +37,12 @@ pub fn losses(fates: [Fate]) -> Text {
   counts.map((how, count) => "{count} {how}").join(", ") + "."
 }
 
+pub fn verdict(notes: Int) -> Text {
+  if notes == song.full_length { return "The whole song crossed the ocean" }
+  "{notes} of {song.full_length} notes crossed the ocean"
+}
+
+expect verdict(12) == "The whole song crossed the ocean"
 expect outcome("Isa", [:heard, :seabed, :heard]) == "Isa heard 2 of 3 notes"
 expect outcome("Isa", [:heard, :heard]) == "Isa heard all 2 notes"
 expect outcome("Isa", [:heard]) == "Isa heard the one note left"

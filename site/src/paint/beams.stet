@@ -36,19 +36,19 @@ pub fn paint_calls(frame: Frame, dive: Dive) {
 }
 
 // What stays on the chart of a note: the ray that was heard first, or else the middle of its fan.
-pub fn paint_trace(frame: Frame, crossing: Crossing, call: Call) {
+pub fn paint_trace(frame: Frame, crossing: Crossing, call: Call, is_bold: Bool = false) {
   pen = frame.pen
   if call.rays.filter(ray => crossing.is_audible(call, ray)).min_by(ray => ray.end.ms)
       is some(ray) {
-    pen.stroke_style = tint(scale.tone(call.note.pitch).color, 0.6)
-    pen.line_width = 1.4
+    pen.stroke_style = tint(scale.tone(call.note.pitch).color, if is_bold { 1.0 } else { 0.6 })
+    pen.line_width = if is_bold { 3.0 } else { 1.3 }
     stroke_between(frame, ray, 0, ray.end.ms)
     return
   }
 
   middle = call.rays[call.rays.size / 2]
-  pen.stroke_style = tint(lost_color, 0.35)
-  pen.line_width = 1
+  pen.stroke_style = tint(lost_color, if is_bold { 1.0 } else { 0.35 })
+  pen.line_width = if is_bold { 2.0 } else { 1.0 }
   pen.set_line_dash([2, 4])
   stroke_between(frame, middle, 0, middle.end.ms)
   pen.set_line_dash(List<Int>())

@@ -14,18 +14,12 @@ import ./water
 import ./weather
 import ./whale { Pose }
 
-// `handover` goes from 0 to 1 while the last listener swims to the start of its own dive.
-pub fn paint(frame: Frame, journey: Journey, handover: F64) {
+pub fn paint(frame: Frame, journey: Journey) {
   paint_scenery(frame, journey.route)
-  here = frame.in_sea(journey.passed.size)
-  if handover < 1.0 and journey.passed.last() is some(before) {
-    paint_handover(here, before, journey.dive, handover)
-  } else {
-    paint_dive(here, journey.dive)
-  }
+  paint_dive(frame.in_sea(journey.passed.size), journey.dive)
 }
 
-fn paint_scenery(frame: Frame, route: [Crossing]) {
+pub fn paint_scenery(frame: Frame, route: [Crossing]) {
   sky.paint(frame)
   water.paint(frame)
   for leg, crossing in route {
@@ -39,8 +33,12 @@ fn paint_scenery(frame: Frame, route: [Crossing]) {
   water.paint_depth_scale(frame)
 }
 
-fn paint_handover(frame: Frame, before: Dive, next: Dive, progress: F64) {
-  behind = frame.in_sea(frame.leg - 1)
+// `progress` goes from 0 to 1 while the last listener swims to the start of its own dive.
+pub fn paint_handover(whole: Frame, journey: Journey, progress: F64) {
+  paint_scenery(whole, journey.route)
+  before = journey.passed.last() else return
+  next = journey.dive
+  (behind, frame) = (whole.in_sea(journey.passed.size - 1), whole.in_sea(journey.passed.size))
   weather.paint(behind, before.crossing, before.now)
   weather.paint(frame, next.crossing, 0)
   frame.pen.global_alpha = 1.0 - progress
@@ -81,7 +79,7 @@ fn singer_pose(crossing: Crossing, ms: Int) -> Pose {
   Pose { x: F64(at.x), depth: F64(at.depth), tilt: lean * (sinking / 85.0).atan() }
 }
 
-fn listener_pose(crossing: Crossing) -> Pose {
+pub fn listener_pose(crossing: Crossing) -> Pose {
   Pose {
     x: F64(sea.listener_x),
     depth: F64(crossing.sea.listener_depth),

@@ -34,7 +34,7 @@ fn paint_sun(frame: Frame, x: F64) {
 
 fn paint_stars(frame: Frame) {
   pen = frame.pen
-  for star in 0..70 {
+  for star in 0..(frame.sea_width() / 16.0).to_int_clamped(0, 200) {
     pen.fill_style = tint("255 255 255", 0.45 + 0.3 * (frame.seconds + F64(star)).sin())
     x = frame.x(scatter(star, 1) * F64(sea.width))
     pen.fill_rect(x, scatter(star, 2) * frame.surface(), 1.2, 1.2)

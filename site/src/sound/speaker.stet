@@ -5,8 +5,8 @@ import ../rules/song { Note }
 import ../scale
 import ./synth { Synth, Timbre }
 
-// The singer is on the left, and the listener is far off on the right.
-pub type Voice = singer | listener
+// The singer is on the left, and the listener far off on the right. The last whale is close by.
+pub type Voice = singer | listener | last_whale
 
 pub port Speaker {
   // A browser allows sound only after a click or a key press, so call this from one.
@@ -63,8 +63,9 @@ pub WebAudio is Speaker {
 }
 
 table timbre(voice: Voice) -> Timbre {
-  :singer   => Timbre { volume: 0.42, pan: -0.45, brightness: 4.5 }
-  :listener => Timbre { volume: 0.14, pan: 0.8, brightness: 1.8 }
+  :singer     => Timbre { volume: 0.42, pan: -0.45, brightness: 4.5 }
+  :listener   => Timbre { volume: 0.14, pan: 0.8, brightness: 1.8 }
+  :last_whale => Timbre { volume: 0.42, pan: 0.55, brightness: 2.8 }
 }
 
 // Each racket's pitch, and how much volume it gains with each decibel.

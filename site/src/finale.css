@@ -1,0 +1,22 @@
+.finale {
+  display: grid;
+  grid-template-columns: minmax(0, 22rem) minmax(0, 44rem) 13rem;
+  justify-content: space-between;
+  align-items: center;
+  gap: 1.25rem 3rem;
+  padding: 1rem 2rem 1.75rem;
+}
+
+.legs { margin: 0.5rem 0 0; padding: 0; list-style: none; font-size: 0.85rem }
+.legs li { display: flex; justify-content: space-between; margin: 0; padding: 0.3rem 0; border-top: 1px solid #17283a }
+.legs .clean :last-child { color: var(--faint-ink) }
+
+.versions { display: grid; gap: 1.25rem }
+.version { display: grid; gap: 0.25rem }
+.version button { justify-self: start; border-radius: 2rem }
+
+@media (width < 60rem) {
+  .finale { grid-template-columns: minmax(0, 1fr); padding: 0.75rem 1rem 1rem }
+  .legs li { padding: 0.1rem 0; font-size: 0.78rem }
+  .versions { gap: 0.6rem }
+}

@@ -1,0 +1,71 @@
+// The end of the journey, where the original is played beside the version that crossed.
+import icons { Icon }
+import ./game
+import ./prefs
+import ./recital { Part }
+import ./rules/song { Song }
+import ./scale
+import ./score { Bead }
+import ./story
+import ./words
+
+live versions = game.journey.versions()
+live original = game.journey.original
+live crossed = game.journey.dive.heard()
+
+fn toggle(part: Part) {
+  if recital.is_playing(part) { recital.stop() } else { recital.play([part], @original, @crossed) }
+}
+
+pub view Finale() {
+  <section class="finale">
+    <div class="telling">
+      <p class="eyebrow">"{story.whales[0].home} to {game.listener.home}"</p>
+      <h2 role="status">{words.verdict(@crossed.notes.size)}</h2>
+      <ol class="legs" aria-label="Notes lost on each crossing">
+        for i, chapter in story.chapters key i {
+          lost = @versions[i].notes.size - @versions[i + 1].notes.size
+          <li class.clean={lost == 0}>
+            <span>"{chapter.title} "</span>
+            <span>
+              if lost == 0 { "none lost" } else { "{lost} lost" }
+            </span>
+          </li>
+        }
+      </ol>
+    </div>
+    <div class="versions">
+      <Version part={:original} version={@original} title="As {story.whales[0].name} sang it"/>
+      <Version part={:crossed} version={@crossed} title="As {game.listener.name} heard it"/>
+    </div>
+    <div class="actions">
+      <button class="primary" autofocus on.click={toggle(:together)}>
+        if recital.is_playing(:together) { "Stop" } else { "Hear both together" }
+      </button>
+      <button class="quiet" on.click={game.start_over()}>"Sing again"</button>
+      <small>"Your best is {prefs.best} of {song.full_length}."</small>
+    </div>
+  </section>
+}
+
+view Version(part: Part, version: Song, title: Str) {
+  live is_playing = recital.is_playing(part)
+
+  <div class="version {part.name}">
+    <button class="quiet" aria-pressed={@is_playing} on.click={toggle(part)}>
+      <Icon name={if @is_playing { icons.square } else { icons.play }}/>
+      {title}
+    </button>
+    <ol class="score" aria-label={title}>
+      for note in @original.notes key note.place {
+        is_kept = version.notes.has(note)
+        <Bead
+          note={note}
+          look={if is_kept { :lit } else { :gone }}
+          label={if is_kept { scale.tone(note.pitch).label } else { "lost" }}
+          is_sounding={recital.is_sounding(part, note)}
+        />
+      }
+    </ol>
+  </div>
+}

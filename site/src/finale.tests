@@ -1,0 +1,82 @@
+import test_tabs { BrowserTab, css, role, wait }
+import ./playing { SilentSpeaker, cross_the_ocean, heading, labels, open_game, tally }
+import ./sound/speaker { Speaker, Voice }
+
+const whole_song = [0, 1, 2, 3, 4, 5, 6, 7, 8, 9, 10, 11]
+const survivors = [4, 5, 6, 7]
+
+// The places of the notes that this voice plays during `steps`.
+fn played_during(voice: Voice, steps: fn()) -> List<Int> {
+  before = Speaker.sing.calls.size
+  steps()
+  Speaker.sing.calls[before..]
+    .filter(call => call.args.voice == voice)
+    .map(call => Int(call.args.note.place))
+}
+
+// Getting to the end is slow, so one journey serves for all of these checks.
+test "the finale shows and plays the original beside what crossed"
+    with test_tabs, Speaker = SilentSpeaker {} {
+  set_time_limit(5m)
+  tab = open_game()
+  cross_the_ocean(tab)
+  tab.set_frame_rate(1)
+  check_figures(tab)
+  check_opening_recital(tab)
+  check_play_buttons(tab)
+  check_starting_over(tab)
+}
+
+fn check_figures(tab: BrowserTab) {
+  expect heading(tab) == "4 of 12 notes crossed the ocean"
+  expect tab.texts(css(".legs li")) == [
+    "The Sound Channel 3 lost",
+    "The Ridge 2 lost",
+    "The Shipping Lane 2 lost",
+    "The Gale none lost",
+    "Under the Ice 1 lost",
+  ]
+  expect labels(tab, ".original").join(", ")
+    == "low C, E, G, high A, high C, high A, G, E, G, low D, low C, low A"
+  expect labels(tab, ".crossed").join(", ")
+    == "lost, lost, lost, lost, high C, high A, G, E, lost, lost, lost, lost"
+  expect tab.count(css(".crossed .lit")) == 4
+
+  tab.resize(1280, 800)
+  expect tab.texts(css(".route .count")) == ["12", "9", "7", "5", "5", "4"]
+  expect tab.is_visible("Your best is 4 of 12.")
+  tab.resize(360, 640)
+  expect not tab.overflows_horizontally(css("html"))
+}
+
+// The original's first note began as the finale opened. Each version takes 5.7 s.
+fn check_opening_recital(tab: BrowserTab) {
+  expect tab.name_of(css(".original .sounding")) == "Note 1: low C"
+  expect played_during(:singer, () => wait(6s)) == whole_song[1..]
+
+  // The missing notes are rests, so the first survivor comes 1.9 s in, after a gap of 0.9 s.
+  expect played_during(:last_whale, () => wait(2200ms)).is_empty()
+  expect played_during(:last_whale, () => wait(6s)) == survivors
+  expect tab.count(css(".sounding")) == 0
+}
+
+fn check_play_buttons(tab: BrowserTab) {
+  expect played_during(:singer, () => press_and_wait(tab, "As Isa heard it", 7s)).is_empty()
+  expect played_during(:last_whale, () => press_and_wait(tab, "As Marea sang it", 7s)).is_empty()
+  expect played_during(:singer, () => press_and_wait(tab, "Hear both together", 7s)) == whole_song
+  expect played_during(:last_whale, () => press_and_wait(tab, "Hear both together", 2400ms))
+    == [4, 5]
+  expect played_during(:singer, () => press_and_wait(tab, "Stop", 7s)).is_empty()
+}
+
+fn check_starting_over(tab: BrowserTab) {
+  tab.click("Hear both together")
+  expect played_during(:singer, () => press_and_wait(tab, "Sing again", 3s)).is_empty()
+  expect heading(tab) == "The Sound Channel"
+  expect tally(tab) == "12 to sing, 0 on the way, 0 heard, 0 lost"
+}
+
+fn press_and_wait(tab: BrowserTab, button: Str, time: Duration) {
+  tab.click(role(:button, button))
+  wait(time)
+}
