@@ -81,6 +81,7 @@ body { margin: 0; background: var(--abyss) }
 .actions .primary { min-height: 3.25rem }
 .game button.quiet { border: 1px solid #34506a; background: transparent; color: var(--ink) }
 .game button.quiet:hover { background: #12263a }
+.game button.quiet[aria-pressed="true"] { border-color: var(--primary); background: #0b2c3a }
 
 .actions .sing {
   min-height: 5rem;

@@ -1,3 +1,4 @@
+import widgets/toasts
 import ./controls
 import ./dock { Dock }
 import ./finale { Finale }
@@ -6,6 +7,7 @@ import ./gauges { Gauges }
 import ./ocean { Ocean }
 import ./sound/speaker { Speaker, WebAudio }
 import ./top_bar { TopBar }
+import ./welcome { Title, Welcome }
 
 with Speaker = WebAudio {}
 
@@ -20,8 +22,14 @@ view Page() {
     <div class="stage">
       <Ocean/>
       <TopBar/>
+      if game.phase == :welcome { <Title/> }
       if game.phase is :ready | :diving | :review { <Gauges/> }
     </div>
-    if game.phase == :finale { <Finale/> } else { <Dock/> }
+    match game.phase {
+      :welcome => <Welcome/>
+      :finale => <Finale/>
+      else => <Dock/>
+    }
+    <toasts.ToastList/>
   </main>
 }

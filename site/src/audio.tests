@@ -1,5 +1,5 @@
 import test_tabs { wait }
-import ./playing { SilentSpeaker, lose_three_notes, open_game, sing_for, start_diving }
+import ./playing { SilentSpeaker, lose_three_notes, open_game, open_page, sing_for, start_diving }
 import ./sound/speaker { Voice }
 
 // The places of the notes that have been played in this voice, in the order of playing.
@@ -23,13 +23,19 @@ test "a note from the surface ends in a thud" with test_tabs, Speaker = SilentSp
   expect Speaker.thud.calls.size == 1 and played(:listener).is_empty()
 }
 
-test "the sound stays off after a reload, and is off in a hidden tab"
-    with test_tabs, Speaker = SilentSpeaker {} {
+// A reload hides the page as it goes, and Chromium won't reach a fake then. So this has real audio.
+test "the sound stays off after a reload" with test_tabs {
   tab = open_game()
   tab.click("Sound")
   tab.reload()
-  tab.click("Dive")
-  expect is_silenced() and tab.attribute("Sound", "aria-pressed") == "false"
+  expect tab.attribute("Sound", "aria-pressed") == "false"
+}
+
+test "a saved choice, the button and a hidden tab each turn the sound off"
+    with test_tabs, Speaker = SilentSpeaker {} {
+  open_page("/").click("Sound")
+  tab = open_game()
+  expect is_silenced()
   tab.click("Sound")
   expect not is_silenced()
   tab.hide()

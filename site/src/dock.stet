@@ -21,7 +21,7 @@ view Telling() {
     "Crossing {game.leg + 1} of {story.chapters.size} · {game.singer.name} to {game.listener.name}"
   </p>
   match game.phase {
-    :ready | :diving => {
+    :welcome | :ready | :diving => {
       <h2>{story.chapters[game.leg].title}</h2>
       <p>{story.chapters[game.leg].advice}</p>
     }
@@ -56,7 +56,7 @@ view Actions() {
       <button class="quiet" on.click={game.start_dive()}>"Dive again"</button>
     }
     :review => <button class="primary" autofocus on.click={game.start_dive()}>"Dive again"</button>
-    :handover | :finale => {}
+    :welcome | :handover | :finale => {}
   }
 }
 

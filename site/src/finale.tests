@@ -72,6 +72,8 @@ fn check_play_buttons(tab: BrowserTab) {
 fn check_starting_over(tab: BrowserTab) {
   tab.click("Hear both together")
   expect played_during(:singer, () => press_and_wait(tab, "Sing again", 3s)).is_empty()
+  expect tab.is_visible("Your best is 4 of 12")
+  tab.click("Begin")
   expect heading(tab) == "The Sound Channel"
   expect tally(tab) == "12 to sing, 0 on the way, 0 heard, 0 lost"
 }

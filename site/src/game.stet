@@ -1,10 +1,12 @@
 // The state of the game, and the moves that change it.
 import ./audio
+import ./composer
 import ./prefs
 import ./recital
 import ./rules/atlantic
 import ./rules/cues
 import ./rules/journey { Journey }
+import ./rules/rehearsal
 import ./rules/song { Song }
 import ./story
 
@@ -14,16 +16,17 @@ const longest_frame_ms = 250
 const glide_length_ms = 2800
 
 // During a handover, the listener swims up for a breath and becomes the singer.
-pub type Phase = ready | diving | review | handover | finale
+pub type Phase = welcome | ready | diving | review | handover | finale
 
 // Anything that can hold the button down. The whale sings until the last of them lets go.
 pub type Holder = key(Text) | pointer(Int)
 
-pub var phase = Phase.ready
+pub var phase = Phase.welcome
 
 // How long the camera has been moving.
 var glide_ms = 0
-pub var journey = Journey(atlantic.route, Song([1, 3, 4, 5, 6, 5, 4, 3, 4, 2, 1, 0]))
+pub var journey = Journey(atlantic.route, composer.chosen)
+pub var demo = rehearsal.start(composer.chosen)
 var holders = Set<Holder>()
 
 pub live leg = @journey.passed.size
@@ -33,6 +36,13 @@ pub live fates = @journey.dive.fates()
 pub live can_sing = @phase == :diving and @journey.dive.next_note() is not none
 pub live glide = F64(@glide_ms) / F64(glide_length_ms)
 pub live is_singing = @can_sing and not @holders.is_empty()
+
+pub fn begin(song: Song) {
+  recital.stop()
+  audio.wake()
+  @journey = Journey(atlantic.route, song)
+  @phase = :ready
+}
 
 pub fn start_dive() {
   audio.wake()
@@ -58,8 +68,7 @@ fn arrive() {
 
 pub fn start_over() {
   recital.stop()
-  @journey = Journey(atlantic.route, @journey.original)
-  @phase = :ready
+  @phase = :welcome
 }
 
 pub fn hold(holder: Holder) {
@@ -96,6 +105,7 @@ task keep_time {
 
 fn tick(ms: u16) {
   match @phase {
+    :welcome => rehearsal.carry_on(edit @demo, composer.chosen, ms)
     :ready => {}
     :finale => @glide_ms = min(@glide_ms + ms, glide_length_ms)
     :handover => {

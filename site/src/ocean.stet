@@ -12,22 +12,23 @@ import ./rules/curve
 live camera = {
   (leg, moved) = (F64(game.leg), curve.ease(game.glide))
   match game.phase {
+    :welcome => Camera { from: 0.0 }
     :ready | :diving | :review => Camera { from: leg }
     :handover => Camera { from: leg - 1.0 + moved }
     :finale => Camera { from: leg * (1.0 - moved), span: 1.0 + leg * moved }
   }
 }
 
+live description = match game.phase {
+  :welcome => "A whale sings, and the sea bends each note to another far away"
+  :finale => "The path of each note across the whole ocean"
+  else => "The sea from {game.singer.home} to {game.listener.home}"
+}
+
 pub view Ocean() {
   <canvas
     role="img"
-    aria-label={
-      if game.phase == :finale {
-        "The path of each note across the whole ocean"
-      } else {
-        "The sea from {game.singer.home} to {game.listener.home}"
-      }
-    }
+    aria-label={@description}
     class.playing={game.phase == :diving}
     on.pointerdown={controls.press_pointer(event)}
     on.pointermove={}
@@ -47,6 +48,7 @@ fn animate(canvas: HTMLCanvasElement) {
 
 fn paint(frame: Frame) {
   match game.phase {
+    :welcome => scene.paint_demo(frame, game.journey.route, game.demo)
     :ready | :diving | :review => scene.paint(frame, game.journey)
     :handover => scene.paint_handover(frame, game.journey, game.glide)
     :finale => panorama.paint(frame, game.journey, recital.playing?.1)

@@ -15,11 +15,17 @@ pub SilentSpeaker is Speaker {
 }
 
 // Every frame is painted in software, so these tests use a small window and few frames.
-pub fn open_game(address: Str = "/") -> BrowserTab {
+pub fn open_page(address: Str) -> BrowserTab {
   tab = open_blank_tab()
   tab.resize(500, 640)
   tab.visit(address)
   tab.set_frame_rate(5)
+  tab
+}
+
+pub fn open_game() -> BrowserTab {
+  tab = open_page("/")
+  tab.click("Begin")
   tab
 }
 

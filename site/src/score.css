@@ -21,7 +21,10 @@
 .lit::before { background-color: var(--tone); box-shadow: 0 0 0.8rem -0.1rem var(--tone) }
 .gone::before { border: 1px dashed #52657a }
 
-.sounding { border-radius: 0.6rem; background: #ffffff14 }
+.bead:has(input) { background: linear-gradient(#ffffff1c 0 0) center / 1px 100% no-repeat }
+.bead:has(input:hover)::before, .bead:has(:focus-visible)::before { outline: 2px solid white; outline-offset: 2px }
+
+.bead.sounding { border-radius: 0.6rem; background: #ffffff14 }
 .sounding.lit::before { border-color: white; box-shadow: 0 0 1.4rem 0.2rem var(--tone) }
 
 .lost::before {

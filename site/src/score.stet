@@ -8,7 +8,7 @@ import ./words
 // A bead is `gone` if its note was lost before it reached this whale.
 pub type Look = hollow | next | flying | lit | lost | gone
 
-pub view Bead(note: Note, look: Look, label: Str, is_sounding: Bool = false) {
+pub view Bead(note: Note, look: Look, label: Str, is_sounding: Bool = false, children: view()) {
   <li
     class="bead {look.name}"
     class.sounding={is_sounding}
@@ -16,7 +16,9 @@ pub view Bead(note: Note, look: Look, label: Str, is_sounding: Bool = false) {
     style.flex-grow={note.length_ms() / beat_ms}
     style.--pitch={note.pitch}
     style.--tone="rgb({scale.tone(note.pitch).color})"
-  ></li>
+  >
+    children()
+  </li>
 }
 
 // The original song, with what has become of each note in this dive.

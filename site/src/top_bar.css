@@ -3,6 +3,7 @@
   inset: 0 0 auto;
   display: flex;
   align-items: center;
+  justify-content: end;
   gap: 0.25rem;
   padding: 0.6rem 1.25rem 0 2rem;
 }

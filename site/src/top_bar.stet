@@ -6,8 +6,10 @@ import ./story
 
 pub view TopBar() {
   <header class="top">
-    <h1>"Song Across the Deep"</h1>
-    <Route/>
+    if game.phase != :welcome {
+      <h1>"Song Across the Deep"</h1>
+      <Route/>
+    }
     <button
       class="ghost icon"
       aria-label="Sound"

@@ -38,7 +38,7 @@ pub fn Frame.y(self, depth: F64) -> F64 {
 
 // How large to draw a whale or a ship, which aren't to scale.
 pub fn Frame.zoom(self) -> F64 {
-  min(@width / 1150.0, @height / 520.0).clamp(0.5, 1.5) / @camera.span.sqrt()
+  min(@width / 1150.0, @height / 520.0).clamp(0.45, 1.5) / @camera.span.sqrt()
 }
 
 pub fn Frame.fill_circle(self, x: F64, y: F64, radius: F64) {

@@ -19,6 +19,15 @@ pub fn paint(frame: Frame, journey: Journey) {
   paint_dive(frame.in_sea(journey.passed.size), journey.dive)
 }
 
+// The whale fades in and out at the surface, since it jumps back to dive again.
+pub fn paint_demo(frame: Frame, route: [Crossing], dive: Dive) {
+  paint_scenery(frame, route)
+  frame.pen.global_alpha =
+    curve.ease(F64(min(dive.now, dive.crossing.dive_ms() - dive.now)) / 700.0)
+  paint_dive(frame, dive)
+  frame.pen.global_alpha = 1
+}
+
 pub fn paint_scenery(frame: Frame, route: [Crossing]) {
   sky.paint(frame)
   water.paint(frame)

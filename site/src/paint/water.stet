@@ -124,7 +124,7 @@ pub fn paint_seabed(frame: Frame, seabed: Profile) {
 
 // On a narrow screen the labels would lie under the singer, so they're left out.
 pub fn paint_depth_scale(frame: Frame) {
-  if frame.sea_width() < 700.0 { return }
+  if frame.sea_width() < 900.0 { return }
   for depth in 500..=2000 by 500 {
     y = frame.y(F64(depth))
     frame.label("{depth.with_commas()} m", 14.0, y + 4.0, tint("170 205 230", 0.6), align: :left)

@@ -16,6 +16,7 @@ const crack_warning_ms = 4000.0
 
 pub fn paint(frame: Frame, crossing: Crossing, ms: Int) {
   if crossing.noises.any(source => source.racket == :ice) { paint_floes(frame) }
+  frame.pen.save()
   for source in crossing.noises {
     since_peak = F64(ms - source.loudest_at)
     x = F64(sea.listener_x) + since_peak * drift_per_ms
@@ -35,7 +36,7 @@ pub fn paint(frame: Frame, crossing: Crossing, ms: Int) {
     }
   }
 
-  frame.pen.global_alpha = 1
+  frame.pen.restore()
 }
 
 // Static swarms around the listener, and thickens as the noise rises.

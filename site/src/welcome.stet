@@ -1,0 +1,43 @@
+// The first screen, where a whale sings by itself while the player chooses a song.
+import ./composer { Composer, Presets }
+import ./game
+import ./prefs
+import ./recital
+import ./rules/song
+
+pub view Title() {
+  <div class="title">
+    <h1>"Song Across the Deep"</h1>
+    <p>
+      "At the right depth, the sea bends a song and carries it to a whale far away. Pass one from the Caribbean to the Arctic, and hear what’s left of it."
+    </p>
+  </div>
+}
+
+pub view Welcome() {
+  live is_listening = recital.is_playing(:original)
+
+  <section class="dock">
+    <div class="telling">
+      <p class="eyebrow">
+        if prefs.best > 0 {
+          "Your best is {prefs.best} of {song.full_length}"
+        } else {
+          "Six whales · five crossings"
+        }
+      </p>
+      <h2>"Choose a song"</h2>
+      <Presets/>
+    </div>
+    <div class="song"><Composer/></div>
+    <div class="actions">
+      <button class="primary" autofocus on.click={game.begin(composer.chosen)}>"Begin"</button>
+      <button
+        class="quiet"
+        on.click={if @is_listening { recital.stop() } else { composer.listen() }}
+      >
+        if @is_listening { "Stop" } else { "Listen" }
+      </button>
+    </div>
+  </section>
+}
