@@ -1,3 +1,4 @@
+import widgets/dialog
 import widgets/toasts
 import ./controls
 import ./dock { Dock }
@@ -30,6 +31,7 @@ view Page() {
       :finale => <Finale/>
       else => <Dock/>
     }
+    <dialog.ConfirmDialog/>
     <toasts.ToastList/>
   </main>
 }

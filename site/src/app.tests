@@ -80,3 +80,22 @@ test "a ship drowns notes that would have been heard, and the gauges show it" {
   wait(4s)
   expect labels(tab)[..3] == ["drowned by a ship", "drowned by a ship", "still to sing"]
 }
+
+test "starting over asks first, once there's a crossing to lose" {
+  tab = start_diving()
+  tab.click("Start over")
+  tab.click("Begin")
+  dive_and_sing(tab, after: 3400ms, singing: 6s)
+  become(tab, "Cahow")
+  tab.click("Dive")
+  tab.click("Start over")
+  tab.click("Keep going")
+  expect heading(tab) == "The Ridge" and tab.is_visible("Resume")
+
+  tab.click("Start over")
+  tab.click("Yes, start over")
+  tab.click("Begin")
+  expect heading(tab) == "The Sound Channel"
+  tab.click("Dive")
+  expect tab.is_visible("Hold to sing")
+}

@@ -8,7 +8,7 @@ import ./sound/speaker { Speaker }
 var is_awake = false
 var is_hidden = false
 
-live racket = if game.phase == :diving { game.journey.dive.racket_now() } else { none }
+live racket = if game.is_swimming { game.journey.dive.racket_now() } else { none }
 live excess = if @racket is none { 0 } else { game.journey.dive.noise_now() - noise.calm }
 
 // Call this from a click or a key press.

@@ -2,12 +2,16 @@
 import ./game
 
 pub fn press_key(event: KeyEvent) {
+  if event.key == "Escape" and not event.repeat and game.phase == :diving {
+    if game.is_paused { game.resume() } else { game.pause() }
+  }
+
   if event.key != " " and event.key != "Enter" { return }
 
   // A key that's still down when a dive ends mustn't press the button that gets the focus.
   if event.repeat {
     event.prevent_default()
-  } else if event.key == " " and game.phase == :diving {
+  } else if event.key == " " and game.is_swimming {
     event.prevent_default()
     game.hold(:key(event.key))
   }

@@ -78,3 +78,33 @@ test "a key that's still held when the dive ends doesn't press the next button" 
   wait(200ms)
   expect heading(tab) == "Cahow heard all 12 notes"
 }
+
+test "Escape, the Pause button or leaving the tab stops the dive and lets go of the key" {
+  tab = start_diving()
+  wait(2s)
+  tab.key_down("enter")
+  match each(0..3) {
+    0 => tab.press("escape")
+    1 => tab.click("Pause")
+    else => {
+      tab.hide()
+      tab.show()
+    }
+  }
+
+  depth = tab.texts(css(".gauges dd"))[0]
+  tab.click(css("canvas"))
+  wait(1s)
+  expect tab.texts(css(".gauges dd"))[0] == depth
+  tab.click("Resume")
+  wait(1s)
+  expect tab.texts(css(".gauges dd"))[0] != depth and left_to_sing(tab) == "11"
+}
+
+test "a paused dive can be restarted" {
+  tab = start_diving()
+  tab.press("space")
+  tab.click("Pause")
+  tab.click("Restart the dive")
+  expect left_to_sing(tab) == "12" and tab.is_focused("Hold to sing")
+}

@@ -41,6 +41,10 @@ view Telling() {
 view Actions() {
   match game.phase {
     :ready => <button class="primary" autofocus on.click={game.start_dive()}>"Dive"</button>
+    :diving if game.is_paused => {
+      <button class="primary" autofocus on.click={game.resume()}>"Resume"</button>
+      <button class="quiet" on.click={game.start_dive()}>"Restart the dive"</button>
+    }
     :diving => {
       <SingButton/>
       <small>"or hold " <kbd>"Space"</kbd></small>

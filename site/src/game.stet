@@ -27,13 +27,15 @@ pub var phase = Phase.welcome
 var glide_ms = 0
 pub var journey = Journey(atlantic.route, composer.chosen)
 pub var demo = rehearsal.start(composer.chosen)
+pub var is_paused = false
 var holders = Set<Holder>()
 
 pub live leg = @journey.passed.size
 pub live singer = story.whales[@leg]
 pub live listener = story.whales[@leg + 1]
 pub live fates = @journey.dive.fates()
-pub live can_sing = @phase == :diving and @journey.dive.next_note() is not none
+pub live is_swimming = @phase == :diving and not @is_paused
+pub live can_sing = @is_swimming and @journey.dive.next_note() is not none
 pub live glide = F64(@glide_ms) / F64(glide_length_ms)
 pub live is_singing = @can_sing and not @holders.is_empty()
 
@@ -45,10 +47,20 @@ pub fn begin(song: Song) {
 }
 
 pub fn start_dive() {
-  audio.wake()
   @journey.dive_again()
-  @holders = Set<Holder>()
+  resume()
   @phase = :diving
+}
+
+pub fn pause() {
+  @is_paused = @phase == :diving
+  @holders = Set<Holder>()
+}
+
+pub fn resume() {
+  audio.wake()
+  @is_paused = false
+  @holders = Set<Holder>()
 }
 
 pub fn pass_on() {
@@ -72,24 +84,24 @@ pub fn start_over() {
 }
 
 pub fn hold(holder: Holder) {
-  if @phase != :diving { return }
+  if not @is_swimming { return }
   @holders.add(holder)
   sing_one_note()
 }
 
 // A press can be over before the next frame, so its note starts at once.
 pub fn sing_one_note() {
-  if @phase == :diving { advance(0, true) }
+  if @is_swimming { advance(0, true) }
 }
 
 // Returns whether it was holding the button.
 pub fn let_go(holder: Holder) -> Bool { @holders.swap_remove(holder) }
 
-// A key that's let go in another window is never reported.
-task let_go_on_leaving {
+// This also lets go of the button, since a key that's released in another window is never reported.
+task pause_on_leaving {
   loop {
-    await Window.wait_for(["blur"])
-    @holders = Set<Holder>()
+    await Window.wait_for(["blur", "visibilitychange"])
+    pause()
   }
 }
 
@@ -112,7 +124,7 @@ fn tick(ms: u16) {
       @glide_ms += ms
       if @glide_ms >= glide_length_ms { @phase = :ready }
     }
-    :diving => advance(ms, @is_singing)
+    :diving => if @is_swimming { advance(ms, @is_singing) }
     // The whale goes on to the surface, if it finished its song early.
     :review => if @journey.dive.now < @journey.dive.crossing.dive_ms() + 5000 { advance(ms, false) }
   }
@@ -126,7 +138,7 @@ fn advance(ms: u16, is_holding: Bool) {
 
 // The short wait keeps a late tap on Sing from landing on the button that takes its place.
 task finish_dive {
-  run while @phase == :diving and @journey.dive.is_over()
+  run while @is_swimming and @journey.dive.is_over()
 
   await sleep(700ms)
   @phase = :review

@@ -29,10 +29,10 @@ pub view Ocean() {
   <canvas
     role="img"
     aria-label={@description}
-    class.playing={game.phase == :diving}
+    class.playing={game.is_swimming}
     on.pointerdown={controls.press_pointer(event)}
     on.pointermove={}
-    on.contextmenu={if game.phase == :diving { event.prevent_default() }}
+    on.contextmenu={if game.is_swimming { event.prevent_default() }}
     on.mount={await animate(element)}
   ></canvas>
 }

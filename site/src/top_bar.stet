@@ -1,5 +1,6 @@
 // The bar over the sky.
 import icons { Icon }
+import widgets/dialog
 import ./game
 import ./prefs
 import ./story
@@ -9,6 +10,25 @@ pub view TopBar() {
     if game.phase != :welcome {
       <h1>"Song Across the Deep"</h1>
       <Route/>
+    }
+    if game.phase is not :welcome | :finale {
+      <button
+        class="ghost icon"
+        aria-label="Pause"
+        title="Pause (Esc)"
+        disabled={not game.is_swimming}
+        on.click={game.pause()}
+      >
+        <Icon name={icons.pause}/>
+      </button>
+      <button
+        class="ghost icon"
+        aria-label="Start over"
+        title="Start over"
+        on.click={ask_to_start_over()}
+      >
+        <Icon name={icons.rotate_ccw}/>
+      </button>
     }
     <button
       class="ghost icon"
@@ -20,6 +40,23 @@ pub view TopBar() {
       <Icon name={if prefs.is_muted { icons.volume_x } else { icons.volume_2 }}/>
     </button>
   </header>
+}
+
+// It only asks if there's a crossing to lose.
+action ask_to_start_over() {
+  skip if running
+
+  game.pause()
+  if game.leg == 0
+      or await dialog.confirm(
+        "Start over?",
+        detail: "The song has come as far as {game.singer.home}, and will go back to the first whale.",
+        accept: "Yes, start over",
+        decline: "Keep going",
+        is_destructive: true,
+      ) {
+    game.start_over()
+  }
 }
 
 // The six whales, and how many notes each has had so far.
