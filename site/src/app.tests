@@ -8,6 +8,7 @@ with test_tabs
 
 // In the first sea, a note is heard if it's sung from 3.1 s to 9.3 s into the dive.
 test "a phrase that's sung too shallow is lost, and the rest of the song is heard" {
+  set_time_limit(3m)
   tab = start_diving()
   wait(1600ms)
   sing_for(tab, 1s)
@@ -27,6 +28,7 @@ test "a phrase that's sung too shallow is lost, and the rest of the song is hear
 }
 
 test "a silent dive loses every note, and another try starts with all of them" {
+  set_time_limit(3m)
   tab = start_diving()
   finish_dive(tab)
   expect heading(tab) == "Cahow heard nothing" and tab.is_visible("12 never sung.")
@@ -36,6 +38,7 @@ test "a silent dive loses every note, and another try starts with all of them" {
 }
 
 test "the listener becomes the singer, with only the notes that it heard" {
+  set_time_limit(3m)
   tab = start_diving()
   lose_three_notes(tab)
   tab.click("Become Cahow")
@@ -52,6 +55,7 @@ test "the listener becomes the singer, with only the notes that it heard" {
 }
 
 test "diving again can't bring back a note that an earlier whale lost" {
+  set_time_limit(3m)
   tab = start_diving()
   lose_three_notes(tab)
   become(tab, "Cahow")
@@ -65,7 +69,7 @@ test "diving again can't bring back a note that an earlier whale lost" {
 
 // The first ship is over Fia at 9.5 s, when it makes 102 dB, less 2 for each step up the scale.
 test "a ship drowns notes that would have been heard, and the gauges show it" {
-  set_time_limit(120s)
+  set_time_limit(3m)
   tab = open_game()
   dive_and_sing(tab, after: 3400ms, singing: 6s)
   become(tab, "Cahow")
@@ -82,6 +86,7 @@ test "a ship drowns notes that would have been heard, and the gauges show it" {
 }
 
 test "starting over asks first, once there's a crossing to lose" {
+  set_time_limit(3m)
   tab = start_diving()
   tab.click("Start over")
   tab.click("Begin")

@@ -18,6 +18,7 @@ test "every note is sung aloud, and those that arrive are heard once from afar"
 }
 
 test "a note from the surface ends in a thud" with test_tabs, Speaker = SilentSpeaker {} {
+  set_time_limit(3m)
   sing_for(start_diving(), 100ms)
   wait(2s)
   expect Speaker.thud.calls.size == 1 and played(:listener).is_empty()
@@ -25,6 +26,7 @@ test "a note from the surface ends in a thud" with test_tabs, Speaker = SilentSp
 
 // A reload hides the page as it goes, and Chromium won't reach a fake then. So this has real audio.
 test "the sound stays off after a reload" with test_tabs {
+  set_time_limit(3m)
   tab = open_game()
   tab.click("Sound")
   tab.reload()

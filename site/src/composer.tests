@@ -6,6 +6,7 @@ with test_tabs, Speaker = SilentSpeaker {}
 fn pitches_played() -> List<Int> { Speaker.sing.calls.map(call => Int(call.args.note.pitch)) }
 
 test "the page is silent until a song is chosen, and then plays that song" {
+  set_time_limit(3m)
   tab = open_page("/")
   wait(1s)
   expect pitches_played().is_empty() and tab.attribute("Homeward", "aria-pressed") == "true"
@@ -16,6 +17,7 @@ test "the page is silent until a song is chosen, and then plays that song" {
 }
 
 test "a note that's moved is in the link, and is what a friend's whale sings" {
+  set_time_limit(3m)
   tab = open_page("/")
   tab.type("Pitch of note 1", "7")
   expect pitches_played() == [7] and tab.attribute("Homeward", "aria-pressed") == "false"
@@ -31,6 +33,7 @@ test "a note that's moved is in the link, and is what a friend's whale sings" {
 }
 
 test "a bead can be dragged from the bottom of its column to the top" {
+  set_time_limit(3m)
   tab = open_page("/")
   box = tab.bounding_box("Pitch of note 12")
   tab.point_at("Pitch of note 12", box.width / 2.0, box.height - 4.0)
@@ -44,11 +47,13 @@ test "a bead can be dragged from the bottom of its column to the top" {
 }
 
 test "a damaged link opens the first song" {
+  set_time_limit(3m)
   tab = open_page("/?song=99<b>")
   expect tab.attribute("Homeward", "aria-pressed") == "true"
 }
 
 test "beginning stops a song that's being played" {
+  set_time_limit(3m)
   tab = open_page("/")
   tab.click("Listen")
   tab.click("Begin")

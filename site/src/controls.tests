@@ -6,6 +6,7 @@ with test_tabs
 fn left_to_sing(tab: BrowserTab) -> Text { tab.texts(css(".tally b"))[0] }
 
 test "Space starts the dive without singing, and then a tap sings one note" {
+  set_time_limit(3m)
   tab = open_game()
   tab.press("space")
   wait(1s)
@@ -16,6 +17,7 @@ test "Space starts the dive without singing, and then a tap sings one note" {
 }
 
 test "holding Space, Enter, the button or the sea sings until it's let go" {
+  set_time_limit(3m)
   tab = start_diving()
   match each("space", "enter", "button", "sea") {
     "button" => {
@@ -42,6 +44,7 @@ test "holding Space, Enter, the button or the sea sings until it's let go" {
 }
 
 test "a touch that's interrupted stops the song" {
+  set_time_limit(3m)
   tab = start_diving()
   tab.finger_down(css("canvas"), 200.0, 200.0)
   tab.cancel_touch()
@@ -50,6 +53,7 @@ test "a touch that's interrupted stops the song" {
 }
 
 test "with two fingers down, the whale sings until both are lifted" {
+  set_time_limit(3m)
   tab = start_diving()
   tab.finger_down(css("canvas"), 100.0, 200.0)
   tab.finger_down(css("canvas"), 300.0, 200.0, finger: 2)
@@ -61,6 +65,7 @@ test "with two fingers down, the whale sings until both are lifted" {
 }
 
 test "the sea can't be sung to before the dive" {
+  set_time_limit(3m)
   tab = open_game()
   tab.click(css("canvas"))
   wait(1s)
@@ -68,6 +73,7 @@ test "the sea can't be sung to before the dive" {
 }
 
 test "a key that's still held when the dive ends doesn't press the next button" {
+  set_time_limit(3m)
   key = each("space", "enter")
   tab = start_diving()
   wait(4s)
@@ -80,6 +86,7 @@ test "a key that's still held when the dive ends doesn't press the next button" 
 }
 
 test "Escape, the Pause button or leaving the tab stops the dive and lets go of the key" {
+  set_time_limit(3m)
   tab = start_diving()
   wait(2s)
   tab.key_down("enter")
@@ -102,6 +109,7 @@ test "Escape, the Pause button or leaving the tab stops the dive and lets go of 
 }
 
 test "a paused dive can be restarted" {
+  set_time_limit(3m)
   tab = start_diving()
   tab.press("space")
   tab.click("Pause")

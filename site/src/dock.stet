@@ -1,6 +1,7 @@
 // The strip under the sea, which has the words, the song and the buttons.
 import ./controls { SingButton }
 import ./game
+import ./prefs
 import ./score { DiveScore }
 import ./story
 import ./words
@@ -28,6 +29,11 @@ view Telling() {
     :review | :finale => {
       <h2>{words.outcome(game.listener.name, game.fates)}</h2>
       <p>{words.losses(game.fates)}</p>
+      if prefs.has_hints {
+        <p>"The gold stretches of your dive are where to sing."</p>
+      } else if game.fates.any(fate => fate != :heard) {
+        <p><button class="link" on.click={prefs.set_hints(true)}>"Show me when to sing"</button></p>
+      }
     }
     :handover => {
       <h2>"Now you are {game.singer.name}"</h2>

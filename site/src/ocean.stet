@@ -2,6 +2,7 @@
 import browser
 import ./controls
 import ./game
+import ./hints
 import ./paint/frame { Camera, Frame }
 import ./paint/panorama
 import ./paint/scene
@@ -49,7 +50,7 @@ fn animate(canvas: HTMLCanvasElement) {
 fn paint(frame: Frame) {
   match game.phase {
     :welcome => scene.paint_demo(frame, game.journey.route, game.demo)
-    :ready | :diving | :review => scene.paint(frame, game.journey)
+    :ready | :diving | :review => scene.paint(frame, game.journey, hints.windows)
     :handover => scene.paint_handover(frame, game.journey, game.glide)
     :finale => panorama.paint(frame, game.journey, recital.playing?.1)
   }

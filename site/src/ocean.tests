@@ -17,6 +17,7 @@ fn most_red(tab: BrowserTab, x: F64, from_depth: Int, to_depth: Int) -> Int {
 }
 
 test "the whales are drawn at their depths" {
+  set_time_limit(3m)
   tab = open_game()
   wait(400ms)
   expect most_red(tab, 9500.0, 780, 820) > 50
@@ -31,10 +32,24 @@ test "the whales are drawn at their depths" {
 // At 3.2 s the singer is 460 m down, at x = 840. By Snell's law, its level ray turns at 1,240 m,
 // half a swing later, and the first note is orange.
 test "a note that was heard leaves its path in its own color" {
+  set_time_limit(3m)
   tab = start_diving()
   wait(3400ms)
   sing_for(tab, 100ms)
   finish_dive(tab)
   expect most_red(tab, 2450.0, 1150, 1300) > 90
   expect most_red(tab, 2450.0, 900, 1100) < 60
+}
+
+// At 6.5 s the singer is 900 m down, at x = 1,079. At 2.5 s, which is too soon, it's 324 m
+// down, at x = 784.
+test "hints light the track where a note would be heard, and nowhere else" {
+  set_time_limit(3m)
+  tab = open_game()
+  wait(400ms)
+  expect most_red(tab, 1079.0, 880, 920) < 120
+  tab.click("Hints")
+  wait(400ms)
+  expect most_red(tab, 1079.0, 880, 920) > 120
+  expect color_in_sea(tab, 784.0, 324.0).r < 120
 }

@@ -17,7 +17,7 @@ pub data Chapter { title: Text, advice: Text }
 pub const chapters: List<Chapter> = [
   Chapter {
     title: "The Sound Channel",
-    advice: "Sound bends toward the glowing layer, and is carried along it. Sing when your faint rays reach the far whale.",
+    advice: "The dive takes care of itself. Sound bends along the glowing layer, so sing when your faint rays light the far whale’s hoop.",
   },
   Chapter {
     title: "The Ridge",

@@ -1,6 +1,7 @@
 // The bar over the sky.
 import icons { Icon }
 import widgets/dialog
+import widgets/tooltips
 import ./game
 import ./prefs
 import ./story
@@ -12,34 +13,32 @@ pub view TopBar() {
       <Route/>
     }
     if game.phase is not :welcome | :finale {
-      <button
-        class="ghost icon"
-        aria-label="Pause"
-        title="Pause (Esc)"
+      <Tool
+        label="Hints"
+        icon={if prefs.has_hints { icons.lightbulb } else { icons.lightbulb_off }}
+        aria-pressed={prefs.has_hints}
+        on.click={prefs.set_hints(not prefs.has_hints)}
+      />
+      <Tool
+        label="Pause"
+        icon={icons.pause}
         disabled={not game.is_swimming}
         on.click={game.pause()}
-      >
-        <Icon name={icons.pause}/>
-      </button>
-      <button
-        class="ghost icon"
-        aria-label="Start over"
-        title="Start over"
-        on.click={ask_to_start_over()}
-      >
-        <Icon name={icons.rotate_ccw}/>
-      </button>
+      />
+      <Tool label="Start over" icon={icons.rotate_ccw} on.click={ask_to_start_over()}/>
     }
-    <button
-      class="ghost icon"
-      aria-label="Sound"
-      title="Sound"
+    <Tool
+      label="Sound"
+      icon={if prefs.is_muted { icons.volume_x } else { icons.volume_2 }}
       aria-pressed={not prefs.is_muted}
       on.click={prefs.set_muted(not prefs.is_muted)}
-    >
-      <Icon name={if prefs.is_muted { icons.volume_x } else { icons.volume_2 }}/>
-    </button>
+    />
+    <tooltips.Tooltips/>
   </header>
+}
+
+view Tool(label: Str, icon: icons.Drawing, ...button) {
+  <button class="ghost icon" aria-label={label} data-tip={label} ...><Icon name={icon}/></button>
 }
 
 // It only asks if there's a crossing to lose.

@@ -31,6 +31,17 @@ pub fn paint_track(frame: Frame, dive: Dive) {
   }
 }
 
+pub fn paint_hints(frame: Frame, crossing: Crossing, windows: [(Int, Int)]) {
+  pen = frame.pen
+  pen.save()
+  pen.stroke_style = tint("255 214 102", 0.9)
+  pen.line_width = 1.5 + 2.0 * frame.zoom()
+  pen.line_cap = :round
+  pen.line_join = :round
+  for (from, to) in windows { stroke_track(frame, crossing, from, to) }
+  pen.restore()
+}
+
 fn stroke_track(frame: Frame, crossing: Crossing, from_ms: Int, to_ms: Int) {
   frame.pen.begin_path()
   for ms in from_ms..=to_ms by 100 {
@@ -41,7 +52,8 @@ fn stroke_track(frame: Frame, crossing: Crossing, from_ms: Int, to_ms: Int) {
   frame.pen.stroke()
 }
 
-// A ray has to pass through this hoop. It lights up while a note sung now would.
+// A ray has to pass through this hoop. It lights up while a note sung now would be heard in a calm
+// sea.
 pub fn paint_earshot(frame: Frame, crossing: Crossing, is_lit: Bool) {
   pen = frame.pen
   (x, y) = listener_at(frame, crossing)

@@ -1,7 +1,7 @@
 // Puts the whole picture together, from back to front.
 import browser
 import math
-import ../rules/crossing { Crossing }
+import ../rules/crossing { Crossing, carries }
 import ../rules/curve
 import ../rules/dive { Dive }
 import ../rules/journey { Journey }
@@ -14,9 +14,12 @@ import ./water
 import ./weather
 import ./whale { Pose }
 
-pub fn paint(frame: Frame, journey: Journey) {
+// `hints` are the stretches of the dive to light up.
+pub fn paint(frame: Frame, journey: Journey, hints: [(Int, Int)]) {
   paint_scenery(frame, journey.route)
-  paint_dive(frame.in_sea(journey.passed.size), journey.dive)
+  here = frame.in_sea(journey.passed.size)
+  marks.paint_hints(here, journey.dive.crossing, hints)
+  paint_dive(here, journey.dive)
 }
 
 // The whale fades in and out at the surface, since it jumps back to dive again.
@@ -74,7 +77,11 @@ fn paint_dive(frame: Frame, dive: Dive) {
   beams.paint_calls(frame, dive)
   marks.paint_track(frame, dive)
   marks.paint_ripples(frame, dive)
-  marks.paint_earshot(frame, dive.crossing, aim.any(ray => ray.ending is :arrived(_)))
+  marks.paint_earshot(
+    frame,
+    dive.crossing,
+    dive.next_note() is some(note) and aim.any(ray => carries(ray, note.pitch)),
+  )
   whale.paint(frame, singer_pose(dive.crossing, dive.now))
   whale.paint(frame, listener_pose(dive.crossing))
   weather.paint_static(frame, dive.crossing, dive.noise_now())

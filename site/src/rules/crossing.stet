@@ -37,6 +37,11 @@ pub fn Call.is_spent(self, now: Int) -> Bool { @rays.all(ray => @end_of(ray) <= 
 // The sea absorbs high notes a little more than low ones.
 pub fn loudness(pitch: Pitch, loss: u32) -> Int { voice_decibels - pitch / 2 - loss }
 
+// Whether the ray would be heard if the sea were calm.
+pub fn carries(ray: Ray, pitch: Pitch) -> Bool {
+  ray.ending is :arrived(loss) and loudness(pitch, loss) > noise.calm
+}
+
 // A ray is heard if it arrives, and is louder than the noise at the moment that it does.
 pub fn Crossing.is_audible(self, call: Call, ray: Ray) -> Bool {
   claim result == match ray.ending {

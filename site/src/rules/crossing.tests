@@ -37,3 +37,10 @@ test "a high note gets past a ship that drowns a low one" {
   lane = easy_crossing([Noise { racket: :ship, loudest_at: 4000 }])
   expect lane.heard_at(call_at(0, 0)) is none and lane.heard_at(call_at(0, 7)) is not none
 }
+
+test "a ray that arrives too faint for a calm sea doesn't carry" {
+  straight = call_at(0, 0).rays[3]
+  faint = Ray { ..straight, ending: :arrived(36) }
+  expect carries(straight, 7) and carries(faint, 3) and not carries(faint, 4)
+  expect not carries(Ray { ..straight, ending: :seabed }, 0)
+}
