@@ -1,6 +1,8 @@
 // One whale's dive: which notes it has sung, and which of them its listener has heard.
 import ./crossing { Call, Crossing }
 import ./noise { Racket }
+import ./rays
+import ./sea
 import ./song { Note, Pitch, Song }
 
 // What has become of a note.
@@ -34,6 +36,11 @@ pub fn Dive.advance(edit self, ms: u16, is_holding: Bool) {
   claim identical(@crossing, old @crossing) and identical(@song, old @song)
   claim @calls.size >= old @calls.size and @calls[..old @calls.size] == old @calls
   claim if not is_holding { @calls == old @calls }
+
+  // A press is never ignored while the whale has a note left and its voice is free.
+  claim if is_holding and old (@next_note() is not none and @voice_free_at() <= @now) {
+    @calls.size > old @calls.size
+  }
 
   end = @now + ms
   while is_holding and @next_note() is some(note) {
@@ -82,6 +89,22 @@ pub fn Dive.heard(self) -> Song {
   claim every note in result.notes { @song.notes[..@calls.size].has(note) }
 
   @song.only(@calls.filter(call => @crossing.has_heard(call, @now)).map(call => call.note))
+}
+
+// Nothing is heard through rock, from out of earshot, or over a louder noise.
+pub proof fn heard_by_an_open_path(dive: Dive, note: Note) {
+  require dive.heard().notes.has(note)
+  claim any call in dive.calls {
+    call.note == note and any ray in call.rays {
+      rays.is_sound_path(dive.crossing.sea, dive.crossing.singer_at(call.sung_at), ray)
+        and ray.end.x == sea.listener_x
+        and call.sung_at + ray.end.ms <= dive.now
+        and ray.ending is :arrived(loss)
+        and every other in dive.crossing.noises {
+          other.level(note.pitch, call.end_of(ray)) < crossing.loudness(note.pitch, loss)
+        }
+    }
+  }
 }
 
 // What has become of the note at this index of the whale's song.

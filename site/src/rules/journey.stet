@@ -23,15 +23,21 @@ pub type Journey {
   claim every earlier in @passed { @dive.song.is_part_of(earlier.heard()) }
 
 pub fn Journey.new(take route: Route, take original: Song) -> Journey {
+  claim result.original == original and result.passed.is_empty() and result.dive.calls.is_empty()
+
   Journey { dive: Dive(route[0], original), route, original }
 }
 
-pub fn Journey.advance(edit self, ms: u16, is_holding: Bool) { @dive.advance(ms, is_holding) }
+pub fn Journey.advance(edit self, ms: u16, is_holding: Bool) {
+  claim identical(self, Journey { ..old self, dive: @dive })
+
+  @dive.advance(ms, is_holding)
+}
 
 // The same whale starts over. Its listener keeps nothing from the last try.
 pub fn Journey.dive_again(edit self) {
   claim @dive.calls.is_empty() and @dive.song == old @dive.song
-  claim identical(@passed, old @passed)
+  claim identical(self, Journey { ..old self, dive: @dive })
 
   @dive = Dive(@dive.crossing, @dive.song)
 }
@@ -45,7 +51,9 @@ pub fn Journey.has_crossed(self) -> Bool { @dive.is_over() and not @dive.heard()
 // whale.
 pub fn Journey.pass_on(edit self) {
   claim if old (@has_crossed() and not @is_last_crossing()) {
-    @dive.song == old @dive.heard() and @passed.size == old @passed.size + 1
+    @dive.song == old @dive.heard()
+      and @passed.size == old @passed.size + 1
+      and @original == old @original
   } else {
     identical(self, old self)
   }

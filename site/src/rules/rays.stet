@@ -33,6 +33,8 @@ pub type Ending = seabed | astray | arrived(loss: u32)
 pub data Ray { path: List<Point>, end: Point, ending: Ending }
 
 pub fn trace_fan(water: Sea, source: Source) -> List<Ray> {
+  claim result.size == fan.size and every ray in result { is_sound_path(water, source, ray) }
+
   fan.map(slope => trace(water, source, slope))
 }
 
