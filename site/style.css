@@ -1,6 +1,6 @@
 @import "stet/look";
 
-@palette { color: #4fd6cf }
+@palette { color: #4fd6cf; gray: cool }
 
 :root {
   --font-heading: "Iowan Old Style", "Palatino Linotype", Palatino, Georgia, serif;
@@ -22,6 +22,9 @@ body { margin: 0; background: var(--abyss) }
 .game :is(h1, h2, p) { margin: 0 }
 .game :is(h1, h2) { font-family: var(--font-heading); font-weight: 400; letter-spacing: 0.01em; line-height: 1.15 }
 
+.game dialog { border-color: #34506a; background: #0a1a2c }
+.game dialog h2 { margin-bottom: 0.5rem; font-size: 1.4rem }
+
 .stage { position: relative }
 .stage canvas { position: absolute; inset: 0; width: 100%; height: 100% }
 
@@ -37,16 +40,17 @@ body { margin: 0; background: var(--abyss) }
 /* Its height is the same all through a journey, so that the sea above it never jumps. */
 .dock {
   display: grid;
-  grid-template-columns: minmax(0, 25rem) minmax(0, 38rem) 13rem;
+  grid-template-columns: min(25rem, 35vw) minmax(0, 38rem) 13rem;
   justify-content: space-between;
   align-items: center;
-  gap: 0.5rem 3rem;
+  gap: 0.5rem 3vw;
   min-height: 11.5rem;
   padding: 0.75rem 2rem;
 }
 
 .telling { display: grid; gap: 0.35rem; align-content: start }
 .telling h2 { font-size: 1.75rem }
+.telling .link { font-size: inherit }
 .telling p { color: var(--faint-ink); font-size: 0.9rem; line-height: 1.4 }
 
 .game .eyebrow {
@@ -99,7 +103,8 @@ body { margin: 0; background: var(--abyss) }
   .dock { grid-template: 7.25rem auto 4rem / minmax(0, 1fr); padding: 0.75rem 1rem 1rem }
   .telling { align-self: start }
   .telling h2 { font-size: 1.4rem }
-  .telling p { font-size: 0.82rem }
+  .telling .link { font-size: inherit }
+.telling p { font-size: 0.82rem }
   .song { gap: 0.4rem }
   .score { height: 4rem }
   .tally { gap: 0.9rem }
@@ -115,7 +120,8 @@ body { margin: 0; background: var(--abyss) }
   .dock { grid-template: 6.5rem / 5fr 4fr 10rem; gap: 1rem; min-height: 0; padding: 0.4rem 1rem }
   .telling { gap: 0.15rem; align-self: center }
   .telling h2 { font-size: 1.1rem }
-  .telling p { font-size: 0.72rem; line-height: 1.25 }
+  .telling .link { font-size: inherit }
+.telling p { font-size: 0.72rem; line-height: 1.25 }
   .song { gap: 0.3rem }
   .score { height: 4rem }
   .tally { gap: 0.6rem; font-size: 0.68rem }

@@ -1,3 +1,4 @@
+import site
 import widgets/dialog
 import widgets/toasts
 import ./controls
@@ -11,6 +12,9 @@ import ./prefs
 import ./sound/speaker { Speaker, WebAudio }
 import ./top_bar { TopBar }
 import ./welcome { Title, Welcome }
+
+// The released page works from any folder of a site.
+const config = site.Config { base: "./" }
 
 with Speaker = WebAudio {}
 

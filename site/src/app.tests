@@ -1,7 +1,7 @@
-import test_tabs { css, wait }
+import test_tabs { BrowserTab, css, wait }
 import ./playing {
-  become, dive_and_sing, open_game, finish_dive, heading, labels, lose_three_notes, sing_for,
-  start_diving, tally,
+  become, dive_and_sing, open_game, open_page, finish_dive, heading, labels, lose_three_notes,
+  sing_for, start_diving, tally,
 }
 
 with test_tabs
@@ -103,4 +103,31 @@ test "starting over asks first, once there's a crossing to lose" {
   expect heading(tab) == "The Sound Channel"
   tab.click("Dive")
   expect tab.is_visible("Hold to sing")
+}
+
+fn sea_height(tab: BrowserTab) -> F64 {
+  expect not tab.overflows_horizontally(css("html"))
+  tab.bounding_box(css("canvas")).height
+}
+
+test "the page fits a phone, either way up, and the sea keeps its size through a dive" {
+  set_time_limit(3m)
+  (width, height) = each((320, 600), (740, 360), (1000, 600))
+  tab = open_page("/")
+  tab.resize(width, height)
+  at_first = sea_height(tab)
+  tab.click("Begin")
+  expect sea_height(tab) == at_first
+  tab.click("Dive")
+  button = tab.bounding_box("Hold to sing")
+  expect sea_height(tab) == at_first and button.y + button.height <= F64(height)
+  sing_for(tab, 6s)
+  finish_dive(tab)
+  expect sea_height(tab) == at_first
+}
+
+test "random clicks and keys never break the page" {
+  set_time_limit(3m)
+  tab = if each(true, false) { open_page("/") } else { start_diving() }
+  tab.run_random_steps(40)
 }

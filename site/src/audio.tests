@@ -11,6 +11,7 @@ fn is_silenced() -> Bool { Speaker.set_muted.calls.last()?.args.is_muted else fa
 
 test "every note is sung aloud, and those that arrive are heard once from afar"
     with test_tabs, Speaker = SilentSpeaker {} {
+  set_time_limit(3m)
   lose_three_notes(start_diving())
   expect played(:singer) == [0, 1, 2, 3, 4, 5, 6, 7, 8, 9, 10, 11]
   expect played(:listener) == [3, 4, 5, 6, 7, 8, 9, 10, 11]
@@ -35,6 +36,7 @@ test "the sound stays off after a reload" with test_tabs {
 
 test "a saved choice, the button and a hidden tab each turn the sound off"
     with test_tabs, Speaker = SilentSpeaker {} {
+  set_time_limit(3m)
   open_page("/").click("Sound")
   tab = open_game()
   expect is_silenced()

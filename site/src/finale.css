@@ -1,9 +1,9 @@
 .finale {
   display: grid;
-  grid-template-columns: minmax(0, 22rem) minmax(0, 44rem) 13rem;
+  grid-template-columns: min(22rem, 28vw) minmax(0, 44rem) 13rem;
   justify-content: space-between;
   align-items: center;
-  gap: 1.25rem 3rem;
+  gap: 1.25rem 3vw;
   padding: 1rem 2rem 1.75rem;
 }
 

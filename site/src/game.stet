@@ -15,6 +15,9 @@ const longest_frame_ms = 250
 
 const glide_length_ms = 2800
 
+// After a dive the whale goes on to the surface, and the weather has this long to clear.
+const clearing_ms = 5000
+
 // During a handover, the listener swims up for a breath and becomes the singer.
 pub type Phase = welcome | ready | diving | review | handover | finale
 
@@ -22,13 +25,13 @@ pub type Phase = welcome | ready | diving | review | handover | finale
 pub type Holder = key(Text) | pointer(Int)
 
 pub var phase = Phase.welcome
-
-// How long the camera has been moving.
-var glide_ms = 0
 pub var journey = Journey(atlantic.route, composer.chosen)
 pub var demo = rehearsal.start(composer.chosen)
 pub var is_paused = false
 var holders = Set<Holder>()
+
+// How long the camera has been moving.
+var glide_ms = 0
 
 pub live leg = @journey.passed.size
 pub live singer = story.whales[@leg]
@@ -36,8 +39,8 @@ pub live listener = story.whales[@leg + 1]
 pub live fates = @journey.dive.fates()
 pub live is_swimming = @phase == :diving and not @is_paused
 pub live can_sing = @is_swimming and @journey.dive.next_note() is not none
-pub live glide = F64(@glide_ms) / F64(glide_length_ms)
 pub live is_singing = @can_sing and not @holders.is_empty()
+pub live glide = F64(@glide_ms) / F64(glide_length_ms)
 
 pub fn begin(song: Song) {
   recital.stop()
@@ -125,8 +128,9 @@ fn tick(ms: u16) {
       if @glide_ms >= glide_length_ms { @phase = :ready }
     }
     :diving => if @is_swimming { advance(ms, @is_singing) }
-    // The whale goes on to the surface, if it finished its song early.
-    :review => if @journey.dive.now < @journey.dive.crossing.dive_ms() + 5000 { advance(ms, false) }
+    :review => if @journey.dive.now < @journey.dive.crossing.dive_ms() + clearing_ms {
+      advance(ms, false)
+    }
   }
 }
 

@@ -9,9 +9,12 @@ import ./paint/scene
 import ./recital
 import ./rules/curve
 
+// For someone who asks for less motion, the scenery keeps still and the camera cuts.
+var is_motion_reduced = Window.matches_media("(prefers-reduced-motion: reduce)")
+
 // The camera slides to the next sea in a handover, and pulls back to show them all at the end.
 live camera = {
-  (leg, moved) = (F64(game.leg), curve.ease(game.glide))
+  (leg, moved) = (F64(game.leg), if @is_motion_reduced { 1.0 } else { curve.ease(game.glide) })
   match game.phase {
     :welcome => Camera { from: 0.0 }
     :ready | :diving | :review => Camera { from: leg }
@@ -43,7 +46,8 @@ fn animate(canvas: HTMLCanvasElement) {
   loop {
     now = await Window.next_frame()
     (width, height) = fit_to_screen(canvas, pen)
-    paint(Frame { pen, width, height, camera: @camera, seconds: now / 1000.0 })
+    seconds = if @is_motion_reduced { 0.0 } else { now / 1000.0 }
+    paint(Frame { pen, width, height, camera: @camera, seconds })
   }
 }
 
