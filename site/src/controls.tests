@@ -79,10 +79,13 @@ test "a key that's still held when the dive ends doesn't press the next button" 
   wait(4s)
   tab.key_down(key)
   finish_dive(tab)
+  expect tab.is_focused("Become Cahow")
   tab.key_repeat(key)
   tab.key_up(key)
   wait(200ms)
   expect heading(tab) == "Cahow heard all 12 notes"
+  tab.press(key)
+  expect heading(tab) == "Now you are Cahow"
 }
 
 test "Escape, the Pause button or leaving the tab stops the dive and lets go of the key" {

@@ -1,5 +1,5 @@
 import test_tabs { BrowserTab, TestColor, css, wait }
-import ./playing { finish_dive, open_game, sing_for, start_diving }
+import ./playing { become, dive_and_sing, finish_dive, open_game, sing_for, start_diving }
 
 with test_tabs
 
@@ -52,4 +52,40 @@ test "hints light the track where a note would be heard, and nowhere else" {
   wait(400ms)
   expect most_red(tab, 1079.0, 880, 920) > 120
   expect color_in_sea(tab, 784.0, 324.0).r < 120
+}
+
+// From the surface, the rays plunge into the seabed. At 5 s the singer is in the channel, and they
+// stay within 150 m of its middle all the way.
+test "the faint rays follow the singer, and light the hoop when they reach it" {
+  set_time_limit(3m)
+  tab = open_game()
+  wait(400ms)
+  (bare_channel, dark_hoop) = (most_red(tab, 5600.0, 650, 950), most_red(tab, 9200.0, 620, 660))
+  tab.click("Dive")
+  wait(5200ms)
+  expect most_red(tab, 5600.0, 650, 950) > bare_channel + 20
+  expect most_red(tab, 9200.0, 620, 660) > dark_hoop + 40
+}
+
+fn is_rock(color: TestColor) -> Bool { color.b < color.r + 45 and color.r > 15 }
+
+test "each sea is drawn with its own seabed, and a ship is over the listener when it's loudest" {
+  set_time_limit(3m)
+  tab = open_game()
+  wait(400ms)
+  expect not is_rock(color_in_sea(tab, 5400.0, 900.0))
+  dive_and_sing(tab, after: 3400ms, singing: 6s)
+  become(tab, "Cahow")
+  wait(400ms)
+  expect is_rock(color_in_sea(tab, 5400.0, 900.0)) and not is_rock(color_in_sea(tab, 5400.0, 650.0))
+
+  dive_and_sing(tab, after: 7s, singing: 6s)
+  become(tab, "Pico")
+  tab.click("Dive")
+
+  // The first ship's dark hull goes from x = 6,350 to the listener in 9.5 s, against a red sky.
+  wait(200ms)
+  expect color_in_sea(tab, 6400.0, -15.0).r < 70 and color_in_sea(tab, 9200.0, -40.0).r > 120
+  wait(9200ms)
+  expect color_in_sea(tab, 9200.0, -15.0).r < 70 and color_in_sea(tab, 6000.0, -40.0).r > 120
 }
