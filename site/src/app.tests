@@ -18,6 +18,7 @@ test "a phrase that's sung too shallow is lost, and the rest of the song is hear
 
   wait(1s)
   sing_for(tab, 5s)
+  expect tab.is_visible("Listening…")
   finish_dive(tab)
   expect heading(tab) == "Cahow heard 9 of 12 notes"
   expect tab.is_visible("3 passed out of earshot.")

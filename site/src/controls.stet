@@ -41,6 +41,6 @@ pub view SingButton() {
     // A screen reader clicks without pressing anything.
     on.click={if event.click_count == 0 { game.sing_one_note() }}
   >
-    "Hold to sing"
+    if game.can_sing { "Hold to sing" } else { "Listening…" }
   </button>
 }

@@ -71,6 +71,12 @@ pub fn Frame.across_seas(self, colors: [Text]) -> CanvasGradient {
 pub fn Frame.label(self, text: Str, x: F64, y: F64, color: Str, align: CanvasTextAlign = :center) {
   @pen.font = "{if @width < 600.0 { 10 } else { 12 }}px system-ui, sans-serif"
   @pen.text_align = align
+
+  // A dark outline keeps the words clear of any rays behind them.
+  @pen.stroke_style = tint("6 24 48", 0.6)
+  @pen.line_width = 3
+  @pen.line_join = :round
+  @pen.stroke_text(text, x, y)
   @pen.fill_style = color
   @pen.fill_text(text, x, y)
 }

@@ -46,5 +46,6 @@ fn paint_whale(frame: Frame, number: Int, pose: Pose) {
 
   whale.paint(frame, Pose { ..pose, x })
   below = frame.y(pose.depth) + 14.0 + 30.0 * frame.zoom()
-  frame.label(story.whales[number].name, frame.x(x), below, tint("232 242 248", 0.9))
+  middle = frame.x(x).clamp(18.0, max(frame.width - 18.0, 18.0))
+  frame.label(story.whales[number].name, middle, below, tint("232 242 248", 0.9))
 }
