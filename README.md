@@ -32,13 +32,13 @@ These hold for every song, every sea and every way of pressing the button. They'
 
 - A song's notes are always in their original order, and none is there twice. (song.stet)
 - Each whale starts with exactly the notes that it heard. No note is invented or changed, and one that an earlier crossing lost never comes back. (journey.stet)
-- A whale sings its notes in turn, one at a time, and only while the button is held during its dive. A press is never ignored while it has a note left and its voice is free. (dive.stet)
+- A whale sings its notes in turn, one at a time, and only while the button is held during its dive. A press is never ignored while it has a note left and its voice is free. Turning keys and touches into a press is only tested. (dive.stet, journey.stet)
 - The listener has a note if and only if it was sung, and one of its rays has arrived louder than the calm sea and every noise at that moment. (dive.stet, crossing.stet)
 - A note's rays start where the whale was when it sang. They never pass through the seabed, and a ray arrives if and only if it gets within earshot of the listener. (rays.stet, dive.stet)
 
 ## What's only tested
 
-- The numbers that those rules are given: how a ray bends, how long it takes, how faint it gets, how loud each noise is, and where the whale is in its dive. The bending is compared with Snell's law.
+- The numbers that those rules are given: how a ray bends and so what it meets, how long it takes, how faint it gets, how loud each noise is, and where the whale is in its dive. The bending is compared with Snell's law.
 - That a whole song can get over every crossing. That's tried with three songs: all low, all high and mixed.
 - That the frame rate doesn't change when held notes are sung, the reason that's given for each lost note, the hints, and links to songs.
 - The page itself: keys, touch, pausing, the scores and figures, a whole journey, and which notes are sent to the speaker. The canvas is checked at chosen pixels, for the whales, a note's path, the faint rays, the hoop, the hints, the ridge and a ship.
