@@ -88,6 +88,48 @@ test "a key that's still held when the dive ends doesn't press the next button" 
   expect heading(tab) == "Now you are Cahow"
 }
 
+// The page's runtime already drops a repeated Enter, and the Space above is still known to be held,
+// so its release is swallowed. A pause forgets that, and then only the guard on repeats is left.
+test "a key that's held into a pause doesn't press Resume" {
+  set_time_limit(3m)
+  key = each("space", "enter")
+  tab = start_diving()
+  tab.key_down(key)
+  tab.press("escape")
+  expect tab.is_focused("Resume")
+  tab.key_repeat(key)
+  tab.key_up(key)
+  expect tab.is_visible("Resume")
+  tab.press(key)
+  expect tab.is_visible("Hold to sing")
+}
+
+test "a key that was already down when the dive went on doesn't sing" {
+  set_time_limit(3m)
+  key = each("space", "enter")
+  tab = start_diving()
+  tab.key_down(key)
+  tab.press("escape")
+  tab.press("escape")
+  wait(1s)
+  expect tab.is_focused("Hold to sing") and left_to_sing(tab) == "11"
+  tab.key_repeat(key)
+  wait(1s)
+  tab.key_up(key)
+  expect left_to_sing(tab) == "11"
+}
+
+test "holding Escape pauses once, and pressing it again resumes" {
+  set_time_limit(3m)
+  tab = start_diving()
+  tab.key_down("escape")
+  tab.key_repeat("escape")
+  tab.key_up("escape")
+  expect tab.is_visible("Resume")
+  tab.press("escape")
+  expect tab.is_visible("Hold to sing")
+}
+
 test "Escape, the Pause button or leaving the tab stops the dive and lets go of the key" {
   set_time_limit(3m)
   tab = start_diving()
