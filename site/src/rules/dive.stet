@@ -42,8 +42,24 @@ pub fn Dive.advance(edit self, ms: u16, is_holding: Bool) {
     @calls.size > old @calls.size
   }
 
+  // Each new note starts as soon as it can: at once, or else just as the one before it ends.
+  claim every i in old @calls.size..@calls.size {
+    @calls[i].sung_at == max(old @now, end_of_singing(@calls, i))
+  }
+
+  // Only the end of the song or of the dive leaves the whale silent while the button is held.
+  claim if is_holding and @calls.size < @song.notes.size {
+    silent_from = max(old @now, end_of_singing(@calls, @calls.size))
+    silent_from > @now or silent_from >= @crossing.dive_ms()
+  }
+
   end = @now + ms
   while is_holding and @next_note() is some(note) {
+    invariant @now == old @now or @calls.size > old @calls.size and @now <= @voice_free_at()
+    invariant every i in old @calls.size..@calls.size {
+      @calls[i].sung_at == max(old @now, end_of_singing(@calls, i))
+    }
+
     sung_at = max(@now, @voice_free_at())
     if sung_at > end or sung_at >= @crossing.dive_ms() { break }
     @now = sung_at
@@ -53,12 +69,48 @@ pub fn Dive.advance(edit self, ms: u16, is_holding: Bool) {
   @now = end
 }
 
+// When the first `count` calls have been sung to their ends.
+spec fn end_of_singing(calls: [Call], count: Int) -> Int {
+  if count == 0 { 0 } else { calls[count - 1].sung_at + calls[count - 1].note.length_ms() }
+}
+
+// The dive as `advance` would leave it. This is only for claims, which can't call a function that
+// edits. It's never none, but the prover needs an optional to allow for a call that doesn't return.
+pub fn Dive.after(self, ms: u16, is_holding: Bool) -> Dive? {
+  var later = self
+  later.advance(ms, is_holding)
+  later
+}
+
+// Two short frames leave the same notes, sung at the same moments, as one long one.
+pub proof fn frame_rate_changes_nothing(dive: Dive, first: u16, second: u16, is_holding: Bool) {
+  require Int(first) + second <= 65_535
+  claim if dive.after(first, is_holding) is some(midway)
+      and midway.after(second, is_holding) is some(jerky)
+      and dive.after(first + second, is_holding) is some(smooth) {
+    jerky.calls == smooth.calls
+  }
+
+  if dive.after(first, is_holding) is some(midway)
+      and midway.after(second, is_holding) is some(jerky)
+      and dive.after(first + second, is_holding) is some(smooth) {
+    prove every i in 0..min(jerky.calls.size, smooth.calls.size) {
+      jerky.calls[i] == smooth.calls[i]
+    }
+  }
+}
+
 // It's none once the song is finished, or the whale is back at the surface.
 pub fn Dive.next_note(self) -> Note? {
+  claim (result is none) == (@calls.size == @song.notes.size or @now >= @crossing.dive_ms())
+  claim if result is some(note) { note == @song.notes[@calls.size] }
+
   if @now >= @crossing.dive_ms() { none } else { @song.notes.get(@calls.size) }
 }
 
 pub fn Dive.voice_free_at(self) -> Int {
+  claim result == end_of_singing(@calls, @calls.size)
+
   latest = @calls.last() else return 0
   Int(latest.sung_at) + latest.note.length_ms()
 }

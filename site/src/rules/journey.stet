@@ -30,6 +30,7 @@ pub fn Journey.new(take route: Route, take original: Song) -> Journey {
 
 pub fn Journey.advance(edit self, ms: u16, is_holding: Bool) {
   claim identical(self, Journey { ..old self, dive: @dive })
+  claim (old @dive).after(ms, is_holding) == some(@dive)
   claim if not is_holding { @dive.calls == old @dive.calls }
   claim if is_holding
       and old (@dive.next_note() is not none and @dive.voice_free_at() <= @dive.now) {
