@@ -135,9 +135,7 @@ fn tick(ms: u16) {
 }
 
 fn advance(ms: u16, is_holding: Bool) {
-  (calls_before, ms_before) = (@journey.dive.calls.size, @journey.dive.now)
-  @journey.advance(ms, is_holding)
-  for cue in cues.since(@journey.dive, calls_before, ms_before) { audio.play(cue) }
+  for cue in cues.advance(edit @journey, ms, is_holding) { audio.play(cue) }
 }
 
 // The short wait keeps a late tap on Sing from landing on the button that takes its place.

@@ -1,16 +1,57 @@
 // The moments of a dive that make a sound.
 import ./dive { Dive }
+import ./journey { Journey }
 import ./song { Note }
 
 pub type Cue = sung(Note) | heard(Note) | buried(Note)
 
+// Lets time pass, and returns what there is to play.
+pub fn advance(edit journey: Journey, ms: u16, is_holding: Bool) -> List<Cue> {
+  spec before = old journey.dive
+  claim journey.passed == old journey.passed and journey.original == old journey.original
+  claim before.after(ms, is_holding) == some(journey.dive)
+
+  // Over any number of frames, the player hears just the notes that the listener has, once each.
+  claim every note: Note {
+    result.has(:heard(note))
+      == (journey.dive.heard().notes.has(note) and not before.heard().notes.has(note))
+  }
+
+  claim every note in before.heard().notes { journey.dive.heard().notes.has(note) }
+  claim every cue: Cue { times(result, cue) <= 1 }
+
+  // The same goes for the notes that the singer has sung.
+  claim every note: Note {
+    result.has(:sung(note))
+      == any call in journey.dive.calls[before.calls.size..] { call.note == note }
+  }
+
+  (calls_before, ms_before) = (journey.dive.calls.size, journey.dive.now)
+  journey.advance(ms, is_holding)
+  since(journey.dive, calls_before, ms_before)
+}
+
 // What has happened since the dive had that many calls, at that time. A note is heard only when its
 // first ray arrives, so its echoes make no cue.
-pub fn since(dive: Dive, calls_before: Size, ms_before: Int) -> List<Cue> {
+fn since(dive: Dive, calls_before: Size, ms_before: Int) -> List<Cue> {
+  claim every cue: Cue { times(result, cue) <= 1 }
+  claim every cue: Cue {
+    result.has(cue)
+      == any i in 0..dive.calls.size { is_news(cue, dive, i, calls_before, ms_before) }
+  }
+
   var cues = List<Cue>()
   for i, call in dive.calls {
-    if i >= calls_before { cues.push(:sung(call.note)) }
-    if dive.crossing.heard_at(call) is some(first) and ms_before < first <= dive.now {
+    invariant every cue: Cue { times(cues, cue) <= 1 }
+    invariant every cue: Cue {
+      cues.has(cue) == any earlier in 0..i { is_news(cue, dive, earlier, calls_before, ms_before) }
+    }
+
+    is_new = i >= calls_before
+    if is_new { cues.push(:sung(call.note)) }
+    if dive.crossing.heard_at(call) is some(first)
+        and (is_new or ms_before < first)
+        and first <= dive.now {
       cues.push(:heard(call.note))
     }
 
@@ -18,4 +59,20 @@ pub fn since(dive: Dive, calls_before: Size, ms_before: Int) -> List<Cue> {
   }
 
   cues
+}
+
+spec fn times(cues: [Cue], wanted: Cue) -> Int { cues.count(cue => cue == wanted) }
+
+// Whether the cue is true of the dive's call at `index` now, and wasn't before.
+spec fn is_news(cue: Cue, dive: Dive, index: Size, calls_before: Size, ms_before: Int) -> Bool {
+  call = dive.calls[index]
+  was_sung = index < calls_before
+  match cue {
+    :sung(note) => note == call.note and not was_sung
+    :heard(note) => note == call.note
+      and dive.crossing.has_heard(call, dive.now)
+      and not (was_sung and dive.crossing.has_heard(call, ms_before))
+    :buried(note) =>
+      note == call.note and dive.fate(index) == :seabed and not call.is_spent(ms_before)
+  }
 }
