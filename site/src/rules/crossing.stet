@@ -29,7 +29,11 @@ pub fn Crossing.rays_at(self, ms: Int) -> List<Ray> { rays.trace_fan(@sea, @sing
 // A note that was sung `sung_at` milliseconds into a dive, and the paths that it takes.
 pub data Call { note: Note, sung_at: u32, rays: List<Ray> }
 
-pub fn Call.end_of(self, ray: Ray) -> Int { Int(@sung_at) + ray.end.ms }
+pub fn Call.end_of(self, ray: Ray) -> Int {
+  claim result == @sung_at + ray.end.ms
+
+  Int(@sung_at) + ray.end.ms
+}
 
 // Whether every ray has come to its end by `now`.
 pub fn Call.is_spent(self, now: Int) -> Bool { @rays.all(ray => @end_of(ray) <= now) }
@@ -52,6 +56,10 @@ pub fn Crossing.is_audible(self, call: Call, ray: Ray) -> Bool {
         and every other in @noises { heard > other.level(call.note.pitch, call.end_of(ray)) }
     }
   }
+
+  // So the hoop, which goes by `carries`, is never dark for a note that would be heard.
+  claim if result { carries(ray, call.note.pitch) }
+  claim if @noises.is_empty() { result == carries(ray, call.note.pitch) }
 
   :arrived(loss) = ray.ending else return false
   loudness(call.note.pitch, loss) > noise.level(@noises, call.note.pitch, call.end_of(ray))

@@ -126,7 +126,20 @@ fn Dive.pitch_now(self) -> Pitch {
 
 // Whether there's nothing left to sing, and no sound is still on its way.
 pub fn Dive.is_over(self) -> Bool {
+  claim result
+    == ((@calls.size == @song.notes.size or @now >= @crossing.dive_ms()) and every call in @calls {
+      every ray in call.rays { call.sung_at + ray.end.ms <= @now }
+    })
+
   @next_note() is none and @calls.all(call => call.is_spent(@now))
+}
+
+// Ending a dive never costs a note: no waiting or pressing could have brought the listener another.
+pub proof fn nothing_comes_after_the_end(dive: Dive, ms: u16, is_holding: Bool, note: Note) {
+  require dive.is_over()
+  claim if dive.after(ms, is_holding) is some(later) {
+    later.is_over() and later.heard().notes.has(note) == dive.heard().notes.has(note)
+  }
 }
 
 // The song as the listener has it so far.
@@ -164,6 +177,17 @@ pub fn Dive.fate(self, index: Size) -> Fate {
   require index < @song.notes.size
   claim (result == :heard) == @heard().notes.has(@song.notes[index])
 
+  // A note is called lost only once it can't be heard, and by a cause that one of its rays met.
+  claim match result {
+    :waiting => index >= @calls.size and @now < @crossing.dive_ms()
+    :unsung => index >= @calls.size and @now >= @crossing.dive_ms()
+    :heard => index < @calls.size
+    :traveling => index < @calls.size and not @calls[index].is_spent(@now)
+    :drowned(_) | :seabed | :astray => index < @calls.size
+      and @calls[index].is_spent(@now)
+      and is_cause_of_loss(result, @crossing, @calls[index])
+  }
+
   call = @calls.get(index) else return if @next_note() is none { :unsung } else { :waiting }
   if @crossing.has_heard(call, @now) { return :heard }
   if not call.is_spent(@now) { return :traveling }
@@ -175,4 +199,25 @@ pub fn Dive.fate(self, index: Size) -> Fate {
   if 2 * buried > call.rays.size { :seabed } else { :astray }
 }
 
-pub fn Dive.fates(self) -> List<Fate> { List.filled_by(@song.notes.size, index => @fate(index)) }
+spec fn is_cause_of_loss(fate: Fate, water: Crossing, call: Call) -> Bool {
+  arrives = any ray in call.rays { ray.ending is :arrived(_) }
+  match fate {
+    :drowned(none) => arrives
+    :drowned(some(racket)) => any ray in call.rays {
+      ray.ending is :arrived(loss) and any other in water.noises {
+        other.racket == racket
+          and other.level(call.note.pitch, call.end_of(ray))
+            >= crossing.loudness(call.note.pitch, loss)
+      }
+    }
+    :seabed => not arrives and 2 * call.rays.count(ray => ray.ending == :seabed) >= call.rays.size
+    :astray => not arrives and 2 * call.rays.count(ray => ray.ending == :astray) >= call.rays.size
+    else => false
+  }
+}
+
+pub fn Dive.fates(self) -> List<Fate> {
+  claim result.size == @song.notes.size and every i in 0..result.size { result[i] == @fate(i) }
+
+  List.filled_by(@song.notes.size, index => @fate(index))
+}

@@ -21,9 +21,13 @@ pub type Journey {
   // No note is made up or changed on the way, and one that's been lost never comes back.
   claim @dive.song.is_part_of(@original)
   claim every earlier in @passed { @dive.song.is_part_of(earlier.heard()) }
+  // Nothing is passed on while a note is still on its way, and no whale is left with nothing to
+  // sing.
+  claim every earlier in @passed { earlier.is_over() and not earlier.heard().notes.is_empty() }
 
 pub fn Journey.new(take route: Route, take original: Song) -> Journey {
   claim result.original == original and result.passed.is_empty() and result.dive.calls.is_empty()
+  claim identical(result.route, route) and result.dive.now == 0
 
   Journey { dive: Dive(route[0], original), route, original }
 }
@@ -42,16 +46,25 @@ pub fn Journey.advance(edit self, ms: u16, is_holding: Bool) {
 
 // The same whale starts over. Its listener keeps nothing from the last try.
 pub fn Journey.dive_again(edit self) {
-  claim @dive.calls.is_empty() and @dive.song == old @dive.song
+  claim @dive.calls.is_empty() and @dive.now == 0 and @dive.song == old @dive.song
   claim identical(self, Journey { ..old self, dive: @dive })
 
   @dive = Dive(@dive.crossing, @dive.song)
 }
 
-pub fn Journey.is_last_crossing(self) -> Bool { @passed.size == @route.size - 1 }
+pub fn Journey.is_last_crossing(self) -> Bool {
+  claim result == (@route.get(@passed.size + 1) is none)
+
+  @passed.size == @route.size - 1
+}
 
 // Whether the dive is over, and some of the song got through.
-pub fn Journey.has_crossed(self) -> Bool { @dive.is_over() and not @dive.heard().notes.is_empty() }
+pub fn Journey.has_crossed(self) -> Bool {
+  claim result
+    == (@dive.is_over() and any call in @dive.calls { @dive.crossing.has_heard(call, @dive.now) })
+
+  @dive.is_over() and not @dive.heard().notes.is_empty()
+}
 
 // Makes the listener the singer. This does nothing until the song has crossed, or at the last
 // whale.
@@ -60,6 +73,10 @@ pub fn Journey.pass_on(edit self) {
     @dive.song == old @dive.heard()
       and @passed.size == old @passed.size + 1
       and @original == old @original
+      and @passed == old (@passed + [@dive])
+      and identical(@route, old @route)
+      and @dive.calls.is_empty()
+      and @dive.now == 0
   } else {
     identical(self, old self)
   }
@@ -73,6 +90,7 @@ pub fn Journey.pass_on(edit self) {
 pub fn Journey.versions(self) -> List<Song> {
   claim result.size == @passed.size + 2
   claim result[0] == @original and result[result.size - 1] == @dive.heard()
+  claim every i in 0..@passed.size { result[i + 1] == @passed[i].heard() }
   claim every i in 1..result.size { result[i].is_part_of(result[i - 1]) }
   claim result[result.size - 1].is_part_of(@original)
 

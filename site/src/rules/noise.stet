@@ -20,6 +20,16 @@ pub fn Noise.level(self, pitch: Pitch, ms: Int) -> Int {
     - @racket.fade_per_second * (ms - @loudest_at).abs() / 1000
 }
 
+// Ships cover low notes best, rain covers high ones, and cracking ice covers them all alike.
+pub proof fn covers_by_pitch(noise: Noise, low: Pitch, high: Pitch, ms: u32) {
+  require low < high
+  claim match noise.racket {
+    :ship => noise.level(low, ms) > noise.level(high, ms)
+    :squall => noise.level(low, ms) < noise.level(high, ms)
+    :ice => noise.level(low, ms) == noise.level(high, ms)
+  }
+}
+
 // The loudest sound covers the others, and the sea is never quieter than when it's calm.
 pub fn level(noises: [Noise], pitch: Pitch, ms: Int) -> Int {
   claim result >= calm and every noise in noises { result >= noise.level(pitch, ms) }
@@ -30,6 +40,14 @@ pub fn level(noises: [Noise], pitch: Pitch, ms: Int) -> Int {
 
 // What's making the noise. It's none if nothing is louder than the calm sea.
 pub fn loudest(noises: [Noise], pitch: Pitch, ms: Int) -> Racket? {
+  claim (result is none) == every noise in noises { noise.level(pitch, ms) <= calm }
+  claim if result is some(racket) {
+    any noise in noises {
+      noise.racket == racket
+        and every other in noises { other.level(pitch, ms) <= noise.level(pitch, ms) }
+    }
+  }
+
   found = try noises.max_by(noise => noise.level(pitch, ms))
   if found.level(pitch, ms) > calm { found.racket } else { none }
 }

@@ -46,4 +46,10 @@ pub fn Song.only(self, wanted: [Note]) -> Song {
   Song { notes: @notes.filter(note => wanted.has(note)) }
 }
 
-pub fn Song.is_part_of(self, other: Song) -> Bool { @notes.all(note => other.notes.has(note)) }
+pub fn Song.is_part_of(self, other: Song) -> Bool {
+  claim result == every i in 0..@notes.size {
+    any j in 0..other.notes.size { @notes[i] == other.notes[j] }
+  }
+
+  @notes.all(note => other.notes.has(note))
+}
