@@ -5,7 +5,7 @@ import ./rays
 import ./sea
 import ./song { Note, Pitch, Song }
 
-// What has become of a note.
+// What has become of a note. It's `drowned(none)` if it arrived too faint for even a calm sea.
 pub type Fate = waiting | traveling | heard | drowned(Racket?) | seabed | astray | unsung
 
 pub type Dive {
@@ -191,9 +191,11 @@ pub fn Dive.fate(self, index: Size) -> Fate {
   call = @calls.get(index) else return if @next_note() is none { :unsung } else { :waiting }
   if @crossing.has_heard(call, @now) { return :heard }
   if not call.is_spent(@now) { return :traveling }
-  if call.rays.first_where(ray => ray.ending is :arrived(_)) is some(ray) {
+  if call.rays.first_where(ray => crossing.carries(ray, call.note.pitch)) is some(ray) {
     return :drowned(noise.loudest(@crossing.noises, call.note.pitch, call.end_of(ray)))
   }
+
+  if call.rays.any(ray => ray.ending is :arrived(_)) { return :drowned(none) }
 
   buried = call.rays.count(ray => ray.ending == :seabed)
   if 2 * buried > call.rays.size { :seabed } else { :astray }
@@ -203,12 +205,17 @@ spec fn is_cause_of_loss(fate: Fate, water: Crossing, call: Call) -> Bool {
   arrives = any ray in call.rays { ray.ending is :arrived(_) }
   match fate {
     :drowned(none) => arrives
+      and every ray in call.rays { not crossing.carries(ray, call.note.pitch) }
+
+    // A racket gets the blame only for a ray that a calm sea would have let through.
     :drowned(some(racket)) => any ray in call.rays {
-      ray.ending is :arrived(loss) and any other in water.noises {
-        other.racket == racket
-          and other.level(call.note.pitch, call.end_of(ray))
-            >= crossing.loudness(call.note.pitch, loss)
-      }
+      crossing.carries(ray, call.note.pitch)
+        and ray.ending is :arrived(loss)
+        and any other in water.noises {
+          other.racket == racket
+            and other.level(call.note.pitch, call.end_of(ray))
+              >= crossing.loudness(call.note.pitch, loss)
+        }
     }
     :seabed => not arrives and 2 * call.rays.count(ray => ray.ending == :seabed) >= call.rays.size
     :astray => not arrives and 2 * call.rays.count(ray => ray.ending == :astray) >= call.rays.size

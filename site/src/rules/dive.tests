@@ -1,11 +1,12 @@
+import ./atlantic
 import ./helpers { easy_crossing, scales }
 import ./noise { Noise }
 
 fn places(song: Song) -> List<Int> { song.notes.map(note => Int(note.place)) }
 
 // Sings the first note `ms` into the dive, and says what became of it.
-fn first_fate(water: Crossing, ms: u16) -> Fate {
-  var dive = Dive(water, Song(scales))
+fn first_fate(water: Crossing, ms: u16, pitch: Pitch = 0) -> Fate {
+  var dive = Dive(water, Song(List.filled(12, pitch)))
   dive.advance(ms, false)
   dive.advance(0, true)
   dive.advance(6000, false)
@@ -71,6 +72,13 @@ test "a lost note says how it was lost" {
   expect first_fate(lonely, 0) == :astray
   expect first_fate(easy_crossing([Noise { racket: :ship, loudest_at: 5000 }]), 3000)
     == :drowned(:ship)
+}
+
+// At 11.5 s this note arrives so faint that a calm sea would cover it, as a crack is coming on.
+test "a note that no sea would have carried isn't blamed on the ice" {
+  icy = atlantic.route[4]
+  expect first_fate(Crossing { ..icy, noises: [] }, 11_500, pitch: 4) == :drowned(none)
+  expect first_fate(icy, 11_500, pitch: 4) == :drowned(none)
 }
 
 test "the noise is measured at the pitch of the next note" {
