@@ -1,5 +1,11 @@
-import test_tabs { css, wait }
-import ./playing { finish_dive, heading, open_game, sing_for, start_diving }
+import test_tabs { BrowserTab, css, wait }
+import ./playing {
+  become, color_in_sea, finish_dive, heading, open_game, open_page, sing_for, start_diving,
+}
+import ./rules/crossing { Crossing }
+import ./rules/dive { Dive }
+import ./rules/song { Pitch, Song }
+import ./story
 
 with test_tabs
 
@@ -26,4 +32,67 @@ test "hints are suggested after a loss, until they're on" {
   tab.click("Show me when to sing")
   expect tab.attribute("Hints", "aria-pressed") == "true"
   expect not tab.is_visible("Show me when to sing")
+}
+
+// This finds out by singing, and owes nothing to the survey that the hints come from.
+fn is_heard(water: Crossing, pitch: Pitch, ms: Int) -> Bool {
+  var trial = Dive(water, Song(List.filled(12, pitch)))
+  trial.advance(u16(ms), false)
+  trial.advance(0, true)
+  trial.advance(6000, false)
+  trial.fate(0) == :heard
+}
+
+fn is_gold(tab: BrowserTab, water: Crossing, ms: Int) -> Bool {
+  at = water.singer_at(ms)
+  color = color_in_sea(tab, F64(at.x), F64(at.depth))
+  color.r > 170 and color.g > 150 and color.r > color.b + 30
+}
+
+// Reads the track every half second. The whale covers its ends, and a stretch's round cap blurs the
+// moments next to it, so those aren't read.
+fn expect_hints_for(tab: BrowserTab, leg: Size, pitch: Pitch) {
+  water = atlantic.route[leg]
+  tab.resize(1280, 800)
+  wait(200ms)
+
+  var heard = List<Int>(), gold = List<Int>()
+  for ms in 3000..water.dive_ms() - 3000 by 500 {
+    outcomes = [-300, 0, 300].map(offset => is_heard(water, pitch, ms + offset))
+    if outcomes.has(not outcomes[0]) { continue }
+    if outcomes[0] { heard.push(ms) }
+    if is_gold(tab, water, ms) { gold.push(ms) }
+  }
+
+  expect gold == heard and heard.size >= 5
+  tab.resize(500, 640)
+}
+
+// The song's first note is the lowest and its second the highest, and only those two go on. Under
+// the ships and in the rain, they have to be sung at different times.
+test "on every crossing, the gold is where the next note would be heard" {
+  set_time_limit(5m)
+  tab = open_page("/?song=073333333333")
+  tab.click("Begin")
+  tab.click("Hints")
+  for leg, good_moment in [3400ms, 7s, 3400ms, 3800ms, 4400ms] {
+    expect_hints_for(tab, leg, 0)
+    tab.click("Dive")
+    tab.press("space")
+    tab.click("Pause")
+    expect_hints_for(tab, leg, 7)
+
+    tab.click("Restart the dive")
+    wait(good_moment)
+    sing_for(tab, 500ms)
+    finish_dive(tab)
+
+    // Afterward the hints go back to the first note. The whale has to rise out of their way.
+    if leg == 3 {
+      wait(20s)
+      expect_hints_for(tab, leg, 0)
+    }
+
+    if leg < 4 { become(tab, story.whales[leg + 1].name) }
+  }
 }

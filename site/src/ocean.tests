@@ -1,13 +1,9 @@
 import test_tabs { BrowserTab, TestColor, css, wait }
-import ./playing { become, dive_and_sing, finish_dive, open_game, sing_for, start_diving }
+import ./playing {
+  become, color_in_sea, dive_and_sing, finish_dive, open_game, sing_for, start_diving,
+}
 
 with test_tabs
-
-// The canvas shows 10,000 units across, and 2,400 meters under a sky that takes a fifth of it.
-fn color_in_sea(tab: BrowserTab, x: F64, depth: F64) -> TestColor {
-  box = tab.bounding_box(css("canvas"))
-  tab.color_at(css("canvas"), box.width * x / 10_000.0, box.height * (0.2 + 0.8 * depth / 2400.0))
-}
 
 // The water has hardly any red in it, so red shows where something is drawn.
 fn most_red(tab: BrowserTab, x: F64, from_depth: Int, to_depth: Int) -> Int {

@@ -1,5 +1,5 @@
 // A fake speaker, and steps that the page tests share.
-import test_tabs { BrowserTab, becomes_true, css, open_blank_tab, wait }
+import test_tabs { BrowserTab, TestColor, becomes_true, css, open_blank_tab, wait }
 import ./rules/noise { Racket }
 import ./rules/song { Note }
 import ./sound/speaker { Speaker, Voice }
@@ -46,6 +46,12 @@ pub fn finish_dive(tab: BrowserTab) { expect becomes_true(30s, () => tab.is_visi
 pub fn heading(tab: BrowserTab) -> Text { tab.texts(css("h2")).join(" | ") }
 
 pub fn tally(tab: BrowserTab) -> Text { tab.texts(css(".tally li")).join(", ") }
+
+// The canvas shows 10,000 units across, and 2,400 meters under a sky that takes a fifth of it.
+pub fn color_in_sea(tab: BrowserTab, x: F64, depth: F64) -> TestColor {
+  box = tab.bounding_box(css("canvas"))
+  tab.color_at(css("canvas"), box.width * x / 10_000.0, box.height * (0.2 + 0.8 * depth / 2400.0))
+}
 
 // What a score says of each of its twelve notes.
 pub fn labels(tab: BrowserTab, score: Str = ".score") -> List<Text> {
