@@ -9,8 +9,14 @@ pub const step_ms = 100
 
 // The rays that would arrive, from each step of a dive. Tracing them is slow, so it's done once.
 pub type Survey { crossing: Crossing, arrivals: List<List<Ray>> }
+  claim @arrivals.size == @crossing.dive_ms().ceil_div(step_ms)
+  claim every step in 0..@arrivals.size {
+    @arrivals[step] == arriving_rays(@crossing, step * step_ms)
+  }
 
 pub fn Survey.new(take crossing: Crossing) -> Survey {
+  claim identical(result.crossing, crossing)
+
   arrivals = List.filled_by(
     crossing.dive_ms().ceil_div(step_ms),
     step => arriving_rays(crossing, step * step_ms),
@@ -27,22 +33,62 @@ fn arriving_rays(crossing: Crossing, ms: Int) -> List<Ray> {
 
 // The stretches of the dive in which the note would be heard, as their first and last milliseconds.
 pub fn Survey.windows(self, note: Note) -> List<(Int, Int)> {
+  claim every step in 0..@arrivals.size {
+    covers(result, step * step_ms) == would_be_heard(@crossing, note, step * step_ms)
+  }
+
   var windows = List<(Int, Int)>()
   for step, rays in @arrivals {
+    invariant every window in windows { window.0 <= window.1 < step * step_ms }
+    invariant every earlier in 0..step {
+      covers(windows, earlier * step_ms) == would_be_heard(@crossing, note, earlier * step_ms)
+    }
+
     ms = step * step_ms
-    if @crossing.heard_at(Call { note, sung_at: u32(ms), rays }) is none { continue }
+    call = Call { note, sung_at: u32(ms), rays }
+    proof arrivals_decide(@crossing, call)
+    if @crossing.heard_at(call) is none { continue }
+    spec before = windows
     if windows.last() is some((_, to)) and to == ms - step_ms {
       windows[windows.size - 1].1 = ms
     } else {
       windows.push((ms, ms))
+    }
+
+    prove covers(windows, ms)
+    prove every earlier in 0..step {
+      covers(windows, earlier * step_ms) == covers(before, earlier * step_ms)
     }
   }
 
   windows
 }
 
+spec fn covers(windows: [(Int, Int)], ms: Int) -> Bool {
+  any window in windows { window.0 <= ms <= window.1 }
+}
+
+spec fn would_be_heard(water: Crossing, note: Note, ms: Int) -> Bool {
+  call = Call { note, sung_at: u32(ms), rays: water.rays_at(ms) }
+  any ray in call.rays { water.is_audible(call, ray) }
+}
+
+// Leaving out the rays that don't arrive, and the paths of those that do, changes nothing.
+proof fn arrivals_decide(water: Crossing, call: Call) {
+  claim if call.rays == arriving_rays(water, call.sung_at) {
+    (water.heard_at(call) is not none) == would_be_heard(water, call.note, call.sung_at)
+  }
+}
+
 // Whether the whale's next note would be heard if it began now.
 pub fn is_good_moment(dive: Dive) -> Bool {
+  // If its voice is free, the hint is right about what a press would do.
+  claim if dive.voice_free_at() <= dive.now and dive.after(0, true) is some(pressed) {
+    result
+      == (pressed.calls.get(dive.calls.size) is some(call)
+        and dive.crossing.heard_at(call) is not none)
+  }
+
   note = dive.next_note() else return false
   call = Call { note, sung_at: u32(dive.now), rays: dive.crossing.rays_at(dive.now) }
   dive.crossing.heard_at(call) is not none
