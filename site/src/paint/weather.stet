@@ -3,23 +3,19 @@ import browser
 import math
 import ../rules/crossing { Crossing }
 import ../rules/noise { Noise }
+import ../rules/omens
 import ../rules/sea
 import ./frame { Frame, scatter, tint }
 import ./marks
 import ./water
 
 const noise_color = "255 110 90"
-const drift_per_ms = 0.3
-
-// A crack shows for this long before it gives way.
-const crack_warning_ms = 4000.0
 
 pub fn paint(frame: Frame, crossing: Crossing, ms: Int) {
   if crossing.noises.any(source => source.racket == :ice) { paint_floes(frame) }
   frame.pen.save()
   for source in crossing.noises {
-    since_peak = F64(ms - source.loudest_at)
-    x = F64(sea.listener_x) + since_peak * drift_per_ms
+    x = F64(omens.drift_x(source, ms))
 
     // Whatever drifts out of this sea fades away, since it makes no noise in the next.
     frame.pen.global_alpha = ((F64(sea.width) + 700.0 - x) / 700.0).clamp(0.0, 1.0)
@@ -32,7 +28,7 @@ pub fn paint(frame: Frame, crossing: Crossing, ms: Int) {
         paint_din(frame, x, 1.0)
         paint_squall(frame, x)
       }
-      :ice => paint_crack(frame, since_peak)
+      :ice => paint_crack(frame, source, ms)
     }
   }
 
@@ -152,15 +148,10 @@ fn paint_floes(frame: Frame) {
 }
 
 // A split opens above the listener, and glows until the ice gives way.
-fn paint_crack(frame: Frame, since_peak: F64) {
+fn paint_crack(frame: Frame, source: Noise, ms: Int) {
   x = F64(sea.listener_x)
-  paint_din(frame, x, 1.0 - since_peak.abs() / 1500.0)
-  strain = if since_peak < 0.0 {
-    1.0 + since_peak / crack_warning_ms
-  } else {
-    1.0 - since_peak / 600.0
-  }
-
+  paint_din(frame, x, 1.0 - F64(ms - source.loudest_at).abs() / 1500.0)
+  strain = F64(omens.strain(source, ms)) / F64(omens.full_strain)
   if strain <= 0.0 { return }
 
   pen = frame.pen
