@@ -1,6 +1,7 @@
 import test_tabs { BrowserTab, css, wait }
 import ./playing {
-  become, color_in_sea, finish_dive, heading, open_game, open_page, sing_for, start_diving,
+  become, color_in_sea, finish_dive, heading, open_game, open_page, send_two_notes, sing_for,
+  start_diving,
 }
 import ./rules/crossing { Crossing }
 import ./rules/dive { Dive }
@@ -75,7 +76,7 @@ test "on every crossing, the gold is where the next note would be heard" {
   tab = open_page("/?song=073333333333")
   tab.click("Begin")
   tab.click("Hints")
-  for leg, good_moment in [3400ms, 7s, 3400ms, 3800ms, 4400ms] {
+  for leg in 0..5 {
     expect_hints_for(tab, leg, 0)
     tab.click("Dive")
     tab.press("space")
@@ -83,9 +84,7 @@ test "on every crossing, the gold is where the next note would be heard" {
     expect_hints_for(tab, leg, 7)
 
     tab.click("Restart the dive")
-    wait(good_moment)
-    sing_for(tab, 500ms)
-    finish_dive(tab)
+    send_two_notes(tab, leg)
 
     // Afterward the hints go back to the first note. The whale has to rise out of their way.
     if leg == 3 {

@@ -3,6 +3,7 @@ import test_tabs { BrowserTab, TestColor, becomes_true, css, open_blank_tab, wai
 import ./rules/noise { Racket }
 import ./rules/song { Note }
 import ./sound/speaker { Speaker, Voice }
+import ./story
 
 pub data SilentSpeaker {}
 
@@ -15,8 +16,9 @@ pub SilentSpeaker is Speaker {
 }
 
 // Every frame is painted in software, so these tests use a small window and few frames.
-pub fn open_page(address: Str) -> BrowserTab {
+pub fn open_page(address: Str, is_motion_reduced: Bool = false) -> BrowserTab {
   tab = open_blank_tab()
+  if is_motion_reduced { tab.set_reduced_motion(true) }
   tab.resize(500, 640)
   tab.visit(address)
   tab.set_frame_rate(5)
@@ -81,6 +83,25 @@ pub fn dive_and_sing(tab: BrowserTab, after: Duration, singing: Duration) {
   wait(after)
   sing_for(tab, singing)
   finish_dive(tab)
+}
+
+// On each crossing, two notes of any pitch that are sung from this moment are both heard.
+const good_moments = [3400ms, 7s, 3400ms, 3800ms, 4400ms]
+
+// From the start of a dive, gets the first two notes across. With so few, later dives end early.
+pub fn send_two_notes(tab: BrowserTab, leg: Size) {
+  wait(good_moments[leg])
+  sing_for(tab, 500ms)
+  finish_dive(tab)
+}
+
+// Plays from the first crossing until this one is ready to begin.
+pub fn swim_to(tab: BrowserTab, leg: Size) {
+  for earlier in 0..leg {
+    tab.click("Dive")
+    send_two_notes(tab, earlier)
+    become(tab, story.whales[earlier + 1].name)
+  }
 }
 
 // Plays all five crossings, and brings notes 5 to 8 across. Notes 1 to 3 are sung too shallow, 11
