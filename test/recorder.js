@@ -1,0 +1,58 @@
+// This runs in the page before the game does, and after clock.js. It gives the game an audio context
+// that renders into memory, in step with the test's clock. Chromium still makes every sample.
+{
+  // Audio is rendered in blocks of 128 samples, which at this rate are 5 ms.
+  const sampleRate = 25600, blockMs = 5, longestSeconds = 150
+  let context, began, renderedMs = 0, rendering, recording
+
+  const carryOn = () => {
+    if (rendering) OfflineAudioContext.prototype.resume.call(context)
+    else rendering = context.startRendering()
+  }
+
+  window.AudioContext = class extends OfflineAudioContext {
+    // A browser may start one suspended, and then it's silent until the page resumes it.
+    #state = "suspended"
+
+    constructor() {
+      if (context) throw new Error("the page made a second audio context")
+      super(2, longestSeconds * sampleRate, sampleRate)
+      context = this
+    }
+
+    get state() { return this.#state }
+
+    async resume() {
+      this.#state = "running"
+      began ??= performance.now()
+    }
+  }
+
+  testClock.beforeMoving = async ms => {
+    if (began === undefined) return
+    const until = Math.floor((ms - began) / blockMs) * blockMs
+    if (until <= renderedMs) return
+
+    // Chromium rounds this up to a whole block.
+    const paused = context.suspend((until - blockMs / 2) / 1000)
+    carryOn()
+    await paused
+    renderedMs = until
+  }
+
+  window.recorder = {
+    // How many seconds have been recorded.
+    now: () => renderedMs / 1000,
+
+    // This ends the recording.
+    async samples(channel, from, to) {
+      if (!recording) {
+        carryOn()
+        recording = await rendering
+      }
+
+      const [first, last] = [from, to].map(seconds => Math.round(seconds * sampleRate))
+      return [...recording.getChannelData(channel).subarray(first, last)]
+    },
+  }
+}
