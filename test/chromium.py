@@ -102,7 +102,7 @@ class Tab:
             self.call("Page.addScriptToEvaluateOnNewDocument", source=(HERE / script).read_text())
 
         self.call("Page.navigate", url=address)
-        self.await_true("document.querySelector('.actions button') !== null")
+        self.wait_for_page()
 
     def call(self, method, **params):
         return self.browser.call(method, self.session, **params)
@@ -114,11 +114,11 @@ class Tab:
 
         return answer["result"].get("value")
 
-    def await_true(self, code):
-        """Waits in real time, for something that the browser does by itself."""
+    def wait_for_page(self):
+        """This is the one wait that's in real time."""
         deadline = time.monotonic() + 60
-        while not self.run(code):
-            assert time.monotonic() < deadline, f"this never came true: {code}"
+        while not self.texts(".actions button"):
+            assert time.monotonic() < deadline, "the page never loaded"
             time.sleep(0.05)
 
     def wait(self, seconds):

@@ -52,11 +52,11 @@ test "a damaged link opens the first song" {
   expect tab.attribute("Homeward", "aria-pressed") == "true"
 }
 
-test "beginning stops a song that's being played" {
+test "beginning or Stop ends a song that's being played" {
   set_time_limit(3m)
   tab = open_page("/")
   tab.click("Listen")
-  tab.click("Begin")
+  tab.click(each("Begin", "Stop"))
   wait(2s)
   expect pitches_played() == [1]
 }

@@ -43,6 +43,17 @@ test "holding Space, Enter, the button or the sea sings until it's let go" {
   expect left_to_sing(tab) == "9"
 }
 
+test "the right button doesn't sing" {
+  set_time_limit(3m)
+  tab = start_diving()
+  tab.right_click(css("canvas"))
+  wait(1s)
+  expect left_to_sing(tab) == "12"
+  tab.click(css("canvas"))
+  wait(1s)
+  expect left_to_sing(tab) == "11"
+}
+
 test "a touch that's interrupted stops the song" {
   set_time_limit(3m)
   tab = start_diving()

@@ -1,6 +1,7 @@
 import test_tabs { BrowserTab, TestColor, css, wait }
 import ./playing {
-  become, color_in_sea, dive_and_sing, finish_dive, open_game, sing_for, start_diving,
+  become, color_in_sea, dive_and_sing, finish_dive, open_game, open_page, send_two_notes, sing_for,
+  start_diving,
 }
 
 with test_tabs
@@ -84,4 +85,25 @@ test "each sea is drawn with its own seabed, and a ship is over the listener whe
   expect color_in_sea(tab, 6400.0, -15.0).r < 70 and color_in_sea(tab, 9200.0, -40.0).r > 120
   wait(9200ms)
   expect color_in_sea(tab, 9200.0, -15.0).r < 70 and color_in_sea(tab, 6000.0, -40.0).r > 120
+}
+
+fn surface_colors(tab: BrowserTab) -> List<TestColor> {
+  List.filled_by(20, i => color_in_sea(tab, 3000.0 + 200.0 * F64(i), 0.0))
+}
+
+test "with reduced motion the waves keep still, and the camera cuts to the next sea" {
+  set_time_limit(3m)
+  is_reduced = each(true, false)
+  tab = open_page("/", is_motion_reduced: is_reduced)
+  tab.click("Begin")
+  wait(400ms)
+  waves = surface_colors(tab)
+  wait(1s)
+  expect (surface_colors(tab) == waves) == is_reduced
+
+  tab.click("Dive")
+  send_two_notes(tab, 0)
+  tab.click("Become Cahow")
+  wait(400ms)
+  expect is_rock(color_in_sea(tab, 5400.0, 900.0)) == is_reduced
 }

@@ -47,6 +47,7 @@ expect outcome("Isa", [:heard, :seabed, :heard]) == "Isa heard 2 of 3 notes"
 expect outcome("Isa", [:heard, :heard]) == "Isa heard all 2 notes"
 expect outcome("Isa", [:heard]) == "Isa heard the one note left"
 expect outcome("Isa", [:unsung]) == "Isa heard nothing"
+expect losses([:drowned(none)]) == "1 too faint to hear."
 expect losses([:heard]) == "Nothing was lost on this crossing."
 
 expect losses([:seabed, :heard, :drowned(:ship), :seabed])

@@ -1,11 +1,11 @@
 #!/usr/bin/env -S python3 -B
-"""Moves to another window with the game still in view. A page test can only hide its tab."""
+"""The two inputs that a page test can't give: a move to another window, and a screen reader's click."""
 import unittest
 
 from chromium import SiteTest
 
 
-class Leaving(SiteTest):
+class Controls(SiteTest):
     def test_another_window_pauses_the_dive_and_lets_go_of_the_key(self):
         tab = self.open_tab()
         tab.click("Begin")
@@ -31,6 +31,14 @@ class Leaving(SiteTest):
         tab.wait(2)
         self.assertNotEqual(tab.texts(".gauges dd")[0], depth)
         self.assertEqual(tab.texts(".tally li")[0], "10 to sing")
+
+    def test_a_click_with_no_press_sings_one_note(self):
+        tab = self.open_tab()
+        tab.click("Begin")
+        tab.click("Dive")
+        tab.run("document.querySelector('.sing').click()")
+        tab.wait(2)
+        self.assertEqual(tab.texts(".tally li")[0], "11 to sing")
 
 
 unittest.main()
