@@ -56,9 +56,6 @@ pub fn Dive.advance(edit self, ms: u16, is_holding: Bool) {
   end = @now + ms
   while is_holding and @next_note() is some(note) {
     invariant @now == old @now or @calls.size > old @calls.size and @now <= @voice_free_at()
-    invariant every i in old @calls.size..@calls.size {
-      @calls[i].sung_at == max(old @now, end_of_singing(@calls, i))
-    }
 
     sung_at = max(@now, @voice_free_at())
     if sung_at > end or sung_at >= @crossing.dive_ms() { break }

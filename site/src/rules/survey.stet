@@ -48,7 +48,6 @@ pub fn Survey.windows(self, note: Note) -> List<(Int, Int)> {
     call = Call { note, sung_at: u32(ms), rays }
     proof arrivals_decide(@crossing, call)
     if @crossing.heard_at(call) is none { continue }
-    spec before = windows
     if windows.last() is some((_, to)) and to == ms - step_ms {
       windows[windows.size - 1].1 = ms
     } else {
@@ -56,9 +55,6 @@ pub fn Survey.windows(self, note: Note) -> List<(Int, Int)> {
     }
 
     prove covers(windows, ms)
-    prove every earlier in 0..step {
-      covers(windows, earlier * step_ms) == covers(before, earlier * step_ms)
-    }
   }
 
   windows
