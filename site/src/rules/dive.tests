@@ -87,3 +87,9 @@ test "the noise is measured at the pitch of the next note" {
   dive.advance(1000, true)
   expect dive.calls.size == 3 and dive.noise_now() == 96
 }
+
+test "once every note is sung, the noise is measured at the pitch of the last" {
+  var dive = Dive(easy_crossing([Noise { racket: :ship, loudest_at: 8000 }]), Song(scales))
+  dive.advance(8000, true)
+  expect dive.calls.size == 12 and dive.noise_now() == 94
+}
