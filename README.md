@@ -4,9 +4,10 @@ A one-button game about how sound bends in the sea. Six whales pass a twelve-not
 
 It's written in Stet, whose pages are experimental. It has been tried only in Chromium.
 
-    stet run --watch    # serves it at http://127.0.0.1:8080, and needs Node 22.15 or later
-    stet prove          # proves the claims
-    stet test           # runs the tests, which need Chromium
+    stet run --watch     # serves it at http://127.0.0.1:8080, and needs Node 22.15 or later
+    stet prove           # proves the claims
+    stet test            # runs the tests, which need Chromium
+    stet test --scripts  # also records the built page's sound, which needs Python 3.10 or later
 
 ## How to play
 
@@ -23,27 +24,37 @@ The brief left these open:
 - A note always lasts its full length, and a tap during one does nothing. Notes that are unsung when the whale surfaces are lost.
 - A whale sings what it has without gaps. The finale plays a rest for each missing note.
 - You can dive again as often as you like, but only the last try counts. If nothing was heard, there's nothing to pass on, so you have to.
+- A floe's glow can come too late. For 0.4 s at the bottom of the last dive, a note takes three seconds to cross, and meets a crack whose floe was still dark when it was sung. The hints allow for that.
 - The browser keeps your best result and the two switches. A reload ends the journey, and keeps the song.
 - The sea is a toy. Its bending follows Munk's sound-speed profile, but the distances, times and decibels are made up, and no humpback dives this deep.
 
 ## What's proved
 
-These hold for every song, every sea and every way of pressing the button. They're about calls that return, and don't rule out a panic. The claims are in site/src/rules.
+These hold for every song, every sea and every way of pressing the button. They're about calls that return, and don't rule out a panic. The claims are in site/src/rules, and none of them covers what the page draws or plays.
 
-- A song's notes are always in their original order, and none is there twice. (song.stet)
-- Each whale starts with exactly the notes that it heard. No note is invented or changed, and one that an earlier crossing lost never comes back. (journey.stet)
-- A whale sings its notes in turn, one at a time, and only while the button is held during its dive. A press is never ignored while it has a note left and its voice is free. Turning keys and touches into a press is only tested. (dive.stet, journey.stet)
-- The listener has a note if and only if it was sung, and one of its rays has arrived louder than the calm sea and every noise at that moment. (dive.stet, crossing.stet)
-- A note's rays start where the whale was when it sang. They never pass through the seabed, and a ray arrives if and only if it gets within earshot of the listener. (rays.stet, dive.stet)
+| What's proved | Where the proof stops |
+|-|-|
+| A song's notes are always in their original order, and none is there twice. (song.stet) | |
+| Each whale starts with exactly the notes that it heard. No note is invented or changed, and one that an earlier crossing lost never comes back. (journey.stet) | |
+| A song is passed on only if some of it was heard, and only when no waiting or singing could add to it. Another try starts afresh. (journey.stet, dive.stet) | That the buttons make those moves is only tested. |
+| A whale sings its notes in turn, one at a time, and only while the button is held during its dive. A press starts a note at once if its voice is free, and each next note starts just as the last one ends. So the frame rate doesn't change when held notes are sung. (dive.stet, journey.stet) | Turning keys and touches into a press, the page's clock and the length of a note are only tested. |
+| The listener has a note if and only if it was sung, and one of its rays has arrived louder than the calm sea and every noise at that moment. Ships cover low notes best, rain high ones, and ice all alike. (dive.stet, crossing.stet, noise.stet) | How many decibels a ray or a noise has is only tested. |
+| A note's rays start where the whale was when it sang. They never pass through the seabed, and a ray arrives if and only if it gets within earshot of the listener. (rays.stet, dive.stet) | Where the whale is, how a ray bends and so what it meets, and how long it takes are only tested. |
+| Each note is cued once when it's sung, and once more just when the listener gets it. An echo is never cued. (cues.stet) | Turning a cue into sound is only tested. |
+| A note is called lost only once it can't be heard, and for the right reason. A ship, rain or ice is blamed only if it covered a ray that a calm sea would have let through. (dive.stet) | The words on the page are only tested. |
+| "Sing now" is right about a press that's made while the voice is free. At each tenth of a second, the hints' stretches cover just the moments when the note would be heard. (survey.stet) | Nothing is claimed between those tenths. Asking about the right sea and the right note is only tested. |
+| A ship or a squall is over the listener when it's loudest, and is never quieter for being nearer. A floe starts to glow at least 2.2 s before its crack makes any noise, and is brightest as it cracks. (omens.stet) | Drawing them so is only tested. The glow is too faint to see for about its first second. |
 
 ## What's only tested
 
-- The numbers that those rules are given: how a ray bends and so what it meets, how long it takes, how faint it gets, how loud each noise is, and where the whale is in its dive. The bending is compared with Snell's law.
+- The numbers that those rules are given. The bending is compared with Snell's law.
 - That a whole song can get over every crossing. That's tried with three songs: all low, all high and mixed.
-- That the frame rate doesn't change when held notes are sung, the reason that's given for each lost note, the hints, and links to songs.
-- The page itself: keys, touch, pausing, the scores and figures, a whole journey, and which notes are sent to the speaker. The canvas is checked at chosen pixels, for the whales, a note's path, the faint rays, the hoop, the hints, the ridge and a ship.
+- The page itself: keys and their repeats, touch, a screen reader's click, pausing, the scores and figures, links to songs, reduced motion and a whole journey. Moving to another window is tried by giving the focus to a frame.
+- That only a better journey replaces the best result, and that two tabs keep each other's settings.
+- The canvas, at chosen pixels: the whales, a note's path, the faint rays, the hoop, the ridge, a ship and the panorama's paths. The hints are compared with notes that are really sung, on every crossing. The squall and the floe are compared with the noise gauge.
+- The sound, which Chromium renders into memory as the built page is played: all eight pitches, how long a note lasts, which side each whale is on, the thud, each racket, muting, and the finale's two songs, which don't clip when they're played together.
 
-No test covers how the synthesizer sounds, the drawing of the squall, the ice or the final panorama, or the reduced-motion setting.
+No test says whether the synthesizer sounds good, or sends it to a real loudspeaker.
 
 ## The code
 
@@ -53,5 +64,7 @@ No test covers how the synthesizer sounds, the drawing of the squall, the ice or
 | paint/ | The canvas |
 | sound/ | The synthesizer, behind a port that tests can listen to |
 | game.stet | The state and the clock. The files beside it are the views, and what they need |
+
+The scripts in test/ play the built site in Chromium, for the sound and for the inputs that a page test can't give. They share chromium.py, which drives the browser, and ears.py, which measures a recording.
 
 The page uses Stet's look, icons, dialog, toasts and tooltips. It leaves out three parts that might have fitted. widgets/shortcuts hears a key's press but not its release, and singing needs both. extra/data_table is for sorting and filtering, and the finale's five crossings are a list in a fixed order. extra/zoomable would take the presses on the sea that sing.
