@@ -19,3 +19,16 @@ test "a moment is good just when a note sung then is heard" {
   dive.advance(4000, false)
   expect was_good == (dive.fate(0) == :heard)
 }
+
+// A note is drowned if it starts from 4.3 s to 5.7 s, and the first one here lasts for 380 ms.
+test "while a note is sounding, the hint is about the one that would follow it" {
+  (first_at, is_second_heard) = each((4100, false), (5600, true))
+  var dive = Dive(easy_crossing([Noise { racket: :ice, loudest_at: 7000 }]), Song(scales))
+  dive.advance(u16(first_at), false)
+  dive.advance(0, true)
+  was_good = is_good_moment(dive)
+  dive.advance(400, true)
+  dive.advance(4000, false)
+  expect (dive.fate(1) == :heard) == is_second_heard
+  expect was_good == is_second_heard
+}
