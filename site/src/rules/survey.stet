@@ -76,12 +76,12 @@ proof fn arrivals_decide(water: Crossing, call: Call) {
   }
 }
 
-// Whether the whale's next note would be heard if it began now.
+// Whether the whale's next note would be heard if the button were held from now on.
 pub fn is_good_moment(dive: Dive) -> Bool {
-  // If its voice is free, the hint is right about what a press would do.
-  claim if dive.voice_free_at() <= dive.now and dive.after(0, true) is some(pressed) {
+  // The hint is right about what holding the button would do. A second outlasts any note.
+  claim if dive.after(1000, true) is some(held) {
     result
-      == (pressed.calls.get(dive.calls.size) is some(call)
+      == (held.calls.get(dive.calls.size) is some(call)
         and dive.crossing.heard_at(call) is not none)
   }
 
