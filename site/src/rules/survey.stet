@@ -86,6 +86,9 @@ pub fn is_good_moment(dive: Dive) -> Bool {
   }
 
   note = dive.next_note() else return false
-  call = Call { note, sung_at: u32(dive.now), rays: dive.crossing.rays_at(dive.now) }
+  start = max(dive.now, dive.voice_free_at())
+  if start >= dive.crossing.dive_ms() { return false }
+
+  call = Call { note, sung_at: u32(start), rays: dive.crossing.rays_at(start) }
   dive.crossing.heard_at(call) is not none
 }
