@@ -1,8 +1,10 @@
 import test_tabs { BrowserTab, TestColor, css, wait }
 import ./playing {
-  become, color_in_sea, dive_and_sing, finish_dive, open_game, open_page, send_two_notes, sing_for,
-  start_diving,
+  become, color_in_sea, dive_and_sing, finish_dive, labels, open_game, open_page, send_two_notes,
+  sing_for, start_diving, swim_to,
 }
+import ./rules/atlantic
+import ./rules/rays { Ray }
 
 with test_tabs
 
@@ -106,4 +108,41 @@ test "with reduced motion the waves keep still, and the camera cuts to the next 
   tab.click("Become Cahow")
   wait(400ms)
   expect is_rock(color_in_sea(tab, 5400.0, 900.0)) == is_reduced
+}
+
+// The colors along the last stretch of a ray that passes the listener, clear of the whale's tail.
+fn colors_at_far_edge(tab: BrowserTab, ray: Ray) -> List<TestColor> {
+  (from, to) = (ray.path[ray.path.size - 3], ray.end)
+  List.filled_by(20, i => {
+    share = F64(i) / 20.0
+    x = curve.mix(F64(from.x), F64(to.x), share)
+    color_in_sea(tab, x, curve.mix(F64(from.depth), F64(to.depth), share))
+  })
+}
+
+// Sings one note in the shipping lane, and compares the chart with that of a dive that had none.
+test "a note is drawn going past the listener only if that's how it was lost" {
+  set_time_limit(5m)
+  tab = open_page("/", is_motion_reduced: true)
+  tab.click("Begin")
+  swim_to(tab, 2)
+  for (ms, fate) in [(2000, "passed out of earshot"), (4800, "drowned by a ship")] {
+    middle = atlantic.route[2].rays_at(ms)[3]
+    expect middle.ending == :astray
+
+    var charts = List<List<TestColor>>()
+    for is_sung in [false, true] {
+      tab.click(if tab.is_visible("Dive again") { "Dive again" } else { "Dive" })
+      wait(Duration.from_ms(ms))
+      if is_sung { tab.press("space") }
+      wait(30s)
+      tab.resize(1280, 800)
+      wait(200ms)
+      charts.push(colors_at_far_edge(tab, middle))
+      tab.resize(500, 640)
+    }
+
+    expect labels(tab)[0] == fate
+    expect (charts[0] != charts[1]) == (fate == "passed out of earshot")
+  }
 }
