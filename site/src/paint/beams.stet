@@ -35,7 +35,7 @@ pub fn paint_calls(frame: Frame, dive: Dive) {
   frame.pen.global_composite_operation = :source_over
 }
 
-// What stays on the chart of a note: the ray that was heard first, or else the middle of its fan.
+// What stays on the chart of a note: the ray that was heard first, or else one that shows its loss.
 pub fn paint_trace(frame: Frame, crossing: Crossing, call: Call, is_bold: Bool = false) {
   pen = frame.pen
   if call.rays.filter(ray => crossing.is_audible(call, ray)).min_by(ray => ray.end.ms)
@@ -46,13 +46,13 @@ pub fn paint_trace(frame: Frame, crossing: Crossing, call: Call, is_bold: Bool =
     return
   }
 
-  middle = call.rays[call.rays.size / 2]
+  lost = call.lost_ray()
   pen.stroke_style = tint(lost_color, if is_bold { 1.0 } else { 0.35 })
   pen.line_width = if is_bold { 2.0 } else { 1.0 }
   pen.set_line_dash([2, 4])
-  stroke_between(frame, middle, 0, middle.end.ms)
+  stroke_between(frame, lost, 0, lost.end.ms)
   pen.set_line_dash(List<Int>())
-  if middle.ending != :astray { paint_cross(frame, F64(middle.end.x), F64(middle.end.depth)) }
+  if lost.ending != :astray { paint_cross(frame, F64(lost.end.x), F64(lost.end.depth)) }
 }
 
 pub fn paint_cross(frame: Frame, at_x: F64, depth: F64) {

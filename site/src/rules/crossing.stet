@@ -38,6 +38,14 @@ pub fn Call.end_of(self, ray: Ray) -> Int {
 // Whether every ray has come to its end by `now`.
 pub fn Call.is_spent(self, now: Int) -> Bool { @rays.all(ray => @end_of(ray) <= now) }
 
+// The one ray that stands for a note that wasn't heard.
+pub fn Call.lost_ray(self) -> Ray {
+  require not @rays.is_empty()
+  claim @rays.has(result)
+
+  @rays[@rays.size / 2]
+}
+
 // The sea absorbs high notes a little more than low ones.
 pub fn loudness(pitch: Pitch, loss: u32) -> Int { voice_decibels - pitch / 2 - loss }
 

@@ -185,6 +185,14 @@ pub fn Dive.fate(self, index: Size) -> Fate {
       and is_cause_of_loss(result, @crossing, @calls[index])
   }
 
+  // The chart draws a lost note as one ray, which has to tell the same story as the words.
+  claim match result {
+    :seabed => @calls[index].lost_ray().ending == :seabed
+    :astray => @calls[index].lost_ray().ending == :astray
+    :drowned(_) => @calls[index].lost_ray().ending is :arrived(_)
+    else => true
+  }
+
   call = @calls.get(index) else return if @next_note() is none { :unsung } else { :waiting }
   if @crossing.has_heard(call, @now) { return :heard }
   if not call.is_spent(@now) { return :traveling }
