@@ -41,7 +41,7 @@ These hold for every song, every sea and every way of pressing the button. They'
 | The listener has a note if and only if it was sung, and one of its rays has arrived louder than the calm sea and every noise at that moment. Ships cover low notes best, rain high ones, and ice all alike. (dive.stet, crossing.stet, noise.stet) | How many decibels a ray or a noise has is only tested. |
 | A note's rays start where the whale was when it sang. They never pass through the seabed, and a ray arrives if and only if it gets within earshot of the listener. (rays.stet, dive.stet) | Where the whale is, how a ray bends and so what it meets, and how long it takes are only tested. |
 | Each note is cued once when it's sung, and once more just when the listener gets it. An echo is never cued. (cues.stet) | Turning a cue into sound is only tested. |
-| A note is called lost only once it can't be heard. The seabed or the distance is blamed only if no ray arrived and most of them ended that way. A ship, rain or ice is blamed only if it covered a ray that a calm sea would have let through. (dive.stet) | The words on the page are only tested. |
+| A note is called lost only once it can't be heard. The seabed or the distance is blamed only if no ray arrived and most of them ended that way. A ship, rain or ice is blamed only if it covered a ray that a calm sea would have let through. The ray that's chosen to show the loss ends the same way. (dive.stet) | The words on the page, and drawing that ray, are only tested. |
 | "Sing now" shows just when holding the button would get the next note heard, even if that note has to wait for the one before it. At each tenth of a second, the hints' stretches cover just the moments when the note would be heard. (survey.stet) | Nothing is claimed between those tenths. Asking about the right sea and the right note is only tested. |
 | A ship or a squall is over the listener when it's loudest, and is never quieter for being nearer. A floe starts to glow at least 2.2 s before its crack makes any noise, and is brightest as it cracks. (omens.stet) | Drawing them so is only tested. The glow is too faint to see for about its first second. |
 

@@ -38,12 +38,24 @@ pub fn Call.end_of(self, ray: Ray) -> Int {
 // Whether every ray has come to its end by `now`.
 pub fn Call.is_spent(self, now: Int) -> Bool { @rays.all(ray => @end_of(ray) <= now) }
 
-// The one ray that stands for a note that wasn't heard.
+// The one ray that stands for a note that wasn't heard. It's one that came as close to being heard
+// as any did, or if none arrived, one that ended as most of them did.
 pub fn Call.lost_ray(self) -> Ray {
   require not @rays.is_empty()
   claim @rays.has(result)
+  claim match result.ending {
+    :seabed => 2 * @rays.count(ray => ray.ending == :seabed) >= @rays.size
+    :astray => 2 * @rays.count(ray => ray.ending == :astray) >= @rays.size
+    :arrived(_) => true
+  }
 
-  @rays[@rays.size / 2]
+  if @rays.first_where(ray => carries(ray, @note.pitch)) is some(ray) { return ray }
+  if @rays.first_where(ray => ray.ending is :arrived(_)) is some(ray) { return ray }
+
+  buried = @rays.filter(ray => ray.ending == :seabed)
+  strays = @rays.filter(ray => ray.ending == :astray)
+  prove buried.size + strays.size == @rays.size
+  if buried.size > strays.size { buried[buried.size / 2] } else { strays[strays.size / 2] }
 }
 
 // The sea absorbs high notes a little more than low ones.

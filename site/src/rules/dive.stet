@@ -196,14 +196,15 @@ pub fn Dive.fate(self, index: Size) -> Fate {
   call = @calls.get(index) else return if @next_note() is none { :unsung } else { :waiting }
   if @crossing.has_heard(call, @now) { return :heard }
   if not call.is_spent(@now) { return :traveling }
-  if call.rays.first_where(ray => crossing.carries(ray, call.note.pitch)) is some(ray) {
-    return :drowned(noise.loudest(@crossing.noises, call.note.pitch, call.end_of(ray)))
+
+  ray = call.lost_ray()
+  match ray.ending {
+    :seabed => :seabed
+    :astray => :astray
+    :arrived(_) if crossing.carries(ray, call.note.pitch) =>
+      :drowned(noise.loudest(@crossing.noises, call.note.pitch, call.end_of(ray)))
+    :arrived(_) => :drowned(none)
   }
-
-  if call.rays.any(ray => ray.ending is :arrived(_)) { return :drowned(none) }
-
-  buried = call.rays.count(ray => ray.ending == :seabed)
-  if 2 * buried > call.rays.size { :seabed } else { :astray }
 }
 
 spec fn is_cause_of_loss(fate: Fate, water: Crossing, call: Call) -> Bool {
