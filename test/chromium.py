@@ -14,7 +14,7 @@ import unittest
 HERE = pathlib.Path(__file__).parent
 
 # Each key's `key`, `code`, virtual key code and text.
-KEYS = {"space": (" ", "Space", 32, " ")}
+KEYS = {"space": (" ", "Space", 32, " "), "up": ("ArrowUp", "ArrowUp", 38, "")}
 
 
 class QuietFiles(http.server.SimpleHTTPRequestHandler):

@@ -81,8 +81,10 @@ def first_beat(tab, start):
 
 
 class SoundTest(SiteTest):
-    def open_song(self, digits):
-        return self.open_tab(f"/?song={digits}", ["recorder.js"])
+    def open_song(self, digits, longest_seconds=150):
+        tab = self.open_tab(f"/?song={digits}", ["recorder.js"])
+        tab.run(f"recorder.longestSeconds = {longest_seconds}")
+        return tab
 
     def assert_note(self, clip, name):
         semitones_off = 12 * math.log2(clip.pitch() / hertz(SEMITONES[name]))

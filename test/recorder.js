@@ -2,7 +2,7 @@
 // that renders into memory, in step with the test's clock. Chromium still makes every sample.
 {
   // Audio is rendered in blocks of 128 samples, which at this rate are 5 ms.
-  const sampleRate = 25600, blockMs = 5, longestSeconds = 150
+  const sampleRate = 25600, blockMs = 5
   let context, began, renderedMs = 0, rendering, recording
 
   const carryOn = () => {
@@ -16,7 +16,7 @@
 
     constructor() {
       if (context) throw new Error("the page made a second audio context")
-      super(2, longestSeconds * sampleRate, sampleRate)
+      super(2, recorder.longestSeconds * sampleRate, sampleRate)
       context = this
     }
 
@@ -41,6 +41,9 @@
   }
 
   window.recorder = {
+    // All of this is rendered in the end, so a short test is quicker if it lowers it.
+    longestSeconds: 150,
+
     // How many seconds have been recorded.
     now: () => renderedMs / 1000,
 

@@ -58,12 +58,5 @@ class Notes(SoundTest):
         self.assertLess(Clip(tab, 1.5, 1.4).loudness(), SILENT)
         self.assertGreater(Clip(tab, 3.4, 0.5).loudness(), SINGING)
 
-    def test_a_page_that_was_muted_earlier_plays_its_first_note_in_silence(self):
-        self.open_tab().click("Sound")
-        tab = self.open_song("444444444444")
-        tab.click("Listen")
-        tab.wait(1)
-        self.assertLess(Clip(tab, 0, 1).loudness(), SILENT)
-
 
 unittest.main()

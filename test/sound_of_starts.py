@@ -1,0 +1,51 @@
+#!/usr/bin/env -S python3 -B
+"""Records the moments when the built page's sound starts, or starts again."""
+import unittest
+
+from ears import SILENT, SINGING, Clip, SoundTest, first_beat, sing_for
+
+
+def raise_a_note(tab):
+    tab.run("document.querySelector('.composer input').focus()")
+    tab.key_down("up")
+    tab.key_up("up")
+
+
+def sing_in_a_dive(tab):
+    tab.click("Begin")
+    tab.click("Dive")
+    sing_for(tab, 0)
+
+
+# Each way in which a page can come to play its first note.
+FIRST_NOTES = {
+    "Listen": lambda tab: tab.click("Listen"),
+    "a preset": lambda tab: tab.click("Breach"),
+    "the composer": raise_a_note,
+    "a dive": sing_in_a_dive,
+}
+
+
+class Starts(SoundTest):
+    def test_the_first_note_is_heard(self):
+        for name, play_first_note in FIRST_NOTES.items():
+            with self.subTest(name):
+                tab = self.open_song("444444444444", longest_seconds=2)
+                play_first_note(tab)
+                tab.wait(1)
+                self.assertGreater(first_beat(tab, 0).loudness(), SINGING)
+
+    # The first tab is muted by its button, and the others by what that one has saved.
+    def test_nothing_is_heard_if_the_sound_is_off(self):
+        for number, name in enumerate(["Listen", *FIRST_NOTES]):
+            with self.subTest(name):
+                tab = self.open_song("444444444444", longest_seconds=2)
+                if number == 0:
+                    tab.click("Sound")
+
+                FIRST_NOTES[name](tab)
+                tab.wait(1)
+                self.assertLess(Clip(tab, 0, 1).loudness(), SILENT)
+
+
+unittest.main()
