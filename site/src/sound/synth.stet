@@ -15,7 +15,9 @@ pub type Synth {
 
 pub fn Synth.new(context: BaseAudioContext) -> Synth {
   limiter = DynamicsCompressorNode(context, threshold: -10, ratio: 8)
-  master = GainNode(context, gain: 0.9)
+
+  // It's silent until it's told that it isn't muted.
+  master = GainNode(context, gain: 0)
   master.connect(limiter)
   limiter.connect(context.destination)
 
