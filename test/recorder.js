@@ -4,6 +4,7 @@
   // Audio is rendered in blocks of 128 samples, which at this rate are 5 ms.
   const sampleRate = 25600, blockMs = 5
   let context, began, renderedMs = 0, rendering, recording
+  const waiting = []
 
   const carryOn = () => {
     if (rendering) OfflineAudioContext.prototype.resume.call(context)
@@ -22,9 +23,13 @@
 
     get state() { return this.#state }
 
+    // Like a browser, this leaves a call waiting until there's one that it allows. That takes a click
+    // or a key press, and a finger counts only once it's lifted.
     async resume() {
+      if (!navigator.userActivation.hasBeenActive) return new Promise(go => waiting.push(go))
       this.#state = "running"
       began ??= performance.now()
+      for (const go of waiting.splice(0)) go()
     }
   }
 

@@ -2,7 +2,7 @@
 """Records the moments when the built page's sound starts, or starts again."""
 import unittest
 
-from ears import SILENT, SINGING, Clip, SoundTest, first_beat, sing_for
+from ears import CALM, SILENT, SINGING, Clip, SoundTest, first_beat, sing_for
 
 
 def raise_a_note(tab):
@@ -46,6 +46,21 @@ class Starts(SoundTest):
                 FIRST_NOTES[name](tab)
                 tab.wait(1)
                 self.assertLess(Clip(tab, 0, 1).loudness(), SILENT)
+
+    def test_notes_that_were_dragged_before_sound_was_allowed_are_not_saved_up(self):
+        tab = self.open_song("044444444444", longest_seconds=2)
+        box = tab.run("document.querySelector('.composer input').getBoundingClientRect().toJSON()")
+        for step in range(8):
+            finger = {"x": box["left"] + box["width"] / 2, "y": box["bottom"] - 4 - step * (box["height"] - 8) / 7}
+            tab.call("Input.dispatchTouchEvent", type="touchMove" if step else "touchStart", touchPoints=[finger])
+            tab.wait(0.1)
+
+        tab.call("Input.dispatchTouchEvent", type="touchEnd", touchPoints=[])
+        tab.wait(1)
+        self.assertEqual(tab.run("document.querySelector('.composer input').ariaValueText"), "high D")
+        tab.click("Begin")
+        tab.wait(1)
+        self.assertTrue(SILENT < (heard := Clip(tab, 0, 1).loudness()) < CALM, heard)
 
 
 unittest.main()
