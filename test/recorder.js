@@ -4,6 +4,7 @@
   // Audio is rendered in blocks of 128 samples, which at this rate are 5 ms.
   const sampleRate = 25600, blockMs = 5
   let context, began, renderedMs = 0, rendering, recording
+  let isRunning = false, isInterrupted = false
   const waiting = []
 
   const carryOn = () => {
@@ -12,29 +13,30 @@
   }
 
   window.AudioContext = class extends OfflineAudioContext {
-    // A browser may start one suspended, and then it's silent until the page resumes it.
-    #state = "suspended"
-
     constructor() {
       if (context) throw new Error("the page made a second audio context")
       super(2, recorder.longestSeconds * sampleRate, sampleRate)
       context = this
     }
 
-    get state() { return this.#state }
+    // A browser may start one suspended, and then it's silent until the page resumes it.
+    get state() { return isRunning ? "running" : "suspended" }
 
     // Like a browser, this leaves a call waiting until there's one that it allows. That takes a click
     // or a key press, and a finger counts only once it's lifted.
     async resume() {
-      if (!navigator.userActivation.hasBeenActive) return new Promise(go => waiting.push(go))
-      this.#state = "running"
-      began ??= performance.now()
+      if (isInterrupted || !navigator.userActivation.hasBeenActive) {
+        return new Promise(go => waiting.push(go))
+      }
+
+      if (!isRunning) began = performance.now() - renderedMs
+      isRunning = true
       for (const go of waiting.splice(0)) go()
     }
   }
 
   testClock.beforeMoving = async ms => {
-    if (began === undefined) return
+    if (!isRunning) return
     const until = Math.floor((ms - began) / blockMs) * blockMs
     if (until <= renderedMs) return
 
@@ -51,6 +53,10 @@
 
     // How many seconds have been recorded.
     now: () => renderedMs / 1000,
+
+    // Stops the audio, as a phone call does. After the call it's up to the page to resume it.
+    startCall() { [isRunning, isInterrupted] = [false, true] },
+    endCall() { isInterrupted = false },
 
     // This ends the recording.
     async samples(channel, from, to) {

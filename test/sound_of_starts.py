@@ -2,7 +2,7 @@
 """Records the moments when the built page's sound starts, or starts again."""
 import unittest
 
-from ears import CALM, SILENT, SINGING, Clip, SoundTest, first_beat, sing_for
+from ears import CALM, SILENT, SINGING, Clip, SoundTest, first_beat, now, sing_for
 
 
 def raise_a_note(tab):
@@ -24,6 +24,15 @@ FIRST_NOTES = {
     "the composer": raise_a_note,
     "a dive": sing_in_a_dive,
 }
+
+
+# The first note ends in a thud, and the others are heard by the listener.
+def sing_a_whole_dive(tab):
+    sing_in_a_dive(tab)
+    tab.wait(4)
+    sing_for(tab, 5)
+    tab.wait(4)
+    tab.click("Start over")
 
 
 class Starts(SoundTest):
@@ -60,7 +69,32 @@ class Starts(SoundTest):
         self.assertEqual(tab.run("document.querySelector('.composer input').ariaValueText"), "high D")
         tab.click("Begin")
         tab.wait(1)
-        self.assertTrue(SILENT < (heard := Clip(tab, 0, 1).loudness()) < CALM, heard)
+        self.assert_only_the_sea(Clip(tab, 0, 1))
+
+    def test_nothing_that_was_played_during_a_phone_call_is_heard_after_it(self):
+        for name, play in {**FIRST_NOTES, "a dive": sing_a_whole_dive}.items():
+            with self.subTest(name):
+                tab = self.open_song("444444444444", longest_seconds=4)
+                tab.click("Begin")
+                tab.click("Start over")
+                tab.wait(1)
+                tab.run("recorder.startCall()")
+                play(tab)
+                tab.wait(7)
+                tab.run("recorder.endCall()")
+
+                after_call = now(tab)
+                tab.click("Begin")
+                tab.wait(1)
+                tab.click("Dive")
+                sing_for(tab, 0)
+                tab.wait(1)
+                self.assert_only_the_sea(Clip(tab, after_call, 1))
+                self.assertGreater(first_beat(tab, after_call + 1).loudness(), SINGING)
+
+    def assert_only_the_sea(self, clip):
+        self.assertLess(clip.loudness(), CALM)
+        self.assertGreater(clip.loudness(), SILENT)
 
 
 unittest.main()
