@@ -25,6 +25,7 @@ The brief left these open:
 - A whale sings what it has without gaps. The finale plays a rest for each missing note.
 - You can dive again as often as you like, but only the last try counts. If nothing was heard, there's nothing to pass on, so you have to.
 - A floe's glow can come too late. For 0.4 s at the bottom of the last dive, a note takes three seconds to cross, and meets a crack whose floe was still dark when it was sung. The hints allow for that.
+- While a browser allows no sound, as during a phone call or before the first finger is lifted, the game goes on in silence. Those sounds aren't played later.
 - The browser keeps your best result and the two switches. A reload ends the journey, and keeps the song.
 - The sea is a toy. Its bending follows Munk's sound-speed profile, but the distances, times and decibels are made up, and no humpback dives this deep.
 

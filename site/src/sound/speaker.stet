@@ -1,7 +1,7 @@
 // What the game can play. It's a port, so that a test can listen.
 import browser
 import ../rules/noise { Racket }
-import ../rules/song { Note }
+import ../rules/song { Note, beat_ms }
 import ../scale
 import ./synth { Synth, Timbre }
 
@@ -19,10 +19,15 @@ pub port Speaker {
   set_muted(is_muted: Bool)
 }
 
+type Sound = note(Note, Voice) | thud
+
+// A sound that can't start before the next beat is left out.
+const longest_delay = Duration.from_ms(beat_ms)
+
 var audio: (AudioContext, Synth)? = none
 
-// A phone suspends the audio for a call, so each press tries to resume it. If the browser refuses,
-// the game goes on in silence.
+// A phone suspends the audio for a call, so this also resumes it. If the browser refuses, the game
+// goes on in silence.
 action start_audio() {
   overlap if running
 
@@ -37,19 +42,33 @@ action start_audio() {
   }
 }
 
+// The audio's clock stands still while it's suspended, so any sounds that it was given meanwhile
+// would all start together.
+action play(sound: Sound) {
+  overlap if running
+
+  (context, synth) = @audio else return
+  if context.state != :running {
+    asked_at = Clock.monotonic()
+    await context.resume() catch _ { return }
+    if Clock.monotonic() - asked_at > longest_delay { return }
+  }
+
+  match sound {
+    :note(note, voice) =>
+      synth.moan(scale.tone(note.pitch).hertz, F64(note.length_ms()) / 1000.0, timbre(voice))
+    :thud => synth.thud()
+  }
+}
+
 pub data WebAudio {}
 
 pub WebAudio is Speaker {
   fn wake(self) { start_audio() }
 
-  fn sing(self, note: Note, voice: Voice) {
-    (_, synth) = speaker.audio else return
-    synth.moan(scale.tone(note.pitch).hertz, F64(note.length_ms()) / 1000.0, timbre(voice))
-  }
+  fn sing(self, note: Note, voice: Voice) { play(:note(note, voice)) }
 
-  fn thud(self) {
-    if speaker.audio is some((_, synth)) { synth.thud() }
-  }
+  fn thud(self) { play(:thud) }
 
   fn set_din(self, racket: Racket?, excess: Int) {
     (_, synth) = speaker.audio else return
