@@ -2,9 +2,8 @@
 // testClock.wait, with five frames a second.
 {
   const frameMs = 200
-  const began = Date.now()
   const timers = new Map()
-  let now = 0, lastId = 0
+  let began = Date.now(), now = 0, lastId = 0
 
   const schedule = (at, run) => {
     timers.set(++lastId, { at, run })
@@ -34,13 +33,18 @@
     // Anything that has to keep in step with the clock can replace this.
     beforeMoving: async _ms => {},
 
+    // Time passes but no timer runs, as in a tab that a phone has frozen.
+    stall: ms => moveTo(now + ms),
+
+    shiftDate(ms) { began += ms },
+
     async wait(ms) {
       const end = now + ms
       while (true) {
         await settle()
         const [id, timer] = [...timers].sort(([, a], [, b]) => a.at - b.at)[0] ?? []
         if (!timer || timer.at > end) return moveTo(end)
-        await moveTo(timer.at)
+        await moveTo(Math.max(timer.at, now))
         if (timers.delete(id)) timer.run()
       }
     },

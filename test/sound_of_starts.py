@@ -2,7 +2,7 @@
 """Records the moments when the built page's sound starts, or starts again."""
 import unittest
 
-from ears import CALM, SILENT, SINGING, Clip, SoundTest, first_beat, now, sing_for
+from ears import BEAT, CALM, SILENT, SINGING, Clip, SoundTest, first_beat, now, sing_for
 
 
 def raise_a_note(tab):
@@ -91,6 +91,16 @@ class Starts(SoundTest):
                 tab.wait(1)
                 self.assert_only_the_sea(Clip(tab, after_call, 1))
                 self.assertGreater(first_beat(tab, after_call + 1).loudness(), SINGING)
+
+    # The fourth note is due 0.14 s after the stall begins.
+    def test_a_song_goes_on_from_where_it_was_after_a_stall(self):
+        tab = self.open_song("012345670123", longest_seconds=8)
+        tab.click("Listen")
+        tab.wait(1)
+        tab.run("testClock.stall(5000)")
+        tab.wait(1.5)
+        self.assert_note(first_beat(tab, 6), "E")
+        self.assert_note(first_beat(tab, 6 + 2 * BEAT), "G")
 
     def assert_only_the_sea(self, clip):
         self.assertLess(clip.loudness(), CALM)
