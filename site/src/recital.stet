@@ -6,6 +6,9 @@ import ./sound/speaker { Speaker }
 // The original is on the left, and what crossed the ocean is on the right.
 pub type Part = original | crossed | together
 
+// A timer that's later than this has stalled, as it does in a tab that a phone has frozen.
+const longest_lag = 50ms
+
 // The part that's being played, and the note or the rest that it has reached.
 pub var playing: (Part, Note)? = none
 
@@ -14,14 +17,17 @@ pub action play(parts: List<Part>, original: Song, crossed: Song) {
 
   audio.wake()
   for part in parts {
-    began = Clock.now()
+    var began = Clock.monotonic()
     for note in original.notes {
       @playing = (part, note)
       if part != :crossed { Speaker.sing(note, :singer) }
       if part != :original and crossed.notes.has(note) { Speaker.sing(note, :last_whale) }
 
-      // Each wait is measured from the start, so that late timers don't add up.
-      await sleep(began + Duration.from_ms(note.start_ms() + note.length_ms()) - Clock.now())
+      // Each wait is measured from the start, so that late timers don't add up. After a stall the
+      // song goes on from where it was.
+      end = Duration.from_ms(note.start_ms() + note.length_ms())
+      await sleep(began + end - Clock.monotonic())
+      began = max(began, Clock.monotonic() - end - longest_lag)
     }
 
     @playing = none
