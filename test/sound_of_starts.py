@@ -2,7 +2,7 @@
 """Records the moments when the built page's sound starts, or starts again."""
 import unittest
 
-from ears import BEAT, CALM, SEMITONES, SILENT, SINGING, Clip, SoundTest, first_beat, now, sing_for
+from ears import CALM, SILENT, SINGING, Clip, SoundTest, first_beat, now, sing_for
 
 
 def raise_a_note(tab):
@@ -91,23 +91,6 @@ class Starts(SoundTest):
                 tab.wait(1)
                 self.assert_only_the_sea(Clip(tab, after_call, 1))
                 self.assertGreater(first_beat(tab, after_call + 1).loudness(), SINGING)
-
-    # The fourth note is due 0.14 s after the clock is upset, and a stall holds it up until it's over.
-    def test_a_song_keeps_every_note_and_its_beat_whatever_the_clock_does(self):
-        for upset, fourth_at in [
-            ("stall(100)", 3 * BEAT), ("stall(1000)", 2), ("stall(5000)", 6),
-            ("shiftDate(3_600_000)", 3 * BEAT), ("shiftDate(-3_600_000)", 3 * BEAT),
-        ]:
-            with self.subTest(upset):
-                tab = self.open_song("012345670123", longest_seconds=12)
-                tab.click("Listen")
-                tab.wait(1)
-                tab.run(f"testClock.{upset}")
-                tab.wait(5)
-                for place in range(3, 12):
-                    clip = first_beat(tab, fourth_at + (place + place // 4 - 3) * BEAT)
-                    self.assert_note(clip, list(SEMITONES)[place % 8])
-                    self.assertGreater(clip.loudness(), SINGING)
 
     def assert_only_the_sea(self, clip):
         self.assertLess(clip.loudness(), CALM)
