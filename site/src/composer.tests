@@ -60,3 +60,16 @@ test "beginning or Stop ends a song that's being played" {
   wait(2s)
   expect pitches_played() == [1]
 }
+
+test "a song of your own isn't lost by listening to a preset" {
+  set_time_limit(3m)
+  tab = open_page("/")
+  tab.type("Pitch of note 1", "7")
+  wait(1s)
+  own = labels(tab)
+  tab.click("Lullaby")
+  wait(1s)
+  expect labels(tab) != own
+  tab.back()
+  expect labels(tab) == own
+}
