@@ -11,7 +11,7 @@ It's written in Stet, whose pages are experimental. It has been tried only in Ch
 
 ## How to play
 
-Choose a song, or drag its notes to write your own, which a link can carry. Your whale dives and rises by itself. **Hold Space, the Sing button or the sea itself** to sing the next notes. Faint rays show where a note would go, and the listener's hoop lights up when they reach it. Noise can still drown a note, so watch what's coming. Then become the listener, or dive again. Escape pauses, and the light bulb shows when to sing.
+Choose a song, or drag its notes to write your own, which a link can carry. If you try a preset, Back returns to the song that you had. Your whale dives and rises by itself. **Hold Space, the Sing button or the sea itself** to sing the next notes. Faint rays show where a note would go, and the listener's hoop lights up when they reach it. Noise can still drown a note, so watch what's coming. Then become the listener, or dive again. Escape pauses, and the light bulb shows when to sing.
 
 ## The rules
 

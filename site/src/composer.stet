@@ -10,33 +10,28 @@ import ./scale
 import ./score { Bead }
 import ./sound/speaker { Speaker }
 
-var tune: Tune = tunes.from_digits(router.query("song") else "") else tunes.presets[0].tune
+live tune: Tune = tunes.from_digits(router.query("song") else "") else tunes.presets[0].tune
 
 pub live chosen = Song(@tune)
 
+fn query_of(pitches: Tune) -> Href { "?song={tunes.to_digits(pitches)}" }
+
+// This is a step in the history, so that Back returns to the song that it replaces.
 fn choose(preset: Tune) {
-  @tune = preset
-  put_in_address()
+  router.step(query_of(preset))
   listen()
 }
 
 fn set_pitch(place: Place, pitch: Pitch) {
-  @tune[place] = pitch
-  put_in_address()
+  var changed = @tune
+  changed[place] = pitch
+  router.replace(query_of(changed))
   recital.stop()
   audio.wake()
   Speaker.sing(Note { place, pitch }, :singer)
 }
 
 pub fn listen() { recital.play([:original], @chosen, @chosen) }
-
-// Safari refuses to change the address too often, so this waits for a drag to settle.
-action put_in_address() {
-  restart if running
-
-  await sleep(300ms)
-  router.replace("?song={tunes.to_digits(@tune)}")
-}
 
 action copy_link() {
   skip if running

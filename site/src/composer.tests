@@ -74,29 +74,13 @@ test "a song of your own isn't lost by listening to a preset" {
   expect labels(tab) == own
 }
 
-type Move = move_a_note | choose_a_preset | reload
-
-// There's no wait between the moves, so each has to be kept at once.
-test "a reload keeps the song, and Back returns to each one that a preset replaced" {
-  set_time_limit(5m)
+test "Back during a journey doesn't change the song that's being sung" {
+  set_time_limit(3m)
   tab = open_page("/?song=707070707070")
-  var replaced = List<List<Text>>()
-  for i, move in [each(Move.all), each(Move.all), each(Move.all)] {
-    before = labels(tab)
-    match move {
-      :move_a_note => tab.type("Pitch of note {i + 1}", "5")
-      :choose_a_preset => {
-        tab.click(tunes.presets[i].title)
-        replaced.push(before)
-      }
-      :reload => tab.reload()
-    }
-
-    if move == :reload { expect labels(tab) == before }
-  }
-
-  for song in reverse replaced {
-    tab.back()
-    expect labels(tab) == song
-  }
+  tab.click("Lullaby")
+  tab.click("Begin")
+  tab.click("Dive")
+  tab.back()
+  tab.press("space")
+  expect pitches_played() == [2, 2]
 }

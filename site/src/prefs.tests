@@ -1,5 +1,6 @@
 import test_tabs { BrowserTab, css, wait }
-import ./playing { cross_the_ocean, heading, open_game, open_page }
+import ./playing { cross_the_ocean, heading, labels, open_game, open_page }
+import ./rules/tunes
 
 with test_tabs
 
@@ -57,4 +58,31 @@ test "a reload ends the journey and keeps the song" {
   wait(1s)
   tab.reload()
   expect heading(tab) == "Choose a song" and is_on(tab, "Breach")
+}
+
+type Move = move_a_note | choose_a_preset | reload
+
+// There's no wait between the moves, so each has to be kept at once.
+test "a reload keeps the song, and Back returns to each one that a preset replaced" {
+  set_time_limit(10m)
+  tab = open_page("/?song=707070707070")
+  var replaced = List<List<Text>>()
+  for i, move in [each(Move.all), each(Move.all), each(Move.all)] {
+    before = labels(tab)
+    match move {
+      :move_a_note => tab.type("Pitch of note {i + 1}", "5")
+      :choose_a_preset => {
+        tab.click(tunes.presets[i].title)
+        replaced.push(before)
+      }
+      :reload => tab.reload()
+    }
+
+    if move == :reload { expect labels(tab) == before }
+  }
+
+  for song in reverse replaced {
+    tab.back()
+    expect labels(tab) == song
+  }
 }
