@@ -172,3 +172,11 @@ test "a paused dive can be restarted" {
   tab.click("Restart the dive")
   expect left_to_sing(tab) == "12" and tab.is_focused("Hold to sing")
 }
+
+test "a double click on Dive doesn't sing" {
+  set_time_limit(3m)
+  tab = open_game()
+  wait(1s)
+  tab.double_click("Dive")
+  expect left_to_sing(tab) == "12"
+}
