@@ -173,10 +173,36 @@ test "a paused dive can be restarted" {
   expect left_to_sing(tab) == "12" and tab.is_focused("Hold to sing")
 }
 
-test "a double click on Dive doesn't sing" {
-  set_time_limit(3m)
-  tab = open_game()
+fn press_once(tab: BrowserTab, button: Str, is_touch: Bool) {
+  if is_touch { tab.tap(button) } else { tab.click(button) }
+}
+
+test "two quick presses on a button that gives way to Sing don't sing, but two on Sing do" {
+  set_time_limit(5m)
+  (button, is_touch) = (each("Dive", "Dive again", "Resume", "Restart the dive"), each(false, true))
+  tab = if button == "Dive" { open_game() } else { start_diving() }
+  if button == "Dive again" { finish_dive(tab) } else { tab.press("escape") }
   wait(1s)
-  tab.double_click("Dive")
+
+  press_once(tab, button, is_touch)
+  wait(200ms)
+  press_once(tab, "Hold to sing", is_touch)
   expect left_to_sing(tab) == "12"
+
+  for _ in 0..2 {
+    wait(400ms)
+    press_once(tab, "Hold to sing", is_touch)
+  }
+
+  expect left_to_sing(tab) == "10"
+}
+
+test "a press on Sing counts at once if a key let the dive go on" {
+  set_time_limit(3m)
+  tab = start_diving()
+  wait(1s)
+  tab.click("Pause")
+  tab.press(each("escape", "enter"))
+  tab.click("Hold to sing")
+  expect left_to_sing(tab) == "11"
 }
