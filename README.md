@@ -21,7 +21,7 @@ Choose a song, or drag its notes to write your own, which a link can carry. If y
 
 The brief left these open:
 
-- A note always lasts its full length, and a tap during one does nothing. Notes that are unsung when the whale surfaces are lost.
+- A note always lasts its full length, and a tap during one does nothing. Nor does the second press of a double click on Dive or Resume. Notes that are unsung when the whale surfaces are lost.
 - A whale sings what it has without gaps. The finale plays a rest for each missing note.
 - You can dive again as often as you like, but only the last try counts. If nothing was heard, there's nothing to pass on, so you have to.
 - A floe's glow can come too late. For 0.4 s at the bottom of the last dive, a note takes three seconds to cross, and meets a crack whose floe was still dark when it was sung. The hints allow for that.

@@ -1,6 +1,11 @@
 // The ways to sing: Space, the Sing button, or a press anywhere on the sea.
 import ./game
 
+const double_click_time = 500ms
+
+// When a pointer was last lifted between dives or in a pause, as it is to click Dive or Resume.
+var clicked_at = MonotonicTime.distant_past()
+
 pub fn press_key(event: KeyEvent) {
   if event.key == "Escape" and not event.repeat and game.phase == :diving {
     if game.is_paused { game.resume() } else { game.pause() }
@@ -25,7 +30,10 @@ pub fn press_pointer(event: PointerEvent) {
   if event.button == 0 { game.hold(:pointer(event.id)) }
 }
 
-pub fn release_pointer(event: PointerEvent) { _ = game.let_go(:pointer(event.id)) }
+pub fn release_pointer(event: PointerEvent) {
+  _ = game.let_go(:pointer(event.id))
+  if not game.is_swimming { @clicked_at = Clock.monotonic() }
+}
 
 pub view SingButton() {
   <button
@@ -33,7 +41,8 @@ pub view SingButton() {
     class.singing={game.is_singing}
     aria-disabled={not game.can_sing}
     autofocus
-    on.pointerdown={press_pointer(event)}
+    // Stet drops the second click of a double click on Dive or Resume, but not its press.
+    on.pointerdown={if Clock.monotonic() - @clicked_at > double_click_time { press_pointer(event) }}
     // With this handler, the button follows a pointer that slides off it.
     on.pointermove={}
     on.contextmenu.prevent={}

@@ -21,6 +21,8 @@ test "holding Space, Enter, the button or the sea sings until it's let go" {
   tab = start_diving()
   match each("space", "enter", "button", "sea") {
     "button" => {
+      // Any sooner, and this would be a double click on Dive.
+      wait(600ms)
       tab.hover("Hold to sing")
       tab.pointer_down()
       wait(1s)
