@@ -1,6 +1,7 @@
+import ./crossing { Call }
 import ./dive { Dive }
 import ./helpers { scales }
-import ./song { Pitch, Song, Tune }
+import ./song { Note, Pitch, Song, Tune }
 import ./survey { Survey }
 
 fn one_pitch(pitch: Pitch) -> Tune { List.filled(12, pitch) }
@@ -25,6 +26,48 @@ test "a whole song can get over every crossing, whether it's low, high or both" 
   for tune in [one_pitch(0), one_pitch(7), scales] {
     expect notes_heard_with_care(water, tune) == 12
   }
+}
+
+// Each note is given the pitch that has to wait longest. A note that starts sooner never holds up a
+// later one, so if this song fits then every song does.
+test "every song that can be written can get over every crossing whole" {
+  set_time_limit(120s)
+  chart = Survey(route[each(0..5)])
+  var free_at = 0
+  for place in 0..12 {
+    var latest_end = 0
+    for pitch in 0..8 {
+      note = Note { place, pitch }
+      starts = chart.windows(note)
+        .filter(((from, to)) => max(free_at, from + 100) <= to - 100)
+        .map(((from, _)) => max(free_at, from + 100))
+      expect not starts.is_empty()
+      latest_end = max(latest_end, starts[0] + note.length_ms())
+    }
+
+    free_at = latest_end
+  }
+}
+
+// The hints are worked out, and proved, only at each tenth of a second. This tries every
+// millisecond.
+test "a note that's sung in the gold is heard, but for two pitches and 17 ms under the ice" {
+  set_time_limit(5m)
+  var misses = List<(Int, Int, Int)>()
+  for leg, water in route {
+    chart = Survey(water)
+    golds = List.filled_by(8, pitch => chart.windows(Note { place: 0, pitch }))
+    for ms in 0..water.dive_ms() {
+      rays = water.rays_at(ms)
+      for pitch in 0..8 {
+        if not golds[pitch].any(((from, to)) => from <= ms <= to) { continue }
+        call = Call { note: Note { place: 0, pitch }, sung_at: u32(ms), rays }
+        if water.heard_at(call) is none { misses.push((leg, pitch, ms)) }
+      }
+    }
+  }
+
+  expect misses == List.filled_by(17, i => 10_769 + i).flat_map(ms => [(4, 4, ms), (4, 5, ms)])
 }
 
 test "holding the button from the surface loses most of the song" {

@@ -14,11 +14,11 @@ test "a floe brightens for four seconds, and goes dark soon after it cracks" {
     == [0, 0, 500, 1000, 500, 0]
 }
 
-// From the very bottom of the dive a note takes three seconds to cross, which is longer than the
-// warning. That falls in the dark between the first two cracks.
-test "the real ice drowns no note that was sung with the floe dark, but at the bottom of the dive" {
+// The tenths of a second at which a note that a calm sea would carry is drowned by the real ice,
+// though no floe glowed more than this when it was sung.
+fn drowned_with_glow_up_to(glow: Int) -> List<Int> {
   water = atlantic.route[4]
-  var unwarned = List<Int>()
+  var tenths = List<Int>()
   for ms in 0..water.dive_ms() by 100 {
     rays = water.rays_at(ms)
     is_drowned = [0, 1, 2, 3, 4, 5, 6, 7].any(pitch => {
@@ -26,8 +26,23 @@ test "the real ice drowns no note that was sung with the floe dark, but at the b
       rays.any(ray => carries(ray, pitch)) and water.heard_at(call) is none
     })
 
-    if is_drowned and water.noises.all(source => strain(source, ms) == 0) { unwarned.push(ms) }
+    if is_drowned and water.noises.all(source => strain(source, ms) <= glow) {
+      tenths.push(ms / 100)
+    }
   }
 
-  expect unwarned == [11_100, 11_200, 11_300, 11_400, 11_500]
+  tenths
+}
+
+// From the very bottom of the dive a note takes three seconds to cross, which is longer than the
+// warning. That falls in the dark between the first two cracks.
+test "the real ice drowns no note that was sung with the floe dark, but at the bottom of the dive" {
+  expect drowned_with_glow_up_to(0) == [111, 112, 113, 114, 115]
+}
+
+// In its first second a glow is at most a quarter of its height. README.md asks the owner about
+// these.
+test "each crack drowns some notes that were sung while its glow was too faint to see" {
+  expect drowned_with_glow_up_to(full_strain / 4)
+    == List.filled_by(8, i => 68 + i) + List.filled_by(16, i => 110 + i) + [180]
 }
