@@ -9,6 +9,13 @@ It's written in Stet, whose pages are experimental. It has been tried only in Ch
     stet test            # runs the tests, which need Chromium
     stet test --scripts  # also records the built page's sound, which needs Python 3.10 or later
 
+## Questions for the owner
+
+1. **Should a floe warn sooner?** For about 2.5 s of the last dive, a note can be drowned by a crack whose glow was still too faint to see when it was sung: from 6.8 to 7.5 s, from 11 to 12.5 s, and at 18 s. For 0.4 s of that the floe is wholly dark. The hints allow for it. A full warning would have to show 4.8 s ahead, and the cracks are only 5 s apart, so the floe would hardly ever be dark. The alternatives are to have fewer cracks, or to dim the hoop for a note that noise would drown.
+2. **Should a journey outlast a reload?** Today a reload or a closed tab ends it without asking. The browser could ask first, or the page could save it.
+3. **Should a worse try replace a better one?** Today Dive again gives up the last try at once. The page could keep the best.
+4. **Should a tap during a note be remembered?** Today it does nothing, so someone who taps just faster than the beat sings on only every other tap. A remembered tap would sing later, from a depth that they didn't choose.
+
 ## How to play
 
 Choose a song, or drag its notes to write your own, which a link can carry. If you try a preset, Back returns to the song that you had. Your whale dives and rises by itself. **Hold Space, the Sing button or the sea itself** to sing the next notes. Faint rays show where a note would go, and the listener's hoop lights up when they reach it. Noise can still drown a note, so watch what's coming. Then become the listener, or dive again. Escape pauses, and the light bulb shows when to sing.
@@ -24,8 +31,7 @@ The brief left these open:
 - A note always lasts its full length, and a tap during one does nothing. Nor does the second press of a double click on Dive or Resume. Notes that are unsung when the whale surfaces are lost.
 - A whale sings what it has without gaps. The finale plays a rest for each missing note.
 - You can dive again as often as you like, but only the last try counts. If nothing was heard, there's nothing to pass on, so you have to.
-- A floe's glow can come too late. For 0.4 s at the bottom of the last dive, a note takes three seconds to cross, and meets a crack whose floe was still dark when it was sung. The hints allow for that.
-- While a browser allows no sound, as during a phone call or before the first finger is lifted, the game goes on in silence. Those sounds aren't played later.
+- While a browser allows no sound, as during a phone call or before the first finger is lifted, the game goes on in silence. Those sounds aren't played later. If the page stalls while it's playing a song back, that goes on from where it was.
 - The browser keeps your best result and the two switches. A reload ends the journey, and keeps the song.
 - The sea is a toy. Its bending follows Munk's sound-speed profile, but the distances, times and decibels are made up, and no humpback dives this deep.
 
@@ -42,18 +48,18 @@ These hold for every song, every sea and every way of pressing the button. They'
 | The listener has a note if and only if it was sung, and one of its rays has arrived louder than the calm sea and every noise at that moment. Ships cover low notes best, rain high ones, and ice all alike. (dive.stet, crossing.stet, noise.stet) | How many decibels a ray or a noise has is only tested. |
 | A note's rays start where the whale was when it sang. They never pass through the seabed, and a ray arrives if and only if it gets within earshot of the listener. (rays.stet, dive.stet) | Where the whale is, how a ray bends and so what it meets, and how long it takes are only tested. |
 | Each note is cued once when it's sung, and once more just when the listener gets it. An echo is never cued. (cues.stet) | Turning a cue into sound is only tested. |
-| A note is called lost only once it can't be heard. The seabed or the distance is blamed only if no ray arrived and most of them ended that way. A ship, rain or ice is blamed only if it covered a ray that a calm sea would have let through. The ray that's chosen to show the loss ends the same way. (dive.stet) | The words on the page, and drawing that ray, are only tested. |
-| "Sing now" shows just when holding the button would get the next note heard, even if that note has to wait for the one before it. At each tenth of a second, the hints' stretches cover just the moments when the note would be heard. (survey.stet) | Nothing is claimed between those tenths. Asking about the right sea and the right note is only tested. |
-| A ship or a squall is over the listener when it's loudest, and is never quieter for being nearer. A floe starts to glow at least 2.2 s before its crack makes any noise, and is brightest as it cracks. (omens.stet) | Drawing them so is only tested. The glow is too faint to see for about its first second. |
+| A note is called lost only once it can't be heard. The seabed or the distance is blamed only if no ray arrived and most of them ended that way. A ship, rain or ice is blamed only if it covered a ray that a calm sea would have let through. The ray that's chosen to show the loss ends on the seabed, out of earshot or at the listener, to match. (dive.stet) | The words on the page, and drawing that ray, are only tested. |
+| "Sing now" shows just when holding the button would get the next note heard, even if that note has to wait for the one before it. At each tenth of a second, the hints' stretches cover just the moments when the note would be heard. (survey.stet) | Nothing is claimed between those tenths, where a test finds the gold wrong for 17 ms of the last dive, at two pitches. Asking about the right sea and the right note is only tested. |
+| A ship or a squall is over the listener when it's loudest, and is never quieter for being nearer. A floe starts to glow at least 2.2 s before its crack makes any noise, and is brightest as it cracks. (omens.stet) | Drawing them so is only tested. The glow is too faint to see for about its first second, and nothing says that it comes in time for a note that's about to be sung. |
 
 ## What's only tested
 
 - The numbers that those rules are given. The bending is compared with Snell's law.
-- That a whole song can get over every crossing. That's tried with three songs: all low, all high and mixed.
-- The page itself: keys and their repeats, touch, a screen reader's click, pausing, the scores and figures, links to songs, reduced motion and a whole journey. Moving to another window is tried by giving the focus to a frame.
+- That a whole song can get over every crossing. Three songs are played through, and the hints' stretches are found to have room for any other.
+- The page itself: keys and their repeats, touch, double clicks, a screen reader's click, pausing, the scores and figures, links to songs and Back, reduced motion and a whole journey. Moving to another window is tried by giving the focus to a frame.
 - That only a better journey replaces the best result, and that two tabs keep each other's settings.
-- The canvas, at chosen pixels: the whales, a note's path, the faint rays, the hoop, the ridge, a ship and the panorama's paths. The hints are compared with notes that are really sung, on every crossing. The squall and the floe are compared with the noise gauge.
-- The sound, which Chromium renders into memory as the built page is played: all eight pitches, how long a note lasts, which side each whale is on, the thud, each racket, muting, and the finale's two songs, which don't clip when they're played together.
+- The canvas, at chosen pixels: the whales, the path of a heard note and of a lost one, the faint rays, the hoop, the ridge, a ship and the panorama's paths. The hints are compared with notes that are really sung, on every crossing. The squall and the floe are compared with the noise gauge.
+- The sound, which Chromium renders into memory as the built page is played: all eight pitches, how long a note lasts, which side each whale is on, the thud, each racket, muting, and the finale's two songs, which don't clip when they're played together. It's also recorded from a muted start, through a stall, and after a time when it wasn't allowed. The browser's refusal is imitated, and no real phone has been tried.
 
 No test says whether the synthesizer sounds good, or sends it to a real loudspeaker.
 
