@@ -1,7 +1,8 @@
 // Puts the whole picture together, from back to front.
 import browser
 import math
-import ../rules/crossing { Crossing, carries }
+import ../rules/aim { Aim }
+import ../rules/crossing { Crossing }
 import ../rules/curve
 import ../rules/dive { Dive }
 import ../rules/journey { Journey }
@@ -71,17 +72,13 @@ pub fn paint_handover(whole: Frame, journey: Journey, progress: F64) {
 }
 
 fn paint_dive(frame: Frame, dive: Dive) {
-  aim = if dive.next_note() is none { [] } else { dive.crossing.rays_at(dive.now) }
+  aim = Aim(dive)
   weather.paint(frame, dive.crossing, dive.now)
-  beams.paint_aim(frame, aim)
+  beams.paint_aim(frame, aim.rays)
   beams.paint_calls(frame, dive)
   marks.paint_track(frame, dive)
   marks.paint_ripples(frame, dive)
-  marks.paint_earshot(
-    frame,
-    dive.crossing,
-    dive.next_note() is some(note) and aim.any(ray => carries(ray, note.pitch)),
-  )
+  marks.paint_earshot(frame, dive.crossing, aim.hoop == :lit)
   whale.paint(frame, singer_pose(dive.crossing, dive.now))
   whale.paint(frame, listener_pose(dive.crossing))
   weather.paint_static(frame, dive.crossing, dive.noise_now())

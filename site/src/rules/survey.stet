@@ -64,7 +64,7 @@ spec fn covers(windows: [(Int, Int)], ms: Int) -> Bool {
   any window in windows { window.0 <= ms <= window.1 }
 }
 
-spec fn would_be_heard(water: Crossing, note: Note, ms: Int) -> Bool {
+pub spec fn would_be_heard(water: Crossing, note: Note, ms: Int) -> Bool {
   call = Call { note, sung_at: u32(ms), rays: water.rays_at(ms) }
   any ray in call.rays { water.is_audible(call, ray) }
 }
