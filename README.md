@@ -9,22 +9,16 @@ It's written in Stet, whose pages are experimental. It has been tried only in Ch
     stet test            # runs the tests, which need Chromium
     stet test --scripts  # also records the built page's sound, which needs Python 3.10 or later
 
-## Questions for the owner
-
-1. **Should a floe warn sooner?** For about 2.5 s of the last dive, a note can be drowned by a crack whose glow was still too faint to see when it was sung: from 6.8 to 7.5 s, from 11 to 12.5 s, and at 18 s. For 0.4 s of that the floe is wholly dark. The hints allow for it. A full warning would have to show 4.8 s ahead, and the cracks are only 5 s apart, so the floe would hardly ever be dark. The alternatives are to have fewer cracks, or to dim the hoop for a note that noise would drown.
-2. **Should a journey outlast a reload?** Today a reload or a closed tab ends it without asking. The browser could ask first, or the page could save it.
-3. **Should a worse try replace a better one?** Today Dive again gives up the last try at once. The page could keep the best.
-4. **Should a tap during a note be remembered?** Today it does nothing, so someone who taps just faster than the beat sings on only every other tap. A remembered tap would sing later, from a depth that they didn't choose.
-
 ## How to play
 
-Choose a song, or drag its notes to write your own, which a link can carry. If you try a preset, Back returns to the song that you had. Your whale dives and rises by itself. **Hold Space, the Sing button or the sea itself** to sing the next notes. Faint rays show where a note would go, and the listener's hoop lights up when they reach it. Noise can still drown a note, so watch what's coming. Then become the listener, or dive again. Escape pauses, and the light bulb shows when to sing.
+Choose a song, or drag its notes to write your own, which a link can carry. If you try a preset, Back returns to the song that you had. Your whale dives and rises by itself. **Hold Space, the Sing button or the sea itself** to sing the next notes. Faint rays show where a note would go, and the listener's hoop lights up when it would be heard. Then become the listener, or dive again. Escape pauses, and the light bulb shows when to sing.
 
 ## The rules
 
 - A whale passes on only notes that reached it, in their original order. An echo never makes a second copy.
 - Each note is a fan of seven rays. A ray bends toward the depth where sound is slowest, loses strength when it bounces off the surface, and dies on the seabed.
 - A note is heard if one of its rays passes within 160 m of the listener, and is louder than the noise there *when it arrives*. Ships cover low notes best, rain covers high ones, and cracking ice covers them all.
+- Like the faint rays, the hoop speaks of the next note as if that began this instant, with hints on or off. It's lit if the note would be heard. It warns, with an orange triangle, if a ray would arrive but the note would be drowned or too faint. It's dark if no ray would arrive, or there's nothing left to sing. While a note is sounding, only the hint "Sing now" looks ahead to when the next can start.
 
 The brief left these open:
 
@@ -49,8 +43,9 @@ These hold for every song, every sea and every way of pressing the button. They'
 | A note's rays start where the whale was when it sang. They never pass through the seabed, and a ray arrives if and only if it gets within earshot of the listener. (rays.stet, dive.stet) | Where the whale is, how a ray bends and so what it meets, and how long it takes are only tested. |
 | Each note is cued once when it's sung, and once more just when the listener gets it. An echo is never cued. (cues.stet) | Turning a cue into sound is only tested. |
 | A note is called lost only once it can't be heard. The seabed or the distance is blamed only if no ray arrived and most of them ended that way. A ship, rain or ice is blamed only if it covered a ray that a calm sea would have let through. The ray that's chosen to show the loss ends on the seabed, out of earshot or at the listener, to match. (dive.stet) | The words on the page, and drawing that ray, are only tested. |
+| A note is heard if and only if the hoop was lit for it at the instant that it began. It's drowned or too faint if and only if the hoop warned. With nothing left to sing, the hoop is dark. (aim.stet) | Drawing the three looks is only tested. A held note can begin between two frames, at an instant that's never drawn. |
 | "Sing now" shows just when holding the button would get the next note heard, even if that note has to wait for the one before it. At each tenth of a second, the hints' stretches cover just the moments when the note would be heard. (survey.stet) | Nothing is claimed between those tenths, where a test finds the gold wrong for 17 ms of the last dive, at two pitches. Asking about the right sea and the right note is only tested. |
-| A ship or a squall is over the listener when it's loudest, and is never quieter for being nearer. A floe starts to glow at least 2.2 s before its crack makes any noise, and is brightest as it cracks. (omens.stet) | Drawing them so is only tested. The glow is too faint to see for about its first second, and nothing says that it comes in time for a note that's about to be sung. |
+| A ship or a squall is over the listener when it's loudest, and is never quieter for being nearer. A floe starts to glow at least 2.2 s before its crack makes any noise, and is brightest as it cracks. (omens.stet) | Drawing them so is only tested. The glow is too faint to see for about its first second, and can come too late for a note that's about to be sung, which is why the hoop warns. |
 
 ## What's only tested
 
@@ -58,7 +53,7 @@ These hold for every song, every sea and every way of pressing the button. They'
 - That a whole song can get over every crossing. Three songs are played through, and the hints' stretches are found to have room for any other.
 - The page itself: keys and their repeats, touch, double clicks, a screen reader's click, pausing, the scores and figures, links to songs and Back, reduced motion and a whole journey. Moving to another window is tried by giving the focus to a frame.
 - That only a better journey replaces the best result, and that two tabs keep each other's settings.
-- The canvas, at chosen pixels: the whales, the path of a heard note and of a lost one, the faint rays, the hoop, the ridge, a ship and the panorama's paths. The hints are compared with notes that are really sung, on every crossing. The squall and the floe are compared with the noise gauge.
+- The canvas, at chosen pixels: the whales, the path of a heard note and of a lost one, the faint rays, the hoop, the ridge, a ship and the panorama's paths. The hints are compared with notes that are really sung, on every crossing, and so is the hoop, five times a second on a phone held either way. The squall and the floe are compared with the noise gauge.
 - The sound, which Chromium renders into memory as the built page is played: all eight pitches, how long a note lasts, which side each whale is on, the thud, each racket, muting, and the finale's two songs, which don't clip when they're played together. It's also recorded from a muted start, through a stall, and after a time when it wasn't allowed. The browser's refusal is imitated, and no real phone has been tried.
 
 No test says whether the synthesizer sounds good, or sends it to a real loudspeaker.

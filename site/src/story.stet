@@ -25,7 +25,7 @@ pub const chapters: List<Chapter> = [
   },
   Chapter {
     title: "The Shipping Lane",
-    advice: "A ship over the listener drowns the song, and low notes most of all. A note takes two seconds to cross, so look ahead.",
+    advice: "Ships drown low notes most of all. A warning triangle on the hoop means a note would arrive but not be heard, so wait.",
   },
   Chapter {
     title: "The Gale",
@@ -33,6 +33,6 @@ pub const chapters: List<Chapter> = [
   },
   Chapter {
     title: "Under the Ice",
-    advice: "In cold water the channel rises to the surface. Each bounce off the ice weakens a note, and a floe glows before it cracks.",
+    advice: "In cold water the channel rises to the surface. Each bounce weakens a note and cracking ice drowns it, so trust the hoop.",
   },
 ]

@@ -1,6 +1,7 @@
 // What's drawn around the two whales: the singer's track, and the listener's earshot.
 import browser
 import math
+import ../rules/aim { Hoop }
 import ../rules/crossing { Crossing }
 import ../rules/dive { Dive }
 import ../rules/rays
@@ -10,6 +11,9 @@ import ./beams
 import ./frame { Frame, tint }
 
 const ripple_ms = 900
+
+const warning_color = "255 160 40"
+const sign_ink = "#04080f"
 
 // The whole dive is dotted in, with a mark wherever a note was sung.
 pub fn paint_track(frame: Frame, dive: Dive) {
@@ -52,18 +56,47 @@ fn stroke_track(frame: Frame, crossing: Crossing, from_ms: Int, to_ms: Int) {
   frame.pen.stroke()
 }
 
-// A ray has to pass through this hoop. It lights up while a note sung now would be heard in a calm
-// sea.
-pub fn paint_earshot(frame: Frame, crossing: Crossing, is_lit: Bool) {
+// A ray has to pass through this hoop.
+pub fn paint_earshot(frame: Frame, crossing: Crossing, hoop: Hoop) {
   pen = frame.pen
   (x, y) = listener_at(frame, crossing)
   reach = frame.y(F64(rays.earshot)) - frame.y(0.0)
-  if is_lit { frame.glow(x, y, reach * 2.0, "170 255 240", 0.3) }
-  pen.stroke_style = tint("190 250 245", if is_lit { 0.95 } else { 0.4 })
-  pen.line_width = if is_lit { 2.0 } else { 1.2 }
+  if hoop == :lit { frame.glow(x, y, reach * 2.0, "170 255 240", 0.3) }
+  pen.stroke_style = match hoop {
+    :lit => tint("190 250 245", 0.95)
+    :warning => tint(warning_color, 0.95)
+    :dark => tint("190 250 245", 0.4)
+  }
+
+  pen.line_width = if hoop == :lit { 2.0 } else { 1.2 }
   pen.begin_path()
   pen.ellipse(x, y, 9.0 * frame.zoom(), reach, 0, 0, math.tau)
   pen.stroke()
+  if hoop == :warning { paint_warning_sign(frame, x, y) }
+}
+
+// A triangle with an exclamation mark. It doesn't shrink on a phone, and its dark rim keeps it
+// clear of a floe's glow.
+fn paint_warning_sign(frame: Frame, x: F64, y: F64) {
+  pen = frame.pen
+  size = max(frame.zoom(), 1.0)
+  pen.save()
+  pen.translate(x, y)
+  pen.scale(size, size)
+  pen.begin_path()
+  for (across, down) in [(0, -10), (11, 9), (-11, 9)] { pen.line_to(across, down) }
+  pen.close_path()
+  pen.stroke_style = sign_ink
+  pen.line_width = 5
+  pen.line_join = :round
+  pen.stroke()
+  pen.fill_style = tint(warning_color, 1.0)
+  pen.fill()
+
+  pen.fill_style = sign_ink
+  pen.fill_rect(-1.3, -4, 2.6, 7)
+  frame.fill_circle(0.0, 6.0, 1.5)
+  pen.restore()
 }
 
 // A ring spreads from the singer as each note starts, and from the listener when it's first heard.

@@ -78,10 +78,12 @@ fn paint_dive(frame: Frame, dive: Dive) {
   beams.paint_calls(frame, dive)
   marks.paint_track(frame, dive)
   marks.paint_ripples(frame, dive)
-  marks.paint_earshot(frame, dive.crossing, aim.hoop == :lit)
   whale.paint(frame, singer_pose(dive.crossing, dive.now))
   whale.paint(frame, listener_pose(dive.crossing))
   weather.paint_static(frame, dive.crossing, dive.noise_now())
+
+  // The player goes by the hoop, so nothing may cover it.
+  marks.paint_earshot(frame, dive.crossing, aim.hoop)
 }
 
 // The whale leans into its dive, though less steeply than its path on the screen.

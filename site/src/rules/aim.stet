@@ -1,5 +1,5 @@
 // What the faint rays and the listener's hoop say of the next note, as if it began this instant.
-import ./crossing { Call, carries }
+import ./crossing { Call }
 import ./dive { Dive }
 import ./rays { Ray }
 import ./survey
@@ -21,7 +21,14 @@ pub fn Aim.new(dive: Dive) -> Aim {
 
   note = dive.next_note() else return Aim { rays: [], hoop: :dark }
   call = Call { note, sung_at: u32(dive.now), rays: dive.crossing.rays_at(dive.now) }
-  hoop: Hoop = if call.rays.any(ray => carries(ray, note.pitch)) { :lit } else { :dark }
+  hoop: Hoop = if dive.crossing.heard_at(call) is not none {
+    :lit
+  } else if call.rays.any(ray => ray.ending is :arrived(_)) {
+    :warning
+  } else {
+    :dark
+  }
+
   Aim { rays: call.rays, hoop }
 }
 

@@ -77,7 +77,7 @@ pub fn Crossing.is_audible(self, call: Call, ray: Ray) -> Bool {
     }
   }
 
-  // So the hoop, which goes by `carries`, is never dark for a note that would be heard.
+  // Noise never helps a ray to be heard.
   claim if result { carries(ray, call.note.pitch) }
   claim if @noises.is_empty() { result == carries(ray, call.note.pitch) }
 
