@@ -1,7 +1,7 @@
 import test_tabs { BrowserTab, css, wait }
 import ./playing {
-  become, color_in_sea, finish_dive, heading, open_game, open_page, send_two_notes, sing_for,
-  start_diving,
+  become, color_in_sea, dive_and_sing, finish_dive, heading, labels, open_game, open_page,
+  send_two_notes, sing_for, start_diving, swim_to,
 }
 import ./rules/crossing { Crossing }
 import ./rules/dive { Dive }
@@ -94,4 +94,20 @@ test "on every crossing, the gold is where the next note would be heard" {
 
     if leg < 4 { become(tab, story.whales[leg + 1].name) }
   }
+}
+
+test "after a dive, the gold doesn't cover the place where the gale drowned a high note" {
+  set_time_limit(5m)
+  tab = open_page("/?song=077777777777")
+  tab.click("Begin")
+  swim_to(tab, 3)
+  dive_and_sing(tab, after: 10s, singing: 500ms)
+  expect labels(tab)[..2] == ["heard", "drowned by rain"]
+
+  tab.click("Show me when to sing")
+  wait(20s)
+  tab.resize(1280, 800)
+  wait(200ms)
+  expect is_gold(tab, atlantic.route[3], 9200)
+  expect not is_gold(tab, atlantic.route[3], 10_700)
 }
