@@ -6,11 +6,12 @@ import ./rules/survey { Survey }
 
 live chart = if prefs.has_hints { some(Survey(atlantic.route[game.leg])) } else { none }
 
-// After a dive, the hints are for the first note, to show what might have been.
-live note = game.journey.dive.next_note() else game.journey.dive.song.notes[0]
+// The dive changes in every frame, but these seldom do.
+live whale_song = game.journey.dive.song
+live next = game.journey.dive.next_note()
 
 // The stretches of the dive to light up, as their first and last milliseconds.
-pub live windows = if @chart is some(chart) { chart.windows(@note) } else { [] }
+pub live windows = if @chart is some(chart) { chart.gold(@whale_song, @next) } else { [] }
 
 pub view Prompt() {
   live is_good = survey.is_good_moment(game.journey.dive)

@@ -3,7 +3,7 @@
 import ./crossing { Call, Crossing }
 import ./dive { Dive }
 import ./rays { Ray }
-import ./song { Note }
+import ./song { Note, Song }
 
 pub const step_ms = 100
 
@@ -29,6 +29,22 @@ fn arriving_rays(crossing: Crossing, ms: Int) -> List<Ray> {
   crossing.rays_at(ms)
     .filter(ray => ray.ending is :arrived(_))
     .map(ray => Ray { path: [], end: ray.end, ending: ray.ending })
+}
+
+// The stretches that the hints call "where to sing". They're for the next note while there is one,
+// and after that for every note of the whale's song.
+pub fn Survey.gold(self, song: Song, next: Note?) -> List<(Int, Int)> {
+  claim every step in 0..@arrivals.size {
+    covers(result, step * step_ms) == match next {
+      some(note) => would_be_heard(@crossing, note, step * step_ms)
+      none => every note in song.notes { would_be_heard(@crossing, note, step * step_ms) }
+    }
+  }
+
+  // There's no gold outside the dive, where nothing can be sung.
+  claim every window in result { 0 <= window.0 <= window.1 < @crossing.dive_ms() }
+
+  @windows(next else song.notes[0])
 }
 
 // The stretches of the dive in which the note would be heard, as their first and last milliseconds.
