@@ -52,14 +52,15 @@ fn is_gold(tab: BrowserTab, water: Crossing, ms: Int) -> Bool {
 
 // Reads the track every half second. The whale covers its ends, and a stretch's round cap blurs the
 // moments next to it, so those aren't read.
-fn expect_hints_for(tab: BrowserTab, leg: Size, pitch: Pitch) {
+fn expect_hints_for(tab: BrowserTab, leg: Size, pitches: [Pitch]) {
   water = atlantic.route[leg]
   tab.resize(1280, 800)
   wait(200ms)
 
   var heard = List<Int>(), gold = List<Int>()
   for ms in 3000..water.dive_ms() - 3000 by 500 {
-    outcomes = [-300, 0, 300].map(offset => is_heard(water, pitch, ms + offset))
+    outcomes =
+      [-300, 0, 300].map(offset => pitches.all(pitch => is_heard(water, pitch, ms + offset)))
     if outcomes.has(not outcomes[0]) { continue }
     if outcomes[0] { heard.push(ms) }
     if is_gold(tab, water, ms) { gold.push(ms) }
@@ -77,19 +78,19 @@ test "on every crossing, the gold is where the next note would be heard" {
   tab.click("Begin")
   tab.click("Hints")
   for leg in 0..5 {
-    expect_hints_for(tab, leg, 0)
+    expect_hints_for(tab, leg, [0])
     tab.click("Dive")
     tab.press("space")
     tab.click("Pause")
-    expect_hints_for(tab, leg, 7)
+    expect_hints_for(tab, leg, [7])
 
     tab.click("Restart the dive")
     send_two_notes(tab, leg)
 
-    // Afterward the hints go back to the first note. The whale has to rise out of their way.
-    if leg == 3 {
+    // Afterward the hints are for both notes. The whale has to rise out of their way.
+    if leg is 2 | 3 {
       wait(20s)
-      expect_hints_for(tab, leg, 0)
+      expect_hints_for(tab, leg, [0, 7])
     }
 
     if leg < 4 { become(tab, story.whales[leg + 1].name) }
@@ -110,4 +111,27 @@ test "after a dive, the gold doesn't cover the place where the gale drowned a hi
   wait(200ms)
   expect is_gold(tab, atlantic.route[3], 9200)
   expect not is_gold(tab, atlantic.route[3], 10_700)
+}
+
+test "after a dive, notes that were lost on earlier crossings don't narrow the gold" {
+  set_time_limit(5m)
+  tab = open_page("/?song=007777777777")
+  tab.click("Begin")
+  tab.click("Hints")
+  swim_to(tab, 3)
+  tab.click("Dive")
+  finish_dive(tab)
+  expect_hints_for(tab, 3, [0])
+}
+
+test "a stretch that's a single tenth of a second is drawn too" {
+  set_time_limit(3m)
+  water = atlantic.route[0]
+  expect [17_500, 17_600, 17_700].map(ms => is_heard(water, 7, ms)) == [false, true, false]
+  tab = open_page("/?song=777777777777")
+  tab.click("Begin")
+  tab.click("Hints")
+  tab.resize(1280, 800)
+  wait(400ms)
+  expect is_gold(tab, water, 17_600)
 }

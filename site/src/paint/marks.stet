@@ -38,11 +38,22 @@ pub fn paint_track(frame: Frame, dive: Dive) {
 pub fn paint_hints(frame: Frame, crossing: Crossing, windows: [(Int, Int)]) {
   pen = frame.pen
   pen.save()
-  pen.stroke_style = tint("255 214 102", 0.9)
-  pen.line_width = 1.5 + 2.0 * frame.zoom()
+  (gold, thickness) = (tint("255 214 102", 0.9), 1.5 + 2.0 * frame.zoom())
+  pen.stroke_style = gold
+  pen.fill_style = gold
+  pen.line_width = thickness
   pen.line_cap = :round
   pen.line_join = :round
-  for (from, to) in windows { stroke_track(frame, crossing, from, to) }
+  for (from, to) in windows {
+    stroke_track(frame, crossing, from, to)
+
+    // A line with no length isn't drawn, so a single tenth of a second gets a dot.
+    if from == to {
+      at = crossing.singer_at(from)
+      frame.fill_circle(frame.x(F64(at.x)), frame.y(F64(at.depth)), thickness / 2.0)
+    }
+  }
+
   pen.restore()
 }
 

@@ -12,7 +12,7 @@ fn notes_heard_with_care(water: Crossing, tune: Tune) -> Int {
   var dive = Dive(water, Song(tune))
   while not dive.is_over() {
     is_safe = dive.next_note() is some(note)
-      and chart.windows(note).any(((from, to)) => from + 100 <= dive.now <= to - 100)
+      and chart.windows([note]).any(((from, to)) => from + 100 <= dive.now <= to - 100)
     dive.advance(0, is_safe)
     dive.advance(20, false)
   }
@@ -38,7 +38,7 @@ test "every song that can be written can get over every crossing whole" {
     var latest_end = 0
     for pitch in 0..8 {
       note = Note { place, pitch }
-      starts = chart.windows(note)
+      starts = chart.windows([note])
         .filter(((from, to)) => max(free_at, from + 100) <= to - 100)
         .map(((from, _)) => max(free_at, from + 100))
       expect not starts.is_empty()
@@ -56,7 +56,7 @@ test "a note that's sung in the gold is heard, but for two pitches and 17 ms und
   var misses = List<(Int, Int, Int)>()
   for leg, water in route {
     chart = Survey(water)
-    golds = List.filled_by(8, pitch => chart.windows(Note { place: 0, pitch }))
+    golds = List.filled_by(8, pitch => chart.windows([Note { place: 0, pitch }]))
     for ms in 0..water.dive_ms() {
       rays = water.rays_at(ms)
       for pitch in 0..8 {
@@ -68,6 +68,15 @@ test "a note that's sung in the gold is heard, but for two pitches and 17 ms und
   }
 
   expect misses == List.filled_by(17, i => 10_769 + i).flat_map(ms => [(4, 4, ms), (4, 5, ms)])
+}
+
+test "whichever pitches a song has, there's gold after its dive" {
+  set_time_limit(120s)
+  chart = Survey(route[each(0..5)])
+  for pitches in 1..256 {
+    notes = Song(scales).notes.filter(note => ((pitches >> note.pitch) & 1) == 1)
+    expect not chart.windows(notes).is_empty()
+  }
 }
 
 test "holding the button from the surface loses most of the song" {

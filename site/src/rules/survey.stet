@@ -37,33 +37,33 @@ pub fn Survey.gold(self, song: Song, next: Note?) -> List<(Int, Int)> {
   claim every step in 0..@arrivals.size {
     covers(result, step * step_ms) == match next {
       some(note) => would_be_heard(@crossing, note, step * step_ms)
-      none => every note in song.notes { would_be_heard(@crossing, note, step * step_ms) }
+      none => would_all_be_heard(@crossing, song.notes, step * step_ms)
     }
   }
 
   // There's no gold outside the dive, where nothing can be sung.
   claim every window in result { 0 <= window.0 <= window.1 < @crossing.dive_ms() }
 
-  @windows(next else song.notes[0])
+  if next is some(note) { @windows([note]) } else { @windows(song.notes) }
 }
 
-// The stretches of the dive in which the note would be heard, as their first and last milliseconds.
-pub fn Survey.windows(self, note: Note) -> List<(Int, Int)> {
+// The stretches of the dive in which every one of the notes would be heard, as their first and last
+// milliseconds.
+pub fn Survey.windows(self, notes: [Note]) -> List<(Int, Int)> {
+  claim every window in result { 0 <= window.0 <= window.1 < @crossing.dive_ms() }
   claim every step in 0..@arrivals.size {
-    covers(result, step * step_ms) == would_be_heard(@crossing, note, step * step_ms)
+    covers(result, step * step_ms) == would_all_be_heard(@crossing, notes, step * step_ms)
   }
 
   var windows = List<(Int, Int)>()
-  for step, rays in @arrivals {
-    invariant every window in windows { window.0 <= window.1 < step * step_ms }
+  for step in 0..@arrivals.size {
+    invariant every window in windows { 0 <= window.0 <= window.1 <= (step - 1) * step_ms }
     invariant every earlier in 0..step {
-      covers(windows, earlier * step_ms) == would_be_heard(@crossing, note, earlier * step_ms)
+      covers(windows, earlier * step_ms) == would_all_be_heard(@crossing, notes, earlier * step_ms)
     }
 
     ms = step * step_ms
-    call = Call { note, sung_at: u32(ms), rays }
-    proof arrivals_decide(@crossing, call)
-    if @crossing.heard_at(call) is none { continue }
+    if not @are_heard(notes, step) { continue }
     if windows.last() is some((_, to)) and to == ms - step_ms {
       windows[windows.size - 1].1 = ms
     } else {
@@ -76,13 +76,37 @@ pub fn Survey.windows(self, note: Note) -> List<(Int, Int)> {
   windows
 }
 
+fn Survey.are_heard(self, notes: [Note], step: Size) -> Bool {
+  require step < @arrivals.size
+  claim result == would_all_be_heard(@crossing, notes, step * step_ms)
+
+  for i, note in notes {
+    invariant every earlier in notes[..i] { would_be_heard(@crossing, earlier, step * step_ms) }
+
+    call = Call { note, sung_at: u32(step * step_ms), rays: copy @arrivals[step] }
+    proof arrivals_decide(@crossing, call)
+    if @crossing.heard_at(call) is none { return false }
+  }
+
+  true
+}
+
 spec fn covers(windows: [(Int, Int)], ms: Int) -> Bool {
   any window in windows { window.0 <= ms <= window.1 }
 }
 
 pub spec fn would_be_heard(water: Crossing, note: Note, ms: Int) -> Bool {
-  call = Call { note, sung_at: u32(ms), rays: water.rays_at(ms) }
+  sung_at = u32.of(ms) else return false
+  call = Call { note, sung_at, rays: water.rays_at(ms) }
   any ray in call.rays { water.is_audible(call, ray) }
+}
+
+spec fn would_all_be_heard(water: Crossing, notes: [Note], ms: Int) -> Bool {
+  fan = water.rays_at(ms)
+  sung_at = u32.of(ms) else return notes.is_empty()
+  every note in notes {
+    any ray in fan { water.is_audible(Call { note, sung_at, rays: fan }, ray) }
+  }
 }
 
 // Leaving out the rays that don't arrive, and the paths of those that do, changes nothing.

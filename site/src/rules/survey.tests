@@ -1,3 +1,4 @@
+import ./atlantic
 import ./helpers { easy_crossing, scales }
 import ./noise { Noise }
 import ./song { Song }
@@ -7,8 +8,8 @@ import ./song { Song }
 test "noise splits a window in two, around the notes that would arrive during it" {
   note = Note { place: 0, pitch: 0 }
   icy = easy_crossing([Noise { racket: :ice, loudest_at: 7000 }])
-  expect Survey(easy_crossing()).windows(note) == [(0, 9900)]
-  expect Survey(icy).windows(note) == [(0, 4200), (5800, 9900)]
+  expect Survey(easy_crossing()).windows([note]) == [(0, 9900)]
+  expect Survey(icy).windows([note]) == [(0, 4200), (5800, 9900)]
 }
 
 test "a moment is good just when a note sung then is heard" {
@@ -31,4 +32,14 @@ test "while a note is sounding, the hint is about the one that would follow it" 
   dive.advance(4000, false)
   expect (dive.fate(1) == :heard) == is_second_heard
   expect was_good == is_second_heard
+}
+
+test "in the gale, the gold is for the next note, and then for all that this whale has" {
+  chart = Survey(atlantic.route[3])
+  whole = Song([0, 7, 7, 7, 7, 7, 7, 7, 7, 7, 7, 7])
+  low_a = whole.notes[0]
+  for_low_a = [(3400, 6400), (8700, 11_100), (13_200, 13_900), (16_700, 18_700)]
+  expect chart.gold(whole, low_a) == for_low_a
+  expect chart.gold(whole, none) == [(3400, 6400), (8700, 9700), (16_700, 18_700)]
+  expect chart.gold(whole.only([low_a]), none) == for_low_a
 }
