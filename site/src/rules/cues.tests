@@ -1,6 +1,9 @@
+import ./atlantic
 import ./crossing { Crossing }
+import ./dive { Fate }
 import ./helpers { easy_crossing, scales }
 import ./song { Song }
+import ./tunes
 
 // Sings two notes, and gathers the cues of frames that each last `frame_ms`.
 fn cues_of_two_notes(water: Crossing, frame_ms: u16) -> List<Cue> {
@@ -27,4 +30,26 @@ test "a note that dies against the seabed is never heard" {
   walled.sea.seabed[100] = 0
   expect cues_of_two_notes(walled, each(1, 16, 250))
     == [:sung(first), :sung(second), :buried(first), :buried(second)]
+}
+
+// Sings one note, and returns its fate and each millisecond at which it thuds.
+fn thuds(leg: Size, sung_at: u16) -> (Fate, List<Int>) {
+  var trial = Journey([atlantic.route[leg]], Song(tunes.presets[0].tune)), moments = List<Int>()
+  trial.advance(sung_at, false)
+  trial.advance(0, true)
+  for _ in 0..8000 {
+    for cue in advance(edit trial, 1, false) {
+      if cue is :buried(_) { moments.push(trial.dive.now) }
+    }
+  }
+
+  (trial.dive.fate(0), moments)
+}
+
+test "a note thuds as it's seen to hit the seabed, and only if that's how it's lost" {
+  set_time_limit(120s)
+  expect thuds(3, 2000) == (:seabed, [2905])
+  expect thuds(1, 11_600) == (:seabed, [12_956])
+  expect thuds(1, 17_000) == (:heard, [])
+  expect atlantic.route[1].rays_at(17_000).count(ray => ray.ending == :seabed) == 5
 }
