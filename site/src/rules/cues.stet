@@ -1,4 +1,5 @@
 // The moments of a dive that make a sound.
+import ./crossing { Call }
 import ./dive { Dive }
 import ./journey { Journey }
 import ./song { Note }
@@ -24,6 +25,16 @@ pub fn advance(edit journey: Journey, ms: u16, is_holding: Bool) -> List<Cue> {
   claim every note: Note {
     result.has(:sung(note))
       == any call in journey.dive.calls[before.calls.size..] { call.note == note }
+  }
+
+  // A note thuds in the one frame that its moment falls in.
+  claim every note: Note {
+    result.has(:buried(note)) == any i in 0..journey.dive.calls.size {
+      call = journey.dive.calls[i]
+      call.note == note
+        and has_thudded(call, journey.dive.now)
+        and not (i < before.calls.size and has_thudded(call, before.now))
+    }
   }
 
   (calls_before, ms_before) = (journey.dive.calls.size, journey.dive.now)
@@ -59,6 +70,25 @@ fn since(dive: Dive, calls_before: Size, ms_before: Int) -> List<Cue> {
   }
 
   cues
+}
+
+// No ray arrives, most of them end on the seabed, and the last of those has done so by `ms`.
+spec fn has_thudded(call: Call, ms: Int) -> Bool {
+  2 * call.rays.count(ray => ray.ending == :seabed) > call.rays.size and every ray in call.rays {
+    ray.ending == :astray or (ray.ending == :seabed and call.sung_at + ray.end.ms <= ms)
+  }
+}
+
+// The thud can come before the note is marked lost, but the two never disagree.
+pub proof fn only_the_seabed_thuds(dive: Dive, index: Size) {
+  require index < dive.calls.size
+  claim if has_thudded(dive.calls[index], dive.now) {
+    dive.crossing.heard_at(dive.calls[index]) is none
+  }
+
+  claim if dive.fate(index) returns fate and fate != :traveling {
+    has_thudded(dive.calls[index], dive.now) == (fate == :seabed)
+  }
 }
 
 spec fn times(cues: [Cue], wanted: Cue) -> Int { cues.count(cue => cue == wanted) }
