@@ -20,6 +20,7 @@ Choose a song, or drag its notes to write your own, which a link can carry. If y
 - A note is heard if one of its rays passes within 160 m of the listener, and is louder than the noise there *when it arrives*. Ships cover low notes best, rain covers high ones, and cracking ice covers them all.
 - Like the faint rays, the hoop speaks of the next note as if that began this instant, with hints on or off. It's lit if the note would be heard. It warns, with an orange triangle, if a ray would arrive but the note would be drowned or too faint. It's dark if no ray would arrive, or there's nothing left to sing. While a note is sounding, only the hint "Sing now" looks ahead to when the next can start.
 - With hints on, the gold on the whale's track is for the next note while there is one. After that it covers just the tenths of a second at which every note of this whale's song would be heard. Notes lost on earlier crossings don't count.
+- A note that's lost against the seabed thuds once, when the last of its rays to hit the seabed does so. No other note thuds. It's marked lost only when its stray rays have ended too.
 
 The brief left these open:
 
@@ -42,7 +43,7 @@ These hold for every song, every sea and every way of pressing the button. They'
 | A whale sings its notes in turn, one at a time, and only while the button is held during its dive. A press starts a note at once if its voice is free, and each next note starts just as the last one ends. So the frame rate doesn't change when held notes are sung. (dive.stet, journey.stet) | Turning keys and touches into a press, the page's clock and the length of a note are only tested. |
 | The listener has a note if and only if it was sung, and one of its rays has arrived louder than the calm sea and every noise at that moment. Ships cover low notes best, rain high ones, and ice all alike. (dive.stet, crossing.stet, noise.stet) | How many decibels a ray or a noise has is only tested. |
 | A note's rays start where the whale was when it sang. They never pass through the seabed, and a ray arrives if and only if it gets within earshot of the listener. (rays.stet, dive.stet) | Where the whale is, how a ray bends and so what it meets, and how long it takes are only tested. |
-| Each note is cued once when it's sung, and once more just when the listener gets it. An echo is never cued. (cues.stet) | Turning a cue into sound is only tested. |
+| Each note is cued once when it's sung, and once more just when the listener gets it. An echo is never cued. A note that's lost against the seabed gets one thud, in the frame when the last of its rays to hit does so. No other note gets one, and so never one that's heard. (cues.stet) | Turning a cue into sound is only tested. |
 | A note is called lost only once it can't be heard. The seabed or the distance is blamed only if no ray arrived and most of them ended that way. A ship, rain or ice is blamed only if it covered a ray that a calm sea would have let through. The ray that's chosen to show the loss ends on the seabed, out of earshot or at the listener, to match. (dive.stet) | The words on the page, and drawing that ray, are only tested. |
 | A note is heard if and only if the hoop was lit for it at the instant that it began. It's drowned or too faint if and only if the hoop warned. With nothing left to sing, the hoop is dark. (aim.stet) | Drawing the three looks is only tested. A held note can begin between two frames, at an instant that's never drawn. |
 | "Sing now" shows just when holding the button would get the next note heard, even if that note has to wait for the one before it. At each tenth of a second, the gold covers just the moments when the next note would be heard, or with none left, when every note of the whale's song would be. (survey.stet) | Nothing is claimed between those tenths, where a test finds the gold wrong for 17 ms of the last dive, at two pitches. Asking about the right sea, song and note is only tested. |

@@ -49,6 +49,10 @@ pub fn Call.lost_ray(self) -> Ray {
     :arrived(_) => true
   }
 
+  claim (result.ending == :seabed)
+    == (2 * @rays.count(ray => ray.ending == :seabed) > @rays.size
+      and every ray in @rays { ray.ending is not :arrived(_) })
+
   if @rays.first_where(ray => carries(ray, @note.pitch)) is some(ray) { return ray }
   if @rays.first_where(ray => ray.ending is :arrived(_)) is some(ray) { return ray }
 
@@ -56,6 +60,12 @@ pub fn Call.lost_ray(self) -> Ray {
   strays = @rays.filter(ray => ray.ending == :astray)
   prove buried.size + strays.size == @rays.size
   if buried.size > strays.size { buried[buried.size / 2] } else { strays[strays.size / 2] }
+}
+
+// Whether the note is lost against the seabed, and every ray that hits it has done so by `now`. Its
+// stray rays may travel on for seconds more.
+pub fn Call.is_buried(self, now: Int) -> Bool {
+  @rays.all(ray => ray.ending != :seabed or @end_of(ray) <= now) and @lost_ray().ending == :seabed
 }
 
 // The sea absorbs high notes a little more than low ones.

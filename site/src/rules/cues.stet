@@ -66,7 +66,9 @@ fn since(dive: Dive, calls_before: Size, ms_before: Int) -> List<Cue> {
       cues.push(:heard(call.note))
     }
 
-    if not call.is_spent(ms_before) and dive.fate(i) == :seabed { cues.push(:buried(call.note)) }
+    if call.is_buried(dive.now) and (is_new or not call.is_buried(ms_before)) {
+      cues.push(:buried(call.note))
+    }
   }
 
   cues
@@ -102,7 +104,8 @@ spec fn is_news(cue: Cue, dive: Dive, index: Size, calls_before: Size, ms_before
     :heard(note) => note == call.note
       and dive.crossing.has_heard(call, dive.now)
       and not (was_sung and dive.crossing.has_heard(call, ms_before))
-    :buried(note) =>
-      note == call.note and dive.fate(index) == :seabed and not call.is_spent(ms_before)
+    :buried(note) => note == call.note
+      and has_thudded(call, dive.now)
+      and not (was_sung and has_thudded(call, ms_before))
   }
 }
