@@ -1,4 +1,4 @@
-import test_tabs { BrowserTab, css, role, wait }
+import test_tabs { BoundingBox, BrowserTab, css, role, wait }
 import ./playing { SilentSpeaker, cross_the_ocean, heading, labels, open_game, tally }
 import ./sound/speaker { Speaker, Voice }
 
@@ -81,4 +81,25 @@ fn check_starting_over(tab: BrowserTab) {
 fn press_and_wait(tab: BrowserTab, button: Str, time: Duration) {
   tab.click(role(:button, button))
   wait(time)
+}
+
+// The ocean, the verdict, all 24 beads and the main button are in the window, and none overlaps.
+fn expect_finale_to_fit(tab: BrowserTab, width: Int, height: Int) {
+  boxes = tab.bounding_boxes(css("canvas, .finale h2, .bead, .actions .primary"))
+  expect boxes.size == 27
+  for i, box in boxes {
+    expect box.x >= 0.0 and box.x + box.width <= F64(width) and box.width >= 10.0
+    expect box.y >= 0.0 and box.y + box.height <= F64(height) and box.height >= 16.0
+    inside = BoundingBox { ..box, x: box.x + 1.0, width: box.width - 2.0 }
+    expect not boxes[..i].any(other => other.overlaps(inside))
+  }
+}
+
+test "the finale opens in full view on a phone held sideways" with test_tabs {
+  set_time_limit(5m)
+  tab = open_game()
+  tab.resize(844, 390)
+  cross_the_ocean(tab)
+  wait(1s)
+  expect_finale_to_fit(tab, 844, 390)
 }
