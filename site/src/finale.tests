@@ -102,4 +102,12 @@ test "the finale opens in full view on a phone held sideways" with test_tabs {
   cross_the_ocean(tab)
   wait(1s)
   expect_finale_to_fit(tab, 844, 390)
+
+  // These go from the smallest phone to the largest, with and without a browser's bars.
+  for width in [568, 667, 740, 844, 932, 1000] {
+    for height in [320, 360, 390, 430, 500] {
+      tab.resize(width, height)
+      expect_finale_to_fit(tab, width, height)
+    }
+  }
 }
