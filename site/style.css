@@ -117,6 +117,7 @@ body { margin: 0; background: var(--abyss) }
 /* A phone on its side has no height to spare. */
 @media (height < 32rem) and (width >= 35rem) {
   .game { grid-template-rows: minmax(12rem, 1fr) auto }
+  .game:has(.finale) { grid-template-rows: minmax(7rem, 1fr) auto }
   .dock { grid-template: 6.5rem / 5fr 4fr 10rem; gap: 1rem; min-height: 0; padding: 0.4rem 1rem }
   .telling { gap: 0.15rem; align-self: center }
   .telling h2 { font-size: 1.1rem }

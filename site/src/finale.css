@@ -20,3 +20,15 @@
   .legs li { padding: 0.1rem 0; font-size: 0.78rem }
   .versions { gap: 0.6rem }
 }
+
+/* On a phone held sideways, the ocean, the verdict, the scores and the main button show at once. */
+@media (height < 32rem) and (width >= 35rem) {
+  .finale { grid-template: 10rem / minmax(0, 3fr) minmax(0, 4fr) 10rem; gap: 1rem; padding: 0.4rem 1rem }
+  .finale .telling { align-self: start }
+  .legs { margin-top: 0.2rem }
+  .legs li { padding: 0.1rem 0; font-size: 0.72rem }
+  .versions { gap: 0.3rem }
+  .version { gap: 0.15rem }
+  .version button { min-height: 1.75rem; padding-block: 0; font-size: 0.78rem }
+  .version .score { height: 2.9rem }
+}
