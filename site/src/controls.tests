@@ -208,3 +208,26 @@ test "a press on Sing counts at once if a key let the dive go on" {
   tab.click("Hold to sing")
   expect left_to_sing(tab) == "11"
 }
+
+fn click_sea_and_press_space(tab: BrowserTab) {
+  tab.click(css("canvas"))
+  tab.press("space")
+}
+
+test "after a click on the sea, Space still dives, resumes and passes the song on" {
+  set_time_limit(3m)
+  tab = open_game()
+  click_sea_and_press_space(tab)
+  wait(2s)
+  expect tab.is_visible("Hold to sing") and left_to_sing(tab) == "12"
+
+  tab.press("escape")
+  click_sea_and_press_space(tab)
+  wait(2s)
+  expect tab.is_visible("Hold to sing") and left_to_sing(tab) == "12"
+
+  tab.press("space")
+  finish_dive(tab)
+  click_sea_and_press_space(tab)
+  expect heading(tab) == "Now you are Cahow"
+}
