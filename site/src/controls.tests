@@ -1,5 +1,5 @@
 import test_tabs { BrowserTab, css, wait }
-import ./playing { finish_dive, heading, open_game, start_diving, tally }
+import ./playing { finish_dive, heading, open_game, open_page, start_diving, swim_to, tally }
 
 with test_tabs
 
@@ -230,4 +230,56 @@ test "after a click on the sea, Space still dives, resumes and passes the song o
   finish_dive(tab)
   click_sea_and_press_space(tab)
   expect heading(tab) == "Now you are Cahow"
+}
+
+// Holds Space for longer than a handover, and returns the buttons that are then on offer.
+fn buttons_after_space(tab: BrowserTab, clicked: Str) -> Text {
+  tab.click("Sound")
+  tab.click(css(clicked))
+  tab.key_down("space")
+  for _ in 0..4 {
+    wait(1s)
+    tab.key_repeat("space")
+  }
+
+  tab.key_up("space")
+  tab.texts(css(".actions button")).join(", ")
+}
+
+test "whatever took the focus from the buttons, a long press of Space works the main one once" {
+  set_time_limit(5m)
+  clicked = each("canvas", ".telling h2", ".eyebrow")
+  tab = open_page("/")
+  expect buttons_after_space(tab, clicked) == "Dive"
+  expect buttons_after_space(tab, clicked) == "Hold to sing" and left_to_sing(tab) == "12"
+  finish_dive(tab)
+  expect buttons_after_space(tab, clicked) == "Hold to sing" and left_to_sing(tab) == "12"
+  tab.press("escape")
+  expect buttons_after_space(tab, clicked) == "Hold to sing" and left_to_sing(tab) == "12"
+  tab.press("space")
+  finish_dive(tab)
+  expect buttons_after_space(tab, clicked) == "Dive" and heading(tab) == "The Ridge"
+}
+
+test "Space works the main button once the link that had the focus has gone" {
+  set_time_limit(3m)
+  tab = start_diving()
+  finish_dive(tab)
+  tab.click("Show me when to sing")
+  tab.press("space")
+  expect tab.is_visible("Hold to sing") and left_to_sing(tab) == "12"
+}
+
+test "Space leaves the main button alone if another has the focus, or a dialog is open" {
+  set_time_limit(3m)
+  tab = open_game()
+  swim_to(tab, 1)
+  tab.press_in("Hints", "space")
+  expect tab.attribute("Hints", "aria-pressed") == "true" and tab.is_visible("Dive")
+
+  tab.click("Start over")
+  tab.click(css("dialog h2"))
+  tab.press("space")
+  tab.click("Keep going")
+  expect tab.is_visible("Dive")
 }
