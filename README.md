@@ -25,6 +25,7 @@ Choose a song, or drag its notes to write your own, which a link can carry. If y
 The brief left these open:
 
 - A note always lasts its full length, and a tap during one does nothing. Nor does the second press of a double click on Dive or Resume. Notes that are unsung when the whale surfaces are lost.
+- Unless a dive is under way or another control has the focus, Space works the main button, even after a click on the sea. It does so once for each press, and that press sings nothing.
 - A whale sings what it has without gaps. The finale plays a rest for each missing note. On a phone held sideways, it shows the ocean, the verdict, both scores and "Hear both together" at once.
 - You can dive again as often as you like, but only the last try counts. If nothing was heard, there's nothing to pass on, so you have to.
 - While a browser allows no sound, as during a phone call or before the first finger is lifted, the game goes on in silence. Those sounds aren't played later. If the page stalls while it's playing a song back, that goes on from where it was.

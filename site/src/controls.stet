@@ -19,6 +19,11 @@ pub fn press_key(event: KeyEvent) {
   } else if event.key == " " and game.is_swimming {
     event.prevent_default()
     game.hold(:key(event.key))
+  } else if event.key == " "
+      and Window.find("button:focus, input:focus, dialog[open]", "").is_empty() {
+    // A click on the sea or the words takes the focus from the main button.
+    event.prevent_default()
+    Window.click_match(".actions .primary", 0)
   }
 }
 

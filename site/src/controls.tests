@@ -230,6 +230,11 @@ test "after a click on the sea, Space still dives, resumes and passes the song o
   finish_dive(tab)
   click_sea_and_press_space(tab)
   expect heading(tab) == "Now you are Cahow"
+
+  // A handover has no button to work.
+  click_sea_and_press_space(tab)
+  wait(3s)
+  expect tab.is_focused("Dive")
 }
 
 // Holds Space for longer than a handover, and returns the buttons that are then on offer.
