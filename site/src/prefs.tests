@@ -1,6 +1,7 @@
-import test_tabs { BrowserTab, css, wait }
-import ./playing { cross_the_ocean, heading, labels, open_game, open_page }
+import test_tabs { BrowserTab, becomes_true, css, wait }
+import ./playing { become, cross_the_ocean, finish_dive, heading, labels, open_game, open_page }
 import ./rules/tunes
+import ./story
 
 with test_tabs
 
@@ -34,6 +35,33 @@ test "a better journey replaces the best result, which outlasts a reload" {
   expect best_in_finale(tab) == "Your best is 4 of 12."
   tab.reload()
   expect tab.is_visible("Your best is 4 of 12")
+}
+
+test "a saved best of 99 counts as none, and the next journey replaces it" {
+  set_time_limit(5m)
+  tab = open_page("/")
+  tab.store(:local, slot, `{"is_muted":false,"has_hints":true,"best":99}`)
+  tab.reload()
+  expect tab.texts(css(".eyebrow")) == ["Six whales · five crossings"]
+  tab.click("Begin")
+  expect is_on(tab, "Hints")
+
+  // Eight notes are sung on each crossing, whenever the hint says to.
+  for leg in 0..5 {
+    tab.click("Dive")
+    for _ in 0..8 {
+      expect becomes_true(20s, () => tab.is_visible("Sing now"))
+      tab.press("space")
+      wait(800ms)
+    }
+
+    finish_dive(tab)
+    if leg < 4 { become(tab, story.whales[leg + 1].name) }
+  }
+
+  tab.click("Hear what crossed")
+  expect best_in_finale(tab) == "Your best is 8 of 12."
+  expect tab.stored(:local, slot) == `{"is_muted":false,"has_hints":true,"best":8}`
 }
 
 test "two tabs that each change a switch keep both, and the best result" {
