@@ -64,6 +64,26 @@ test "a saved best of 99 counts as none, and the next journey replaces it" {
   expect tab.stored(:local, slot) == `{"is_muted":false,"has_hints":true,"best":8}`
 }
 
+test "a saved best shows only if a journey could have earned it, and never costs the switches" {
+  set_time_limit(5m)
+  earned = List.filled_by(12, i => "{i + 1}")
+  others: List<Text> = ["0", "-1", "13", "12.5", "-0.5", "1e30", "99999999999999999999", "null"]
+  tab = open_page("/")
+  for saved_best in earned + others {
+    tab.store(:local, slot, `{"is_muted":true,"has_hints":true,"best":` + saved_best + `}`)
+    tab.reload()
+    shown = if earned.has(saved_best) {
+      "Your best is {saved_best} of 12"
+    } else {
+      "Six whales · five crossings"
+    }
+
+    expect tab.texts(css(".eyebrow")) == [shown]
+    tab.click("Begin")
+    expect is_on(tab, "Hints") and not is_on(tab, "Sound")
+  }
+}
+
 test "two tabs that each change a switch keep both, and the best result" {
   set_time_limit(3m)
   (first, second) = (open_game(), open_game())
