@@ -29,7 +29,7 @@ The brief left these open:
 - A whale sings what it has without gaps. The finale plays a rest for each missing note. On a phone held sideways, it shows the ocean, the verdict, both scores and "Hear both together" at once.
 - You can dive again as often as you like, but only the last try counts. If nothing was heard, there's nothing to pass on, so you have to.
 - While a browser allows no sound, as during a phone call or before the first finger is lifted, the game goes on in silence. Those sounds aren't played later. If the page stalls while it's playing a song back, that goes on from where it was.
-- The browser keeps your best result and the two switches. A reload ends the journey, and keeps the song.
+- The browser keeps your best result and the two switches. A saved best outside 0 to 12 counts as none, and the switches are still kept. A reload ends the journey, and keeps the song.
 - The sea is a toy. Its bending follows Munk's sound-speed profile, but the distances, times and decibels are made up, and no humpback dives this deep.
 
 ## What's proved
@@ -55,7 +55,7 @@ These hold for every song, every sea and every way of pressing the button. They'
 - The numbers that those rules are given. The bending is compared with Snell's law.
 - That a whole song can get over every crossing. Three songs are played through, and the hints' stretches are found to have room for any other.
 - The page itself: keys and their repeats, touch, double clicks, a screen reader's click, pausing, the scores and figures, links to songs and Back, reduced motion, a whole journey, and the finale on phones held sideways. Moving to another window is tried by giving the focus to a frame.
-- That only a better journey replaces the best result, and that two tabs keep each other's settings.
+- That only a better journey replaces the best result, that an impossible one counts as none, and that two tabs keep each other's settings.
 - The canvas, at chosen pixels: the whales, the path of a heard note and of a lost one, the faint rays, the hoop, the ridge, a ship and the panorama's paths. The hints are compared with notes that are really sung, on every crossing, and so is the hoop, five times a second on a phone held either way. The squall and the floe are compared with the noise gauge.
 - The sound, which Chromium renders into memory as the built page is played: all eight pitches, how long a note lasts, which side each whale is on, the thud, each racket, muting, and the finale's two songs, which don't clip when they're played together. It's also recorded from a muted start, through a stall, and after a time when it wasn't allowed. The browser's refusal is imitated, and no real phone has been tried.
 

@@ -1,11 +1,25 @@
 // What the browser remembers between visits.
 import json { Json }
 import storage
+import ./rules/song
 
 data Prefs { is_muted: Bool = false, has_hints: Bool = false, best: Int = 0 }
 Prefs is Json
 
-live saved = storage.slot("song-across-the-deep", Prefs {})
+data Switches { is_muted: Bool = false, has_hints: Bool = false }
+Switches is Json
+
+// A best that no journey could have earned counts as none, and the switches are kept.
+fn parse(text: Str) -> Prefs? {
+  if json.try_decode<Prefs>(text) is some(whole) and 0 <= whole.best <= song.full_length {
+    return whole
+  }
+
+  switches = try json.try_decode<Switches>(text)
+  Prefs { is_muted: switches.is_muted, has_hints: switches.has_hints }
+}
+
+live saved = storage.slot("song-across-the-deep", Prefs {}, from_text: parse)
 
 pub live is_muted = @saved.value.is_muted
 pub live has_hints = @saved.value.has_hints
