@@ -22,14 +22,29 @@ Choose a song, or drag its notes to write your own, which a link can carry. If y
 - With hints on, the gold on the whale's track is for the next note while there is one. After that it covers just the tenths of a second at which every note of this whale's song would be heard. Notes lost on earlier crossings don't count.
 - A note that's lost against the seabed thuds once, when the last of its rays to hit the seabed does so. No other note thuds. It's marked lost only when its stray rays have ended too.
 
-The brief left these open:
+### Oceans
+
+Classic is the default, and there are 999 numbered oceans beside it.
+
+- On the first screen you can choose Classic, type a number, or press "New ocean". That draws another number, from those where you have no best while there are any. Typing anything else keeps your choice, and says "Oceans are numbered 1 to 999." The whale behind the title sings in the chosen ocean.
+- The address and "Copy a link" carry the number beside the song, as `ocean=417`. A bad one opens Classic, and says that same sentence. Back undoes a change of ocean. A journey stays in the ocean where it began, and names it.
+- A number always gives the same ocean, whatever the song, the device or what was played before.
+- Its first crossing has no noise, and only its last has ice. Between them, in an order that varies, are a quiet ridge that stops notes, a crossing with ships or a squall, and one with both a ship and a squall. Every ship, squall and crack can drown a note that a calm sea would let through.
+- Dives last 18 to 26 s. Each sea's bed and channel meet the next's, and whales stay over 300 m above the seabed.
+- Each title and its advice are true of their crossing. The first explains the hoop, and the first with noise explains the triangle.
+- A tenth of a second is *safe* if a note of any pitch would be heard when begun at each tenth within 0.2 s of it. Any song can cross any numbered ocean whole, by taps at safe tenths. After the first crossing, no stretch of gold is longer than 4.8 s.
+- Presses that get a whole song over one ocean get six notes at most over the next number, nine times in ten or more.
+- Each ocean has its own best. A journey can change only the best of the ocean that it crossed, and never lowers it. Two tabs never lose each other's.
+- In the finale, "Copy a link" and "Sing again" keep the journey's song and ocean, and "New ocean" keeps its song.
+
+### What the brief and the tickets left open
 
 - A note always lasts its full length, and a tap during one does nothing. Nor does the second press of a double click on Dive or Resume. Notes that are unsung when the whale surfaces are lost.
 - Unless a dive is under way or another control has the focus, Space works the main button, even after a click on the sea. It does so once for each press, and that press sings nothing.
 - A whale sings what it has without gaps. The finale plays a rest for each missing note. On a phone held sideways, it shows the ocean, the verdict, both scores and "Hear both together" at once.
 - You can dive again as often as you like, but only the last try counts. If nothing was heard, there's nothing to pass on, so you have to.
 - While a browser allows no sound, as during a phone call or before the first finger is lifted, the game goes on in silence. Those sounds aren't played later. If the page stalls while it's playing a song back, that goes on from where it was.
-- The browser keeps your best result and the two switches. A saved best outside 0 to 12 counts as none, and the switches are still kept. A reload ends the journey, and keeps the song.
+- The browser keeps your bests and the two switches. A saved best outside 0 to 12 counts as none for that ocean alone, and the switches are still kept. A best from before there were numbered oceans is Classic's. A reload ends the journey, and keeps the song and the ocean.
 - The sea is a toy. Its bending follows Munk's sound-speed profile, but the distances, times and decibels are made up, and no humpback dives this deep.
 
 ## What's proved
