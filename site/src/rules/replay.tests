@@ -1,0 +1,76 @@
+// Whole journeys that are played from a list of presses.
+import ./fairness
+import ./helpers { scales }
+import ./journey { Journey, Route }
+import ./oceans { Ocean }
+import ./song { Note, Song, Tune }
+import ./survey { Survey }
+
+// When the button goes down and up during one dive.
+type Presses = List<(Int, Int)>
+
+fn notes_across(route: Route, tune: Tune, presses: [Presses]) -> Int {
+  var journey = Journey(route, Song(tune))
+  for dive_presses in presses {
+    for (down, up) in dive_presses {
+      journey.advance(u16(down - journey.dive.now), false)
+      journey.advance(u16(up - down), true)
+    }
+
+    journey.advance(40_000, false)
+    if not journey.has_crossed() { return 0 }
+    journey.pass_on()
+  }
+
+  journey.dive.heard().notes.size
+}
+
+fn earliest_taps(chart: Survey) -> Presses { fairness.earliest_taps(chart).map(ms => (ms, ms)) }
+
+fn latest_taps(chart: Survey) -> Presses {
+  var taps = Presses(), next_at = 99_000
+  for (from, to) in reverse fairness.safe_stretches(chart) {
+    for tenth in reverse from / 100..=to / 100 {
+      if taps.size == 12 { break }
+      if tenth * 100 + Note { place: 11 - taps.size, pitch: 0 }.length_ms() > next_at { continue }
+      next_at = tenth * 100
+      taps.insert(0, (next_at, next_at))
+    }
+  }
+
+  taps
+}
+
+fn holds_through_the_gold(chart: Survey) -> Presses {
+  chart.windows(Song(scales).notes)
+    .filter(((from, to)) => to - from >= 400)
+    .map(((from, to)) => (from + 100, to - 100))
+}
+
+const songs: List<Tune> = [
+  [0, 0, 0, 0, 0, 0, 0, 0, 0, 0, 0, 0],
+  [7, 7, 7, 7, 7, 7, 7, 7, 7, 7, 7, 7],
+  [0, 7, 0, 7, 0, 7, 0, 7, 0, 7, 0, 7],
+]
+
+// The earliest taps get each song over every ocean. So do two other ways of playing.
+test "presses that get a whole song over one ocean seldom get seven notes over the next" {
+  set_time_limit(10m)
+
+  // For each way and song, how many oceans let the last one's presses through.
+  var too_alike = List.filled(3, [0; 3])
+  for number in 1..=999 {
+    route = Ocean.numbered(number).route()
+    next = Ocean.numbered(number % 999 + 1).route()
+    charts = route.map(water => Survey(water))
+    ways = [charts.map(earliest_taps), charts.map(latest_taps), charts.map(holds_through_the_gold)]
+    for way, presses in ways {
+      for i, tune in songs {
+        expect (number, way, notes_across(route, tune, presses)) == (number, way, 12)
+        if notes_across(next, tune, presses) > 6 { too_alike[way][i] += 1 }
+      }
+    }
+  }
+
+  expect too_alike.all(counts => counts.all(count => count <= 99))
+}
