@@ -19,12 +19,12 @@ pub view Dock() {
 
 view Telling() {
   <p class="eyebrow">
-    "Crossing {game.leg + 1} of {story.chapters.size} · {game.singer.name} to {game.listener.name}"
+    "Crossing {game.leg + 1} of {story.chapters(:classic).size} · {game.singer.name} to {game.listener.name}"
   </p>
   match game.phase {
     :welcome | :ready | :diving => {
-      <h2>{story.chapters[game.leg].title}</h2>
-      <p>{story.chapters[game.leg].advice}</p>
+      <h2>{story.chapters(:classic)[game.leg].title}</h2>
+      <p>{story.chapters(:classic)[game.leg].advice}</p>
     }
     :review | :finale => {
       <h2>{words.outcome(game.listener.name, game.fates)}</h2>
