@@ -1,7 +1,5 @@
-// The song that the first whale will sing. It's kept in the address, so a link can carry it.
-import browser
-import router
-import widgets/toasts
+// The song that the first whale will sing.
+import ./address { Choice }
 import ./audio
 import ./recital
 import ./rules/song { Note, Pitch, Place, Song, Tune }
@@ -10,22 +8,18 @@ import ./scale
 import ./score { Bead }
 import ./sound/speaker { Speaker }
 
-live tune: Tune = tunes.from_digits(router.query("song") else "") else tunes.presets[0].tune
+pub live chosen = Song(address.tune)
 
-pub live chosen = Song(@tune)
-
-fn query_of(pitches: Tune) -> Href { "?song={tunes.to_digits(pitches)}" }
-
-// This is a step in the history, so that Back returns to the song that it replaces.
+// Back returns to the song that a preset replaces.
 fn choose(preset: Tune) {
-  router.step(query_of(preset))
+  address.step_to(Choice { ..address.choice, tune: preset })
   listen()
 }
 
 fn set_pitch(place: Place, pitch: Pitch) {
-  var changed = @tune
-  changed[place] = pitch
-  router.replace(query_of(changed))
+  var changed = copy address.choice
+  changed.tune[place] = pitch
+  address.replace_with(changed)
   recital.stop()
   audio.wake()
   Speaker.sing(Note { place, pitch }, :singer)
@@ -33,23 +27,12 @@ fn set_pitch(place: Place, pitch: Pitch) {
 
 pub fn listen() { recital.play([:original], @chosen, @chosen) }
 
-action copy_link() {
-  skip if running
-
-  link = "{window.location.origin}{window.location.pathname}?song={tunes.to_digits(@tune)}"
-  if await Clipboard.write(link) {
-    toasts.show("Copied a link to this song.")
-  } else {
-    toasts.show("This browser wouldn’t copy it. The link is {link}", kind: :warning, duration: 0s)
-  }
-}
-
 pub view Presets() {
   <div class="presets" role="group" aria-label="Songs">
     for preset in tunes.presets key preset.title {
       <button
         class="quiet small"
-        aria-pressed={preset.tune == @tune}
+        aria-pressed={preset.tune == address.tune}
         on.click={choose(preset.tune)}
       >
         {preset.title}
@@ -78,6 +61,6 @@ pub view Composer() {
   </ol>
   <p class="caption">
     "Drag the notes to make it yours. "
-    <button class="link" on.click={copy_link()}>"Copy a link"</button>
+    <button class="link" on.click={address.copy_link(address.choice)}>"Copy a link"</button>
   </p>
 }

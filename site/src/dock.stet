@@ -3,7 +3,6 @@ import ./controls { SingButton }
 import ./game
 import ./prefs
 import ./score { DiveScore }
-import ./story
 import ./words
 
 pub view Dock() {
@@ -19,12 +18,12 @@ pub view Dock() {
 
 view Telling() {
   <p class="eyebrow">
-    "Crossing {game.leg + 1} of {story.chapters(:classic).size} · {game.singer.name} to {game.listener.name}"
+    "Crossing {game.leg + 1} of {game.chapters.size} · {game.singer.name} to {game.listener.name}"
   </p>
   match game.phase {
     :welcome | :ready | :diving => {
-      <h2>{story.chapters(:classic)[game.leg].title}</h2>
-      <p>{story.chapters(:classic)[game.leg].advice}</p>
+      <h2>{game.chapters[game.leg].title}</h2>
+      <p>{game.chapters[game.leg].advice}</p>
     }
     :review | :finale => {
       <h2>{words.outcome(game.listener.name, game.fates)}</h2>

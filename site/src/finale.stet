@@ -23,7 +23,7 @@ pub view Finale() {
       <p class="eyebrow">"{story.whales[0].home} to {game.listener.home}"</p>
       <h2 role="status">{words.verdict(@crossed.notes.size)}</h2>
       <ol class="legs" aria-label="Notes lost on each crossing">
-        for i, chapter in story.chapters(:classic) key i {
+        for i, chapter in game.chapters key i {
           lost = @versions[i].notes.size - @versions[i + 1].notes.size
           <li class.clean={lost == 0}>
             <span>"{chapter.title} "</span>

@@ -1,9 +1,9 @@
 // The state of the game, and the moves that change it.
+import ./address { Choice }
 import ./audio
 import ./composer
 import ./prefs
 import ./recital
-import ./rules/atlantic
 import ./rules/cues
 import ./rules/journey { Journey }
 import ./rules/rehearsal
@@ -25,14 +25,19 @@ pub type Phase = welcome | ready | diving | review | handover | finale
 pub type Holder = key(Text) | pointer(Int)
 
 pub var phase = Phase.welcome
-pub var journey = Journey(atlantic.route, composer.chosen)
-pub var demo = rehearsal.start(composer.chosen)
+
+// What the journey began with. Back can change the address meanwhile, and this stays.
+pub var choice = address.choice
+pub var journey = Journey(address.ocean.route(), composer.chosen)
+pub var demo = rehearsal.start(address.ocean.route()[0], composer.chosen)
 pub var is_paused = false
 var holders = Set<Holder>()
 
 // How long the camera has been moving.
 var glide_ms = 0
 
+pub live route = @choice.ocean.route()
+pub live chapters = story.chapters(@choice.ocean)
 pub live leg = @journey.passed.size
 pub live singer = story.whales[@leg]
 pub live listener = story.whales[@leg + 1]
@@ -42,10 +47,11 @@ pub live can_sing = @is_swimming and @journey.dive.next_note() is not none
 pub live is_singing = @can_sing and not @holders.is_empty()
 pub live glide = F64(@glide_ms) / F64(glide_length_ms)
 
-pub fn begin(song: Song) {
+pub fn begin() {
   recital.stop()
   audio.wake()
-  @journey = Journey(atlantic.route, song)
+  @choice = address.choice
+  @journey = Journey(@route, Song(@choice.tune))
   @phase = :ready
 }
 
@@ -106,6 +112,12 @@ task pause_on_leaving {
     await Window.wait_for(["blur", "visibilitychange"])
     pause()
   }
+}
+
+task rehearse_in_the_chosen_ocean {
+  restart on address.ocean
+
+  @demo = rehearsal.start(address.ocean.route()[0], composer.chosen)
 }
 
 task keep_time {

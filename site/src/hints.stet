@@ -1,10 +1,9 @@
 // With hints on, the page shows when the next note would be heard.
 import ./game
 import ./prefs
-import ./rules/atlantic
 import ./rules/survey { Survey }
 
-live chart = if prefs.has_hints { some(Survey(atlantic.route[game.leg])) } else { none }
+live chart = if prefs.has_hints { some(Survey(game.route[game.leg])) } else { none }
 
 // The dive changes in every frame, but these seldom do.
 live whale_song = game.journey.dive.song

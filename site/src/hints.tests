@@ -3,6 +3,7 @@ import ./playing {
   become, color_in_sea, dive_and_sing, finish_dive, heading, labels, open_game, open_page,
   send_two_notes, sing_for, start_diving, swim_to,
 }
+import ./rules/atlantic
 import ./rules/crossing { Crossing }
 import ./rules/dive { Dive }
 import ./rules/song { Pitch, Song }

@@ -53,7 +53,7 @@ fn animate(canvas: HTMLCanvasElement) {
 
 fn paint(frame: Frame) {
   match game.phase {
-    :welcome => scene.paint_demo(frame, game.journey.route, game.demo)
+    :welcome => scene.paint_demo(frame, game.demo)
     :ready | :diving | :review => scene.paint(frame, game.journey, hints.windows)
     :handover => scene.paint_handover(frame, game.journey, game.glide)
     :finale => panorama.paint(frame, game.journey, recital.playing?.1)

@@ -1,7 +1,10 @@
 // A fake speaker, and steps that the page tests share.
 import test_tabs { BrowserTab, TestColor, becomes_true, css, open_blank_tab, wait }
+import ./rules/fairness
 import ./rules/noise { Racket }
+import ./rules/oceans { Ocean }
 import ./rules/song { Note }
+import ./rules/survey { Survey }
 import ./sound/speaker { Speaker, Voice }
 import ./story
 
@@ -118,5 +121,25 @@ pub fn cross_the_ocean(tab: BrowserTab) {
   become(tab, "Hekla")
   dive_and_sing(tab, after: 5200ms, singing: 5s)
   expect tab.is_visible("1 drowned by cracking ice.")
+  tab.click("Hear what crossed")
+}
+
+// Plays from the first "Dive" to the finale, and taps the first few notes at the earliest safe
+// tenths. With five frames a second a tap may be a tenth late, which a safe one forgives.
+pub fn cross_safely(tab: BrowserTab, ocean: Ocean, notes: Size, frame_ms: Int = 200) {
+  for leg, water in ocean.route() {
+    tab.click("Dive")
+    var now = 0
+    for safe in fairness.earliest_taps(Survey(water))[..notes] {
+      tap_at = safe.ceil_div(frame_ms) * frame_ms
+      wait(Duration.from_ms(tap_at - now))
+      now = tap_at
+      tab.press("space")
+    }
+
+    finish_dive(tab)
+    if leg < 4 { become(tab, story.whales[leg + 1].name) }
+  }
+
   tab.click("Hear what crossed")
 }

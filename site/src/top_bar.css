@@ -8,7 +8,9 @@
   padding: 0.6rem 1.25rem 0 2rem;
 }
 
-.top h1 { margin-inline-end: auto; font-size: 1.25rem; font-style: italic; white-space: nowrap }
+.top hgroup { display: grid; gap: 0; margin: 0; margin-inline-end: auto }
+.top .ocean-name { color: var(--ink); font-size: 0.75rem; line-height: 1.2 }
+.top h1 { font-size: 1.25rem; font-style: italic; white-space: nowrap }
 
 .top button { border-radius: 2rem; background: none; color: #b4c4d4 }
 .top button[aria-pressed="true"] { color: #c8fff6 }

@@ -9,7 +9,10 @@ import ./story
 pub view TopBar() {
   <header class="top">
     if game.phase != :welcome {
-      <h1>"Song Across the Deep"</h1>
+      <hgroup>
+        <h1>"Song Across the Deep"</h1>
+        <p class="ocean-name">{game.choice.ocean.name()}</p>
+      </hgroup>
       <Route/>
     }
     if game.phase is not :welcome | :finale {

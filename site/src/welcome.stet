@@ -31,7 +31,7 @@ pub view Welcome() {
     </div>
     <div class="song"><Composer/></div>
     <div class="actions">
-      <button class="primary" autofocus on.click={game.begin(composer.chosen)}>"Begin"</button>
+      <button class="primary" autofocus on.click={game.begin()}>"Begin"</button>
       <button
         class="quiet"
         on.click={if @is_listening { recital.stop() } else { composer.listen() }}

@@ -21,3 +21,15 @@ pub fn Ocean.route(self) -> Route {
   :numbered(number) = self else return atlantic.route
   List.filled_by(drafts.legs, leg => drafts.draft(number, leg, attempts[number - 1][leg]))
 }
+
+pub fn Ocean.name(self) -> Text {
+  match self {
+    :classic => "Classic"
+    :numbered(number) => "Ocean {number}"
+  }
+}
+
+// Reads a number from a link or a field. It may have zeros in front, and nothing else.
+pub fn from_digits(text: Str) -> Ocean? {
+  Ocean.numbered(try Number.of(try text.bytes.parse_digits(10)))
+}

@@ -177,3 +177,32 @@ test "each number gives the ocean that it always has" {
 }
 
 expect Ocean.classic.route() == atlantic.route
+
+test "every ocean comes back from its number, with or without zeros in front" {
+  for number in 1..=999 {
+    expect from_digits("{number}") == Ocean.numbered(number)
+    expect from_digits(number.zero_pad(30)) == Ocean.numbered(number)
+  }
+}
+
+test "nothing else is an ocean's number" {
+  expect from_digits(
+    each(
+      "",
+      "0",
+      "000",
+      "1000",
+      "-3",
+      "+3",
+      "4.5",
+      "4.0",
+      "1e2",
+      "0x10",
+      "abc",
+      "7a",
+      "4 5",
+      "٧",
+      "18446744073709551623",
+    )
+  ) is none
+}

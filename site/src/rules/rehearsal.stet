@@ -1,5 +1,5 @@
 // A whale that sings by itself, to show how the game goes.
-import ./atlantic
+import ./crossing { Crossing }
 import ./dive { Dive }
 import ./song { Song }
 import ./survey
@@ -8,8 +8,8 @@ import ./survey
 const rest_ms = 330
 
 // The first dive is already under way, so that there's something to see at once.
-pub fn start(song: Song) -> Dive {
-  var dive = Dive(atlantic.route[0], song)
+pub fn start(water: Crossing, song: Song) -> Dive {
+  var dive = Dive(water, song)
   for _ in 0..55 { carry_on(edit dive, song, 100) }
   dive
 }

@@ -1,0 +1,39 @@
+// The song and the ocean that are chosen. They're kept in the address, so a link can carry them.
+import browser
+import router
+import widgets/toasts
+import ./rules/oceans { Ocean }
+import ./rules/song { Tune }
+import ./rules/tunes
+
+pub data Choice { tune: Tune, ocean: Ocean }
+
+pub live tune: Tune = tunes.from_digits(router.query("song") else "") else tunes.presets[0].tune
+pub live ocean = oceans.from_digits(router.query("ocean") else "") else Ocean.classic
+pub live choice = Choice { tune: @tune, ocean: @ocean }
+
+fn query_of(wanted: Choice) -> Href {
+  digits = tunes.to_digits(wanted.tune)
+  match wanted.ocean {
+    :classic => "?song={digits}"
+    :numbered(number) => "?song={digits}&ocean={number}"
+  }
+}
+
+// This is a step in the history, so that Back returns to the choice that it replaces.
+pub fn step_to(wanted: Choice) { router.step(query_of(wanted)) }
+
+pub fn replace_with(wanted: Choice) { router.replace(query_of(wanted)) }
+
+pub action copy_link(wanted: Choice) {
+  skip if running
+
+  link = "{window.location.origin}{window.location.pathname}{query_of(wanted)}"
+  if await Clipboard.write(link) {
+    toasts.show(
+      "Copied a link to this song{if wanted.ocean == :classic { "" } else { " and ocean" }}."
+    )
+  } else {
+    toasts.show("This browser wouldn’t copy it. The link is {link}", kind: :warning, duration: 0s)
+  }
+}

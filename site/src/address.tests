@@ -1,0 +1,72 @@
+import test_tabs { BrowserTab, css, wait }
+import ./playing { become, cross_safely, finish_dive, heading, open_page, sing_for }
+import ./story
+
+with test_tabs
+
+fn ocean_named(tab: BrowserTab) -> Text { tab.texts(css(".ocean-name")).join(" | ") }
+
+test "an address with no ocean opens Classic, which plays as it always has" {
+  set_time_limit(5m)
+  holds: List<List<(Int, Int)>> = [
+    [(3400, 9400)],
+    [(6800, 9400), (15_200, 18_600)],
+    [(3000, 4200), (7000, 7200), (9600, 10_800), (18_400, 20_200)],
+    [(3600, 6000), (11_400, 11_600), (17_000, 18_400)],
+    [(4000, 5400), (8000, 8200), (14_800, 17_600)],
+  ]
+  tab = open_page("/?song=145676453576")
+  tab.click("Begin")
+  expect ocean_named(tab) == "Classic"
+  for leg, dive_holds in holds {
+    tab.click("Dive")
+    var now = 0
+    for (down, up) in dive_holds {
+      wait(Duration.from_ms(down - now))
+      sing_for(tab, Duration.from_ms(up - down))
+      now = up
+    }
+
+    finish_dive(tab)
+    expect tab.texts(css(".tally li"))[2] == "{12 - leg} heard"
+    if leg < 4 { become(tab, story.whales[leg + 1].name) }
+  }
+}
+
+// Every song is played over every ocean in rules/replay.tests. These three go through the page.
+fn expect_to_cross_whole(tab: BrowserTab, number: Int) {
+  tab.set_frame_rate(10)
+  tab.click("Begin")
+  expect ocean_named(tab) == "Ocean {number}"
+  cross_safely(tab, :numbered(number), 12, frame_ms: 100)
+  expect heading(tab) == "The whole song crossed the ocean"
+  expect ocean_named(tab) == "Ocean {number}"
+  expect tab.texts(css(".legs li"))
+    == story.chapters(:numbered(number)).map(chapter => "{chapter.title} none lost")
+}
+
+test "the lowest song crosses Ocean 1 whole" {
+  set_time_limit(10m)
+  expect_to_cross_whole(open_page("/?song=000000000000&ocean=1"), 1)
+}
+
+test "the highest song crosses Ocean 417 whole" {
+  set_time_limit(10m)
+  expect_to_cross_whole(open_page("/?song=777777777777&ocean=417"), 417)
+}
+
+test "a song of both crosses Ocean 999 whole" {
+  set_time_limit(10m)
+  expect_to_cross_whole(open_page("/?song=070707070707&ocean=999"), 999)
+}
+
+test "a preset or a moved note keeps the ocean, and so does the link" {
+  set_time_limit(3m)
+  tab = open_page("/?ocean=417")
+  tab.click("Breach")
+  tab.type("Pitch of note 1", "7")
+  tab.click("Copy a link")
+  expect (tab.copied() else "").ends_with("/?song=745676453576&ocean=417")
+  wait(1s)
+  expect tab.address() == "/?song=745676453576&ocean=417"
+}
