@@ -43,7 +43,7 @@ pub view Finale() {
         if recital.is_playing(:together) { "Stop" } else { "Hear both together" }
       </button>
       <button class="quiet" on.click={game.start_over()}>"Sing again"</button>
-      <small>"Your best is {prefs.best} of {song.full_length}."</small>
+      <small>"Your best is {prefs.best(game.choice.ocean)} of {song.full_length}."</small>
     </div>
   </section>
 }

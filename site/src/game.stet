@@ -83,7 +83,7 @@ pub fn pass_on() {
 fn arrive() {
   crossed = @journey.dive.heard()
   @phase = :finale
-  prefs.record_crossing(crossed.notes.size)
+  prefs.record_crossing(@choice.ocean, crossed.notes.size)
   recital.play([:original, :crossed], @journey.original, crossed)
 }
 

@@ -1,5 +1,7 @@
 import test_tabs { BrowserTab, becomes_true, css, wait }
-import ./playing { become, cross_the_ocean, finish_dive, heading, labels, open_game, open_page }
+import ./playing {
+  become, cross_safely, cross_the_ocean, finish_dive, heading, labels, open_game, open_page,
+}
 import ./rules/tunes
 import ./story
 
@@ -133,4 +135,90 @@ test "a reload keeps the song, and Back returns to each one that a preset replac
     tab.back()
     expect labels(tab) == song
   }
+}
+
+fn key_of(number: Int) -> Text { "song-across-the-deep/ocean/{number}" }
+
+const no_best = "Six whales · five crossings"
+
+fn best_shown(tab: BrowserTab) -> Text { tab.texts(css(".eyebrow")).join(" | ") }
+
+fn best_at(tab: BrowserTab, address: Str) -> Text {
+  tab.visit(address)
+  best_shown(tab)
+}
+
+fn get_across(tab: BrowserTab, number: Int, notes: Size) {
+  tab.click("Begin")
+  cross_safely(tab, :numbered(number), notes)
+  expect heading(tab) == "{notes} of 12 notes crossed the ocean"
+}
+
+test "an old best is Classic's, and journeys over 417 raise only that ocean's" {
+  set_time_limit(10m)
+  before = `{"is_muted":false,"has_hints":true,"best":9}`
+  tab = open_page("/")
+  tab.store(:local, slot, before)
+  expect best_at(tab, "/") == "Your best is 9 of 12" and best_at(tab, "/?ocean=417") == no_best
+  tab.set_frame_rate(5)
+  tab.click("Begin")
+  expect is_on(tab, "Hints")
+  tab.click("Start over")
+
+  for notes in [5, 3] {
+    get_across(tab, 417, notes)
+    expect best_in_finale(tab) == "Your best is 5 of 12."
+    tab.resize(500, 640)
+    tab.click("Sing again")
+  }
+
+  tab.reload()
+  expect best_shown(tab) == "Your best is 5 of 12" and best_at(tab, "/") == "Your best is 9 of 12"
+  expect tab.stored(:local, slot) == before
+  expect tab.stored_keys(:local).sorted() == [Text(slot), key_of(417)]
+}
+
+test "two tabs keep each other's bests, and an impossible one costs only its own ocean" {
+  set_time_limit(10m)
+  (first, second) = (open_page("/?ocean=1"), open_page("/?ocean=2"))
+  second.hide()
+  get_across(first, 1, 7)
+  first.hide()
+  second.show()
+  get_across(second, 2, 4)
+  first.show()
+  for tab in [first, second] {
+    expect best_at(tab, "/?ocean=1") == "Your best is 7 of 12"
+    expect best_at(tab, "/?ocean=2") == "Your best is 4 of 12"
+  }
+
+  first.store(:local, key_of(1), "99")
+  expect best_at(first, "/?ocean=1") == no_best
+  expect best_at(first, "/?ocean=2") == "Your best is 4 of 12"
+}
+
+test "a best that another tab saves shows at once" {
+  set_time_limit(3m)
+  tab = open_page("/?ocean=999")
+  tab.store(:local, key_of(999), "12")
+  expect best_shown(tab) == "Your best is 12 of 12"
+}
+
+test "a journey never lowers a best that this tab hasn't heard of, but replaces an impossible one" {
+  set_time_limit(10m)
+  (saved_best, expected) = each(("6", "6"), ("99", "2"))
+  tab = open_page("/?ocean=52")
+  tab.store(:local, key_of(52), saved_best, is_heard: false)
+  get_across(tab, 52, 2)
+  expect best_in_finale(tab) == "Your best is {expected} of 12."
+  expect tab.stored(:local, key_of(52)) == expected
+}
+
+test "a best that the browser won't save still shows, with a warning" {
+  set_time_limit(5m)
+  tab = open_page("/?ocean=52")
+  tab.set_storage_full(true)
+  get_across(tab, 52, 2)
+  expect tab.is_visible("Your best couldn’t be saved on this device.")
+  expect best_in_finale(tab) == "Your best is 2 of 12."
 }

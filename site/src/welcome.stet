@@ -1,4 +1,5 @@
 // The first screen, where a whale sings by itself while the player chooses a song.
+import ./address
 import ./composer { Composer, Presets }
 import ./game
 import ./prefs
@@ -15,13 +16,14 @@ pub view Title() {
 }
 
 pub view Welcome() {
+  live best = prefs.best(address.ocean)
   live is_listening = recital.is_playing(:original)
 
   <section class="dock">
     <div class="telling">
       <p class="eyebrow">
-        if prefs.best > 0 {
-          "Your best is {prefs.best} of {song.full_length}"
+        if @best > 0 {
+          "Your best is {@best} of {song.full_length}"
         } else {
           "Six whales · five crossings"
         }
