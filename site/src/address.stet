@@ -10,6 +10,7 @@ pub data Choice { tune: Tune, ocean: Ocean }
 
 pub live tune: Tune = tunes.from_digits(router.query("song") else "") else tunes.presets[0].tune
 pub live ocean = oceans.from_digits(router.query("ocean") else "") else Ocean.classic
+pub live has_bad_ocean = router.query("ocean") is not none and @ocean == :classic
 pub live choice = Choice { tune: @tune, ocean: @ocean }
 
 fn query_of(wanted: Choice) -> Href {
@@ -22,6 +23,11 @@ fn query_of(wanted: Choice) -> Href {
 
 // This is a step in the history, so that Back returns to the choice that it replaces.
 pub fn step_to(wanted: Choice) { router.step(query_of(wanted)) }
+
+// Choosing what's already chosen leaves Back nothing to undo.
+pub fn change_to(wanted: Choice) {
+  if wanted == @choice { replace_with(wanted) } else { step_to(wanted) }
+}
 
 pub fn replace_with(wanted: Choice) { router.replace(query_of(wanted)) }
 

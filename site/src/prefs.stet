@@ -39,9 +39,16 @@ fn read_bests() -> List<Best> {
 }
 
 // The most notes that have ever crossed this ocean.
-pub fn best(ocean: Ocean) -> Int {
+pub fn best(ocean: Ocean) -> Best {
   :numbered(number) = ocean else return @saved.value.best
   max(@saved_bests[number - 1], @unsaved_bests.get(number) else 0)
+}
+
+// Another ocean than `current`, and one with no best if there is one.
+pub fn draw_new_ocean(current: Ocean) -> Ocean {
+  numbers =
+    bests.new_numbers(current, List.filled_by(oceans.last_number, i => best(:numbered(i + 1))))
+  :numbered(numbers[Random.below(numbers.size)])
 }
 
 pub fn set_muted(is_on: Bool) { @saved.change(it => it.is_muted = is_on) }

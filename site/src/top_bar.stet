@@ -3,12 +3,15 @@ import icons { Icon }
 import widgets/dialog
 import widgets/tooltips
 import ./game
+import ./picker { OceanPicker }
 import ./prefs
 import ./story
 
 pub view TopBar() {
   <header class="top">
-    if game.phase != :welcome {
+    if game.phase == :welcome {
+      <OceanPicker/>
+    } else {
       <hgroup>
         <h1>"Song Across the Deep"</h1>
         <p class="ocean-name">{game.choice.ocean.name()}</p>

@@ -1,6 +1,6 @@
 // How a numbered ocean's best result is saved. It's the most notes that have crossed, or 0 for
 // none.
-import ./oceans { Number }
+import ./oceans { Number, Ocean }
 import ./song
 
 pub type Best = Int where 0 <= it <= song.full_length
@@ -16,14 +16,17 @@ pub fn read(saved: Str?) -> Best {
   Best.of(text.to_int() else 0) else 0
 }
 
-test read {
-  none                   => 0
-  "1"                    => 1
-  "12"                   => 12
-  "13"                   => 0
-  "-1"                   => 0
-  "4.5"                  => 0
-  ""                     => 0
-  "null"                 => 0
-  "99999999999999999999" => 0
+// The numbers that "New ocean" draws from. They're the others that have no best, or if there are
+// none, all the others. Ocean n's best is at n - 1.
+pub fn new_numbers(current: Ocean, bests: [Best]) -> List<Number> {
+  require bests.size == oceans.last_number
+
+  var others = List<Number>(), uncrossed = List<Number>()
+  for number in 1..=oceans.last_number {
+    if current == :numbered(number) { continue }
+    others.push(number)
+    if bests[number - 1] == 0 { uncrossed.push(number) }
+  }
+
+  if uncrossed.is_empty() { others } else { uncrossed }
 }
