@@ -15,10 +15,23 @@
 .version { display: grid; gap: 0.25rem }
 .version button { justify-self: start; border-radius: 2rem }
 
+.finale .actions { grid-auto-flow: row }
+.again { display: grid; grid-template-columns: 1fr 1fr; gap: 0.4rem }
+.finale .again button { padding-inline: 0; font-size: 0.85rem }
+.keepsakes { display: flex; flex-wrap: wrap; justify-content: center; align-items: center; gap: 0 0.75rem }
+.finale .keepsakes small { display: block }
+.finale .keepsakes button { min-height: 1.75rem; font-size: 0.85rem }
+
 @media (width < 60rem) {
-  .finale { grid-template-columns: minmax(0, 1fr); padding: 0.75rem 1rem 1rem }
+  .finale { grid-template-columns: minmax(0, 1fr); gap: 0.9rem; padding: 0.75rem 1rem 0.5rem }
   .legs li { padding: 0.1rem 0; font-size: 0.78rem }
   .versions { gap: 0.6rem }
+  .finale .actions { grid-template-columns: 1fr 1fr; gap: 0.4rem }
+  .keepsakes { grid-column: 1 / -1 }
+}
+
+@media (width < 22rem) {
+  .finale .actions { grid-template-columns: 1fr }
 }
 
 /* On a phone held sideways, the ocean, the verdict, the scores and the main button show at once. */
@@ -31,4 +44,6 @@
   .version { gap: 0.15rem }
   .version button { min-height: 1.75rem; padding-block: 0; font-size: 0.78rem }
   .version .score { height: 2.9rem }
+  .finale .actions { grid-template-columns: 1fr }
+  .finale .again button { font-size: 0.78rem }
 }

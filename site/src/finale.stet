@@ -1,8 +1,10 @@
 // The end of the journey, where the original is played beside the version that crossed.
 import icons { Icon }
+import ./address { Choice }
 import ./game
 import ./prefs
 import ./recital { Part }
+import ./rules/oceans { Ocean }
 import ./rules/song { Song }
 import ./scale
 import ./score { Bead }
@@ -15,6 +17,12 @@ live crossed = game.journey.dive.heard()
 
 fn toggle(part: Part) {
   if recital.is_playing(part) { recital.stop() } else { recital.play([part], @original, @crossed) }
+}
+
+// Back may have changed the address since the journey began, so its song is put there again.
+fn sing_again_in(ocean: Ocean) {
+  address.change_to(Choice { ..game.choice, ocean })
+  game.start_over()
 }
 
 pub view Finale() {
@@ -42,8 +50,16 @@ pub view Finale() {
       <button class="primary" autofocus on.click={toggle(:together)}>
         if recital.is_playing(:together) { "Stop" } else { "Hear both together" }
       </button>
-      <button class="quiet" on.click={game.start_over()}>"Sing again"</button>
-      <small>"Your best is {prefs.best(game.choice.ocean)} of {song.full_length}."</small>
+      <div class="again">
+        <button class="quiet" on.click={sing_again_in(game.choice.ocean)}>"Sing again"</button>
+        <button class="quiet" on.click={sing_again_in(prefs.draw_new_ocean(game.choice.ocean))}>
+          "New ocean"
+        </button>
+      </div>
+      <div class="keepsakes">
+        <small>"Your best is {prefs.best(game.choice.ocean)} of {song.full_length}."</small>
+        <button class="link" on.click={address.copy_link(game.choice)}>"Copy a link"</button>
+      </div>
     </div>
   </section>
 }

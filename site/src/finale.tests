@@ -1,5 +1,7 @@
-import test_tabs { BoundingBox, BrowserTab, css, role, wait }
-import ./playing { SilentSpeaker, cross_the_ocean, heading, labels, open_game, tally }
+import test_tabs { BoundingBox, BrowserTab, css, open_blank_tab, role, wait }
+import ./playing {
+  SilentSpeaker, cross_safely, cross_the_ocean, heading, labels, open_game, open_page, tally,
+}
 import ./sound/speaker { Speaker, Voice }
 
 const whole_song = [0, 1, 2, 3, 4, 5, 6, 7, 8, 9, 10, 11]
@@ -83,10 +85,11 @@ fn press_and_wait(tab: BrowserTab, button: Str, time: Duration) {
   wait(time)
 }
 
-// The ocean, the verdict, all 24 beads and the main button are in the window, and none overlaps.
+// The ocean, the verdict, all 24 beads, the four buttons and the best are in the window, and none
+// overlaps.
 fn expect_finale_to_fit(tab: BrowserTab, width: Int, height: Int) {
-  boxes = tab.bounding_boxes(css("canvas, .finale h2, .bead, .actions .primary"))
-  expect boxes.size == 27
+  boxes = tab.bounding_boxes(css("canvas, .finale h2, .bead, .actions button, .actions small"))
+  expect boxes.size == 31
   for i, box in boxes {
     expect box.x >= 0.0 and box.x + box.width <= F64(width) and box.width >= 10.0
     expect box.y >= 0.0 and box.y + box.height <= F64(height) and box.height >= 16.0
@@ -109,5 +112,80 @@ test "the finale opens in full view on a phone held sideways" with test_tabs {
       tab.resize(width, height)
       expect_finale_to_fit(tab, width, height)
     }
+  }
+}
+
+const lullaby_in_417 = "/?song=201231201321&ocean=417"
+
+fn chosen(tab: BrowserTab) -> Text {
+  tab.texts(css(".ocean-name, .presets [aria-pressed=true]")).join(", ")
+}
+
+test "the finale of a numbered ocean fits a phone held either way" with test_tabs {
+  set_time_limit(5m)
+  tab = open_page(lullaby_in_417)
+  tab.resize(390, 800)
+  tab.click("Begin")
+  cross_safely(tab, :numbered(417), 12)
+  for (width, height) in [(390, 800), (412, 915), (568, 320), (844, 390)] {
+    tab.resize(width, height)
+    expect_finale_to_fit(tab, width, height)
+    expect not tab.overflows_horizontally(css("html, .actions button"))
+  }
+
+  // The smallest phones have to scroll, but only downward.
+  for width in [320, 360] {
+    tab.resize(width, 600)
+    expect not tab.overflows_horizontally(css("html, .actions button"))
+  }
+}
+
+test "the finale's link and buttons go by the journey, even after Back" with test_tabs {
+  set_time_limit(10m)
+  tab = open_page("/?song=145676453576&ocean=417")
+  tab.click("Lullaby")
+  tab.type("Ocean", "52")
+  tab.click("Begin")
+  tab.back()
+  tab.back()
+  cross_safely(tab, :numbered(52), 1)
+  tab.press_in("Copy a link", "enter")
+  expect (tab.copied() else "").ends_with("/?song=201231201321&ocean=52")
+  expect tab.address() == "/?song=145676453576&ocean=417"
+  expect tab.stored_keys(:local) == ["song-across-the-deep/ocean/52"]
+
+  if each(true, false) {
+    tab.press_in("Sing again", "space")
+    expect chosen(tab) == "Ocean 52, Lullaby" and tab.is_visible("Your best is 1 of 12")
+  } else {
+    tab.press_in("New ocean", "space")
+    expect chosen(tab).ends_with(", Lullaby") and chosen(tab) != "Ocean 52, Lullaby"
+  }
+
+  expect tab.is_focused("Begin")
+}
+
+test "New ocean goes where there's no best yet, and then to any other number" with test_tabs {
+  set_time_limit(10m)
+  tab = open_blank_tab()
+  tab.resize(500, 640)
+  for number in 1..=999 {
+    if number is 417 | 600 { continue }
+    tab.store(:local, "song-across-the-deep/ocean/{number}", "3")
+  }
+
+  tab.visit(lullaby_in_417)
+  tab.set_frame_rate(5)
+  tab.click("Begin")
+  cross_safely(tab, :numbered(417), 1)
+  tab.click("New ocean")
+  expect heading(tab) == "Choose a song" and chosen(tab) == "Ocean 600, Lullaby"
+
+  tab.store(:local, "song-across-the-deep/ocean/600", "3")
+  for _ in 0..5 {
+    before = chosen(tab)
+    wait(1s)
+    tab.click("New ocean")
+    expect chosen(tab) != before and tab.is_visible("Your best is 3 of 12")
   }
 }

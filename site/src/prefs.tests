@@ -11,11 +11,7 @@ const slot = "song-across-the-deep"
 
 fn is_on(tab: BrowserTab, switch: Str) -> Bool { tab.attribute(switch, "aria-pressed") == "true" }
 
-// A narrow window has no room for it.
-fn best_in_finale(tab: BrowserTab) -> Text {
-  tab.resize(1280, 800)
-  tab.texts(css(".finale small")).join(" | ")
-}
+fn best_in_finale(tab: BrowserTab) -> Text { tab.texts(css(".finale small")).join(" | ") }
 
 // The better result comes from another tab, and this one hasn't heard of it when it arrives.
 test "a worse journey leaves the best result alone" {
@@ -167,8 +163,11 @@ test "an old best is Classic's, and journeys over 417 raise only that ocean's" {
 
   for notes in [5, 3] {
     get_across(tab, 417, notes)
-    expect best_in_finale(tab) == "Your best is 5 of 12."
-    tab.resize(500, 640)
+    for (width, height) in [(1280, 800), (390, 800), (844, 390), (500, 640)] {
+      tab.resize(width, height)
+      expect best_in_finale(tab) == "Your best is 5 of 12."
+    }
+
     tab.click("Sing again")
   }
 

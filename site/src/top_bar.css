@@ -9,7 +9,7 @@
 }
 
 .top hgroup { display: grid; gap: 0; margin: 0; margin-inline-end: auto }
-.top .ocean-name { color: var(--ink); font-size: 0.75rem; line-height: 1.2 }
+.top .ocean-name { color: var(--ink); font-size: 0.75rem; line-height: 1.2; white-space: nowrap; text-shadow: 0 0 0.3rem var(--abyss) }
 .top h1 { font-size: 1.25rem; font-style: italic; white-space: nowrap }
 
 .top button { border-radius: 2rem; background: none; color: #b4c4d4 }
@@ -42,4 +42,9 @@
 
 @media (height < 32rem) {
   .top { padding-top: 0.1rem }
+}
+
+/* Sideways, a second line would lie on the horizon. */
+@media (height < 32rem) and (width >= 35rem) {
+  .top hgroup { display: flex; align-items: baseline; gap: 0.6rem }
 }
