@@ -17,8 +17,7 @@ pub const whales: List<Whale> = [
 
 pub data Chapter { title: Text, advice: Text }
 
-const triangle_advice =
-  "A warning triangle on the hoop means a note would arrive but not be heard, so wait."
+const triangle_advice = "A warning triangle on the hoop means a note would arrive but not be heard."
 
 const open_water = Chapter {
   title: "The Sound Channel",
@@ -38,7 +37,7 @@ const classic_chapters: List<Chapter> = [
   },
   Chapter {
     title: "The Shipping Lane",
-    advice: "Ships drown low notes most of all. {triangle_advice}",
+    advice: "Ships drown low notes most of all. A warning triangle on the hoop means a note would arrive but not be heard, so wait.",
   },
   Chapter {
     title: "The Gale",
@@ -77,7 +76,7 @@ fn weather_words(first: Racket, last: Racket) -> (Text, Text, Text) {
   if first != last {
     (
       "Ship and Squall",
-      "A ship is worst for low notes, and rain for high.",
+      "A ship is worst for low notes, rain for high.",
       "The {first.name} will pass over the listener, and then the {last.name}.",
     )
   } else if first == :ship {

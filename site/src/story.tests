@@ -43,5 +43,13 @@ test "in every ocean, each title and its advice are true of their crossing" {
   }
 }
 
+test "no advice is longer than Classic's, which is all that a small phone has room for" {
+  set_time_limit(2m)
+  room = classic_chapters.map(chapter => chapter.advice.char_count()).max() else 0
+  for number in 1..=999 {
+    expect chapters(:numbered(number)).all(chapter => chapter.advice.char_count() <= room)
+  }
+}
+
 expect chapters(:classic).map(chapter => chapter.title)
   == ["The Sound Channel", "The Ridge", "The Shipping Lane", "The Gale", "Under the Ice"]
