@@ -1,11 +1,12 @@
 import test_tabs { BrowserTab, css, wait }
 import ./playing {
-  become, color_in_sea, dive_and_sing, finish_dive, heading, labels, open_game, open_page,
-  send_two_notes, sing_for, start_diving, swim_to,
+  become, color_in_sea, cross_safely, dive_and_sing, dive_safely, finish_dive, heading, labels,
+  open_game, open_page, send_two_notes, sing_for, start_diving, swim_to,
 }
 import ./rules/atlantic
 import ./rules/crossing { Crossing }
 import ./rules/dive { Dive }
+import ./rules/oceans { Ocean }
 import ./rules/song { Pitch, Song }
 import ./story
 
@@ -53,8 +54,8 @@ fn is_gold(tab: BrowserTab, water: Crossing, ms: Int) -> Bool {
 
 // Reads the track every half second. The whale covers its ends, and a stretch's round cap blurs the
 // moments next to it, so those aren't read.
-fn expect_hints_for(tab: BrowserTab, leg: Size, pitches: [Pitch]) {
-  water = atlantic.route[leg]
+fn expect_hints_for(tab: BrowserTab, leg: Size, pitches: [Pitch], ocean: Ocean = :classic) {
+  water = ocean.route()[leg]
   tab.resize(1280, 800)
   wait(200ms)
 
@@ -94,6 +95,29 @@ test "on every crossing, the gold is where the next note would be heard" {
       expect_hints_for(tab, leg, [0, 7])
     }
 
+    if leg < 4 { become(tab, story.whales[leg + 1].name) }
+  }
+}
+
+// The page is compared with the rules as they run in this test, which has played nothing before.
+test "after a journey over Ocean 999, Ocean 417 has its own seas, words and gold" {
+  set_time_limit(10m)
+  tab = open_page("/?song=073333333333&ocean=999")
+  tab.click("Begin")
+  tab.click("Hints")
+  expect_hints_for(tab, 0, [0], ocean: :numbered(999))
+  cross_safely(tab, :numbered(999), 1)
+  tab.click("Sing again")
+  tab.type("Ocean", "417")
+  tab.click("Begin")
+
+  ocean = Ocean.numbered(417)
+  for leg, water in ocean.route() {
+    chapter = story.chapters(ocean)[leg]
+    expect heading(tab) == chapter.title and tab.is_visible(chapter.advice)
+    expect_hints_for(tab, leg, [0], ocean)
+    dive_safely(tab, water, 2)
+    expect labels(tab)[..2] == ["heard", "heard"]
     if leg < 4 { become(tab, story.whales[leg + 1].name) }
   }
 }

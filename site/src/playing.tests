@@ -1,5 +1,6 @@
 // A fake speaker, and steps that the page tests share.
 import test_tabs { BrowserTab, TestColor, becomes_true, css, open_blank_tab, wait }
+import ./rules/crossing { Crossing }
 import ./rules/fairness
 import ./rules/noise { Racket }
 import ./rules/oceans { Ocean }
@@ -124,20 +125,25 @@ pub fn cross_the_ocean(tab: BrowserTab) {
   tab.click("Hear what crossed")
 }
 
-// Plays from the first "Dive" to the finale, and taps the first few notes at the earliest safe
-// tenths. With five frames a second a tap may be a tenth late, which a safe one forgives.
+// Dives, and taps the first few notes at the earliest safe tenths. With five frames a second a tap
+// may be a tenth late, which a safe one forgives.
+pub fn dive_safely(tab: BrowserTab, water: Crossing, notes: Size, frame_ms: Int = 200) {
+  tab.click("Dive")
+  var now = 0
+  for safe in fairness.earliest_taps(Survey(water))[..notes] {
+    tap_at = safe.ceil_div(frame_ms) * frame_ms
+    wait(Duration.from_ms(tap_at - now))
+    now = tap_at
+    tab.press("space")
+  }
+
+  finish_dive(tab)
+}
+
+// Plays that way from the first crossing to the finale.
 pub fn cross_safely(tab: BrowserTab, ocean: Ocean, notes: Size, frame_ms: Int = 200) {
   for leg, water in ocean.route() {
-    tab.click("Dive")
-    var now = 0
-    for safe in fairness.earliest_taps(Survey(water))[..notes] {
-      tap_at = safe.ceil_div(frame_ms) * frame_ms
-      wait(Duration.from_ms(tap_at - now))
-      now = tap_at
-      tab.press("space")
-    }
-
-    finish_dive(tab)
+    dive_safely(tab, water, notes, frame_ms)
     if leg < 4 { become(tab, story.whales[leg + 1].name) }
   }
 
