@@ -68,6 +68,14 @@ pub fn record_crossing(ocean: Ocean, notes: Best) {
 // This goes by what's saved now, which this tab may not have heard of. It returns false if the
 // browser refuses.
 fn save_best(number: Number, notes: Best) -> Bool {
+  // It writes to no other ocean's key, and only over a worse best.
+  claim before Storage.set(area, written, value) {
+    written == bests.key_of(number)
+      and bests.read(value) == notes
+      and last Storage.get(area, written) returned found
+      and bests.read(found) < notes
+  }
+
   key = bests.key_of(number)
   notes <= bests.read(Storage.get(:local, key)) or Storage.set(:local, key, "{notes}")
 }
