@@ -1,6 +1,6 @@
 # Song Across the Deep
 
-A one-button game about how sound bends in the sea. Six whales pass a twelve-note song from the Caribbean to the Arctic, over a ridge, under ships, through a gale and beneath the ice. At the end you hear the original beside what's left of it. The page synthesizes all of its sound.
+A one-button game about how sound bends in the sea. Six whales pass a twelve-note song from the Caribbean to the Arctic, over a ridge, under ships, through a gale and beneath the ice. That's the Classic ocean, and 999 numbered ones each have five crossings of their own. At the end you hear the original beside what's left of it. The page synthesizes all of its sound.
 
 It's written in Stet, whose pages are experimental. It has been tried only in Chromium.
 
@@ -11,7 +11,7 @@ It's written in Stet, whose pages are experimental. It has been tried only in Ch
 
 ## How to play
 
-Choose a song, or drag its notes to write your own, which a link can carry. If you try a preset, Back returns to the song that you had. Your whale dives and rises by itself. **Hold Space, the Sing button or the sea itself** to sing the next notes. Faint rays show where a note would go, and the listener's hoop lights up when it would be heard. Then become the listener, or dive again. Escape pauses, and the light bulb shows when to sing.
+Choose an ocean and a song, or drag its notes to write your own. A link can carry both. If you try a preset or another ocean, Back returns to what you had. Your whale dives and rises by itself. **Hold Space, the Sing button or the sea itself** to sing the next notes. Faint rays show where a note would go, and the listener's hoop lights up when it would be heard. Then become the listener, or dive again. Escape pauses, and the light bulb shows when to sing.
 
 ## The rules
 
@@ -41,15 +41,18 @@ Classic is the default, and there are 999 numbered oceans beside it.
 
 - A note always lasts its full length, and a tap during one does nothing. Nor does the second press of a double click on Dive or Resume. Notes that are unsung when the whale surfaces are lost.
 - Unless a dive is under way or another control has the focus, Space works the main button, even after a click on the sea. It does so once for each press, and that press sings nothing.
-- A whale sings what it has without gaps. The finale plays a rest for each missing note. On a phone held sideways, it shows the ocean, the verdict, both scores and "Hear both together" at once.
+- A typed number counts on Enter, or on leaving the field, and spaces around it are ignored. A bad one, or none, is replaced by the chosen ocean's. Choosing the ocean that's already chosen gives Back nothing to undo.
+- If the only number with no best is the chosen one, "New ocean" draws from all the others.
+- Back during a journey changes only the address. "Start over" then goes by the address, and the finale's buttons by the journey.
+- A whale sings what it has without gaps. The finale plays a rest for each missing note. On a phone held sideways, it shows the ocean, the verdict, both scores, the best and all four buttons at once.
 - You can dive again as often as you like, but only the last try counts. If nothing was heard, there's nothing to pass on, so you have to.
 - While a browser allows no sound, as during a phone call or before the first finger is lifted, the game goes on in silence. Those sounds aren't played later. If the page stalls while it's playing a song back, that goes on from where it was.
-- The browser keeps your bests and the two switches. A saved best outside 0 to 12 counts as none for that ocean alone, and the switches are still kept. A best from before there were numbered oceans is Classic's. A reload ends the journey, and keeps the song and the ocean.
+- The browser keeps your bests and the two switches. A saved best outside 0 to 12 counts as none for that ocean alone, and the switches are still kept. A best from before there were numbered oceans is Classic's. A best that the browser won't save gets a warning, and counts until the page is closed. A reload ends the journey, and keeps the song and the ocean.
 - The sea is a toy. Its bending follows Munk's sound-speed profile, but the distances, times and decibels are made up, and no humpback dives this deep.
 
 ## What's proved
 
-These hold for every song, every sea and every way of pressing the button. They're about calls that return, and don't rule out a panic. The claims are in site/src/rules, and none of them covers what the page draws or plays.
+These hold for every song, every sea and every way of pressing the button. They're about calls that return, and don't rule out a panic. The claims are in site/src/rules, but for one in prefs.stet, and none of them covers what the page draws or plays.
 
 | What's proved | Where the proof stops |
 |-|-|
@@ -62,16 +65,21 @@ These hold for every song, every sea and every way of pressing the button. They'
 | Each note is cued once when it's sung, and once more just when the listener gets it. An echo is never cued. A note that's lost against the seabed gets one thud, in the frame when the last of its rays to hit does so. No other note gets one, and so never one that's heard. (cues.stet) | Turning a cue into sound is only tested. |
 | A note is called lost only once it can't be heard. The seabed or the distance is blamed only if no ray arrived and most of them ended that way. A ship, rain or ice is blamed only if it covered a ray that a calm sea would have let through. The ray that's chosen to show the loss ends on the seabed, out of earshot or at the listener, to match. (dive.stet) | The words on the page, and drawing that ray, are only tested. |
 | A note is heard if and only if the hoop was lit for it at the instant that it began. It's drowned or too faint if and only if the hoop warned. With nothing left to sing, the hoop is dark. (aim.stet) | Drawing the three looks is only tested. A held note can begin between two frames, at an instant that's never drawn. |
-| "Sing now" shows just when holding the button would get the next note heard, even if that note has to wait for the one before it. At each tenth of a second, the gold covers just the moments when the next note would be heard, or with none left, when every note of the whale's song would be. (survey.stet) | Nothing is claimed between those tenths, where a test finds the gold wrong for 17 ms of the last dive, at two pitches. Asking about the right sea, song and note is only tested. |
+| "Sing now" shows just when holding the button would get the next note heard, even if that note has to wait for the one before it. At each tenth of a second, the gold covers just the moments when the next note would be heard, or with none left, when every note of the whale's song would be. (survey.stet) | Nothing is claimed between those tenths, where a test finds Classic's gold wrong for 17 ms of the last dive, at two pitches. A numbered ocean's may have such holes too, though the search found none in its safe stretches, at every 10 ms. Asking about the right sea, song and note is only tested. |
 | A ship or a squall is over the listener when it's loudest, and is never quieter for being nearer. A floe starts to glow at least 2.2 s before its crack makes any noise, and is brightest as it cracks. (omens.stet) | Drawing them so is only tested. The glow is too faint to see for about its first second, and can come too late for a note that's about to be sung, which is why the hoop warns. |
+| A note that's begun at a safe tenth is heard, whatever its pitch and whatever else is sung. (fairness.stet) | That every numbered crossing has room for twelve such taps is only tested, though on all 4,995 of them. |
+| Saving a numbered ocean's best writes only to that ocean's key, which no other ocean has, and only over a lower or impossible best that it has just read there. (prefs.stet, bests.stet) | That it's saved at all, that a journey saves to its own ocean, and all of Classic's best are only tested. A browser has no lock, so two tabs could still clash by finishing the same ocean within a few milliseconds. |
+| The numbers that "New ocean" draws from are just the other ones with no best, or if there are none, all the others. (bests.stet) | Giving that rule the chosen ocean and the saved bests, and drawing one, are only tested. |
 
 ## What's only tested
 
 - The numbers that those rules are given. The bending is compared with Snell's law.
-- That a whole song can get over every crossing. Three songs are played through, and the hints' stretches are found to have room for any other.
-- The page itself: keys and their repeats, touch, double clicks, a screen reader's click, pausing, the scores and figures, links to songs and Back, reduced motion, a whole journey, and the finale on phones held sideways. Moving to another window is tried by giving the focus to a frame.
-- That only a better journey replaces the best result, that an impossible one counts as none, and that two tabs keep each other's settings.
-- The canvas, at chosen pixels: the whales, the path of a heard note and of a lost one, the faint rays, the hoop, the ridge, a ship and the panorama's paths. The hints are compared with notes that are really sung, on every crossing, and so is the hoop, five times a second on a phone held either way. The squall and the floe are compared with the noise gauge.
+- That a whole song can get over every crossing of Classic. Three songs are played through, and the hints' stretches are found to have room for any other.
+- All 999 oceans, one by one: their kinds of crossing, dives, seams and clearances, room at safe tenths, the length of the gold, that each ridge and noise costs notes, and their words. Three songs are played over each in three ways, and the same presses over the next number get seven notes or more once in those 8,991 tries. A checksum keeps every ocean as it is.
+- That choosing an ocean or reaching a crossing keeps the built page busy for under a second. It took 0.1 s at most, with hints on, on a desktop processor.
+- The page itself: keys and their repeats, touch, double clicks, a screen reader's click, pausing, the scores and figures, links to songs and oceans, Back, reduced motion, whole journeys over Classic and several numbered oceans, and the ocean's controls and the finale on phones held either way. Moving to another window is tried by giving the focus to a frame.
+- That only a better journey replaces an ocean's best, that an impossible one counts as none, and that two tabs keep each other's bests and settings.
+- The canvas, at chosen pixels: the whales, the path of a heard note and of a lost one, the faint rays, the hoop, the ridge, a ship and the panorama's paths. The hints are compared with notes that are really sung, on every crossing of Classic and of Ocean 417. So is the hoop in Classic, five times a second on a phone held either way. The squall and the floe are compared with the noise gauge.
 - The sound, which Chromium renders into memory as the built page is played: all eight pitches, how long a note lasts, which side each whale is on, the thud, each racket, muting, and the finale's two songs, which don't clip when they're played together. It's also recorded from a muted start, through a stall, and after a time when it wasn't allowed. The browser's refusal is imitated, and no real phone has been tried.
 
 No test says whether the synthesizer sounds good, or sends it to a real loudspeaker.
@@ -80,11 +88,15 @@ No test says whether the synthesizer sounds good, or sends it to a real loudspea
 
 | In site/src | What it has |
 |-|-|
-| rules/ | Songs, rays, noise, dives and the journey, with no vars or views. atlantic.stet has the five crossings |
+| rules/ | Songs, rays, noise, dives and the journey, with no vars or views. atlantic.stet has Classic's five crossings, and oceans.stet gives any ocean's |
 | paint/ | The canvas |
 | sound/ | The synthesizer, behind a port that tests can listen to |
 | game.stet | The state and the clock. The files beside it are the views, and what they need |
 
-The scripts in test/ play the built site in Chromium, for the sound and for the inputs that a page test can't give. They share chromium.py, which drives the browser, and ears.py, which measures a recording.
+A numbered ocean is drawn from its number by rules/drafts.stet. Many drafts of a crossing are unfair, so tools/search finds the first that's fit, and rules/attempts.txt records which it was. The page only draws those five. Changing the drafts or that file changes oceans that people know. If the rules of sound change, the search has to be run again, which takes about five minutes on four cores:
 
-The page uses Stet's look, icons, dialog, toasts and tooltips. It leaves out three parts that might have fitted. widgets/shortcuts hears a key's press but not its release, and singing needs both. extra/data_table is for sorting and filtering, and the finale's five crossings are a list in a fixed order. extra/zoomable would take the presses on the sea that sing.
+    stet build tools/search/main.stet -o tmp/search && tmp/search > site/src/rules/attempts.txt
+
+The scripts in test/ play the built site in Chromium, for the sound, for its speed and for the inputs that a page test can't give. They share chromium.py, which drives the browser, and ears.py, which measures a recording.
+
+The page uses Stet's look, icons, dialog, toasts and tooltips. It leaves out four parts that might have fitted. widgets/shortcuts hears a key's press but not its release, and singing needs both. extra/data_table is for sorting and filtering, and the finale's five crossings are a list in a fixed order. extra/zoomable would take the presses on the sea that sing. widgets/combobox picks from a list, and an ocean's number is simply typed.
