@@ -11,7 +11,7 @@ It's written in Stet, whose pages are experimental. It has been tried only in Ch
 
 ## How to play
 
-Choose an ocean and a song, or drag its notes to write your own. A link can carry both. If you try a preset or another ocean, Back returns to what you had. Your whale dives and rises by itself. **Hold Space, the Sing button or the sea itself** to sing the next notes. Faint rays show where a note would go, and the listener's hoop lights up when it would be heard. Then become the listener, or dive again. Escape pauses, and the light bulb shows when to sing.
+Choose an ocean and a song, or write your own: drag its notes, and press their numbers to make them long or short. A link can carry it all. If you try a preset or another ocean, Back returns to what you had. Your whale dives and rises by itself. **Hold Space, the Sing button or the sea itself** to sing the next notes. Faint rays show where a note would go, and the listener's hoop lights up when it would be heard. Then become the listener, or dive again. Escape pauses, and the light bulb shows when to sing.
 
 ## The rules
 
@@ -21,6 +21,18 @@ Choose an ocean and a song, or drag its notes to write your own. A link can carr
 - Like the faint rays, the hoop speaks of the next note as if that began this instant, with hints on or off. It's lit if the note would be heard. It warns, with an orange triangle, if a ray would arrive but the note would be drowned or too faint. It's dark if no ray would arrive, or there's nothing left to sing. While a note is sounding, only the hint "Sing now" looks ahead to when the next can start.
 - With hints on, the gold on the whale's track is for the next note while there is one. After that it covers just the tenths of a second at which every note of this whale's song would be heard. Notes lost on earlier crossings don't count.
 - A note that's lost against the seabed thuds once, when the last of its rays to hit the seabed does so. No other note thuds. It's marked lost only when its stray rays have ended too.
+
+### Rhythm
+
+A note is short, which is one beat of 0.38 s, or long, which is two. The *usual rhythm* is three short notes and a long one, three times over.
+
+- On the first screen, notes 4, 8 and 12 stay long, and the other nine can be switched in any mix. Like dragging, switching sounds the note and gives Back nothing to undo. Dragging never changes a length, and switching never changes a pitch.
+- A long note is wide in every score. Listen and the finale play the song's rhythm, and so does a whale while the button is held. In the finale, a missing note's rest is as long as that note.
+- Passing a song on never changes which of its notes are long.
+- A song in the usual rhythm, and so every link from before there were others, plays exactly as it did.
+- **A tap never has to wait longer than in the usual rhythm.** Once a note that you made long has had one beat, a new press begins the next, and the long one rings on beneath it. The ticket didn't ask for this. Without it, most rhythms couldn't cross most oceans whole, and the rules below say that any song can and that no ocean changes.
+- The address and both "Copy a link"s carry any other rhythm than the usual, as `beats=211211221112`. If that's anything but twelve 1s and 2s with a 2 at each phrase's end, the song opens in the usual rhythm, with its pitches and ocean.
+- The presets have the usual rhythm, and one shows as chosen only if the rhythm matches too. Choosing an ocean, "Sing again" and "New ocean" keep the rhythm. An ocean has one best, whatever the rhythm.
 
 ### Oceans
 
@@ -32,22 +44,23 @@ Classic is the default, and there are 999 numbered oceans beside it.
 - Its first crossing has no noise, and only its last has ice. Between them, in an order that varies, are a quiet ridge that stops notes, a crossing with ships or a squall, and one with both a ship and a squall. Every ship, squall and crack can drown a note that a calm sea would let through.
 - Dives last 18 to 26 s. Each sea's bed and channel meet the next's, and whales stay over 300 m above the seabed.
 - Each title and its advice are true of their crossing. The first explains the hoop, and the first with noise explains the triangle.
-- A tenth of a second is *safe* if a note of any pitch would be heard when begun at each tenth within 0.2 s of it. Any song can cross any numbered ocean whole, by taps at safe tenths. After the first crossing, no stretch of gold is longer than 4.8 s.
+- A tenth of a second is *safe* if a note of any pitch would be heard when begun at each tenth within 0.2 s of it. Any song, in any rhythm, can cross any numbered ocean whole, by taps at safe tenths. After the first crossing, no stretch of gold is longer than 4.8 s.
 - Presses that get a whole song over one ocean get six notes at most over the next number, nine times in ten or more.
 - Each ocean has its own best. A journey can change only the best of the ocean that it crossed, and never lowers it. Two tabs never lose each other's.
 - In the finale, "Copy a link" and "Sing again" keep the journey's song and ocean, and "New ocean" keeps its song.
 
 ### What the brief and the tickets left open
 
-- A note always lasts its full length, and a tap during one does nothing. Nor does the second press of a double click on Dive or Resume. Notes that are unsung when the whale surfaces are lost.
+- A note always sounds for its full length. A tap during one does nothing, except in the second beat of a note that you made long. A second finger or key isn't a new press while the first is down. The second press of a double click on Dive or Resume does nothing. Notes that are unsung when the whale surfaces are lost.
 - Unless a dive is under way or another control has the focus, Space works the main button, even after a click on the sea. It does so once for each press, and that press sings nothing.
 - A typed number counts on Enter, or on leaving the field, and spaces around it are ignored. A bad one, or none, is replaced by the chosen ocean's. Choosing the ocean that's already chosen gives Back nothing to undo.
+- An address with a good `beats` and a bad `song`, or none, opens Homeward's pitches in that rhythm.
 - If the only number with no best is the chosen one, "New ocean" draws from all the others.
 - Back during a journey changes only the address. "Start over" then goes by the address, and the finale's buttons by the journey.
 - A whale sings what it has without gaps. The finale plays a rest for each missing note. On a phone held sideways, it shows the ocean, the verdict, both scores, the best and all four buttons at once.
 - You can dive again as often as you like, but only the last try counts. If nothing was heard, there's nothing to pass on, so you have to.
 - While a browser allows no sound, as during a phone call or before the first finger is lifted, the game goes on in silence. Those sounds aren't played later. If the page stalls while it's playing a song back, that goes on from where it was.
-- The browser keeps your bests and the two switches. A saved best outside 0 to 12 counts as none for that ocean alone, and the switches are still kept. A best from before there were numbered oceans is Classic's. A best that the browser won't save gets a warning, and counts until the page is closed. A reload ends the journey, and keeps the song and the ocean.
+- The browser keeps your bests and the two switches. A saved best outside 0 to 12 counts as none for that ocean alone, and the switches are still kept. A best from before there were numbered oceans is Classic's. A best that the browser won't save gets a warning, and counts until the page is closed. A reload ends the journey, and keeps the song, its rhythm and the ocean.
 - The sea is a toy. Its bending follows Munk's sound-speed profile, but the distances, times and decibels are made up, and no humpback dives this deep.
 
 ## What's proved
