@@ -2,7 +2,7 @@
 import ./address { Choice }
 import ./audio
 import ./recital
-import ./rules/song { Note, Pitch, Place, Song, Tune }
+import ./rules/song { Pitch, Place, Song, Tune }
 import ./rules/tunes
 import ./scale
 import ./score { Bead }
@@ -22,7 +22,7 @@ fn set_pitch(place: Place, pitch: Pitch) {
   address.replace_with(changed)
   recital.stop()
   audio.wake()
-  Speaker.sing(Note { place, pitch }, :singer)
+  Speaker.sing(@chosen.notes[place], :singer)
 }
 
 pub fn listen() { recital.play([:original], @chosen, @chosen) }

@@ -18,14 +18,14 @@ pub action play(parts: List<Part>, original: Song, crossed: Song) {
   audio.wake()
   for part in parts {
     var began = Clock.monotonic()
-    for note in original.notes {
+    for i, note in original.notes {
       @playing = (part, note)
       if part != :crossed { Speaker.sing(note, :singer) }
       if part != :original and crossed.notes.has(note) { Speaker.sing(note, :last_whale) }
 
       // Each wait is measured from the start, so that late timers don't add up. After a stall the
       // song goes on from where it was.
-      end = Duration.from_ms(note.start_ms() + note.length_ms())
+      end = Duration.from_ms(original.start_ms(i) + note.length_ms())
       await sleep(began + end - Clock.monotonic())
       began = max(began, Clock.monotonic() - end - longest_lag)
     }

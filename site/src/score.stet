@@ -1,7 +1,7 @@
 // A song is written as a row of beads, which sit higher for a higher pitch.
 import ./game
 import ./rules/dive { Fate }
-import ./rules/song { Note, beat_ms }
+import ./rules/song { Note }
 import ./scale
 import ./words
 
@@ -13,7 +13,7 @@ pub view Bead(note: Note, look: Look, label: Str, is_sounding: Bool = false, chi
     class="bead {look.name}"
     class.sounding={is_sounding}
     aria-label="Note {note.place + 1}: {label}"
-    style.flex-grow={note.length_ms() / beat_ms}
+    style.flex-grow={note.beats}
     style.--pitch={note.pitch}
     style.--tone="rgb({scale.tone(note.pitch).color})"
   >

@@ -37,7 +37,7 @@ test "every song that can be written can get over every crossing whole" {
   for place in 0..12 {
     var latest_end = 0
     for pitch in 0..8 {
-      note = Note { place, pitch }
+      note = Song(one_pitch(pitch)).notes[place]
       starts = chart.windows([note])
         .filter(((from, to)) => max(free_at, from + 100) <= to - 100)
         .map(((from, _)) => max(free_at, from + 100))

@@ -51,7 +51,7 @@ pub fn earliest_taps(chart: Survey) -> List<Int> {
   for (from, to) in safe_stretches(chart) {
     for ms in from..=to by step_ms {
       if taps.size == song.full_length or ms < free_at { continue }
-      free_at = ms + Note { place: taps.size, pitch: 0 }.length_ms()
+      free_at = ms + song.usual_length_ms(taps.size)
       taps.push(ms)
     }
   }

@@ -1,9 +1,11 @@
 import ./crossing { Crossing }
 import ./noise { Noise }
 import ./sea { Sea }
-import ./song { Tune }
+import ./song { Rhythm, Tune }
 
 pub const scales: Tune = [0, 1, 2, 3, 4, 5, 6, 7, 7, 6, 5, 4]
+
+pub const long_1_and_7: Rhythm = [2, 1, 1, 2, 1, 1, 2, 2, 1, 1, 1, 2]
 
 // For ten seconds the whale stays in the middle of the channel, level with its listener.
 pub fn easy_crossing(noises: List<Noise> = []) -> Crossing {

@@ -1,5 +1,8 @@
-import ./helpers { easy_crossing, scales }
+import ./atlantic
+import ./dive { Fate }
+import ./helpers { easy_crossing, long_1_and_7, scales }
 import ./noise { Noise }
+import ./tunes
 
 fn places(song: Song) -> List<Int> { song.notes.map(note => Int(note.place)) }
 
@@ -44,6 +47,20 @@ test "two tries don't add up" {
   journey.advance(4000, true)
   journey.pass_on()
   expect places(journey.dive.song) == [0, 1]
+}
+
+test "a whale that has lost the first two notes sings the rest at their own lengths" {
+  var journey = Journey(atlantic.route, Song(tunes.presets[2].tune, long_1_and_7))
+  journey.advance(2200, false)
+  journey.advance(6000, true)
+  journey.advance(20_000, false)
+  expect journey.dive.fates() == [Fate.astray, Fate.astray] + List.filled(10, Fate.heard)
+
+  journey.pass_on()
+  journey.advance(6800, false)
+  journey.advance(2800, true)
+  expect journey.dive.calls.map(call => (call.note.place + 1, Int(call.sung_at)))
+    == [(3, 6800), (4, 7180), (5, 7940), (6, 8320), (7, 8700), (8, 9460)]
 }
 
 type Move = swim(u8) | sing(u8) | finish | dive_again | pass_on

@@ -3,7 +3,7 @@ import ./fairness
 import ./helpers { scales }
 import ./journey { Journey, Route }
 import ./oceans { Ocean }
-import ./song { Note, Song, Tune }
+import ./song { Song, Tune }
 import ./survey { Survey }
 
 // When the button goes down and up during one dive.
@@ -32,7 +32,7 @@ fn latest_taps(chart: Survey) -> Presses {
   for (from, to) in reverse fairness.safe_stretches(chart) {
     for tenth in reverse from / 100..=to / 100 {
       if taps.size == 12 { break }
-      if tenth * 100 + Note { place: 11 - taps.size, pitch: 0 }.length_ms() > next_at { continue }
+      if tenth * 100 + song.usual_length_ms(11 - taps.size) > next_at { continue }
       next_at = tenth * 100
       taps.insert(0, (next_at, next_at))
     }

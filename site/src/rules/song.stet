@@ -13,17 +13,32 @@ pub type Pitch = Int where 0 <= it <= 7
 // The pitches of a whole song, one for each place.
 pub type Tune = List<Pitch> where it.size == full_length
 
-pub data Note { place: Place, pitch: Pitch }
+// A short note has one beat, and a long one has two.
+pub type Beats = Int where 1 <= it <= 2
 
-// The last note of each phrase is held for two beats.
-pub fn Note.length_ms(self) -> Int {
-  claim result >= beat_ms
+// The lengths of a whole song's notes, one for each place. The last of each phrase is always long.
+pub type Rhythm = List<Beats>
+  where it.size == full_length and it[3] == 2 and it[7] == 2 and it[11] == 2
 
-  if @place % phrase_length == phrase_length - 1 { 2 * beat_ms } else { beat_ms }
+pub const usual_rhythm: Rhythm = [1, 1, 1, 2, 1, 1, 1, 2, 1, 1, 1, 2]
+
+pub fn ends_phrase(place: Place) -> Bool { place % phrase_length == phrase_length - 1 }
+
+// How long the note at this place is in the usual rhythm. No rhythm has it shorter.
+pub fn usual_length_ms(place: Place) -> Int {
+  claim result == usual_rhythm[place] * beat_ms
+
+  if ends_phrase(place) { 2 * beat_ms } else { beat_ms }
 }
 
-// When the note begins, if the song is played with a rest for every note that's missing.
-pub fn Note.start_ms(self) -> Int { (@place + @place / phrase_length) * beat_ms }
+pub data Note { place: Place, pitch: Pitch, beats: Beats = 1 }
+  where beats == 2 or not ends_phrase(place)
+
+pub fn Note.length_ms(self) -> Int {
+  claim result >= usual_length_ms(@place) >= beat_ms
+
+  @beats * beat_ms
+}
 
 pub type Song { pub readonly notes: List<Note> }
   // The notes are in their original order, and none is there twice.
@@ -31,12 +46,23 @@ pub type Song { pub readonly notes: List<Note> }
     every earlier in 0..later { @notes[earlier].place < @notes[later].place }
   }
 
-pub fn Song.new(tune: Tune) -> Song {
+pub fn Song.new(tune: Tune, rhythm: Rhythm = usual_rhythm) -> Song {
   claim result.notes.size == full_length
-  claim every place in 0..full_length { result.notes[place] == Note { place, pitch: tune[place] } }
+  claim every place in 0..full_length {
+    result.notes[place] == Note { place, pitch: tune[place], beats: rhythm[place] }
+  }
 
-  Song { notes: List.filled_by(full_length, place => Note { place, pitch: tune[place] }) }
+  Song {
+    notes: List.filled_by(full_length, place => Note {
+      place,
+      pitch: tune[place],
+      beats: rhythm[place],
+    }),
+  }
 }
+
+// When the note at this index begins, if the song is played straight through.
+pub fn Song.start_ms(self, index: Size) -> Int { @notes[..index].sum(note => note.length_ms()) }
 
 // The song with only those of its notes that are among `wanted`. That list can be in any order and
 // can repeat itself, as sounds that come by many paths do.

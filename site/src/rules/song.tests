@@ -1,4 +1,4 @@
-import ./helpers { scales }
+import ./helpers { long_1_and_7, scales }
 
 test "notes that come late or come twice are kept once, in the song's order" {
   song = Song(scales)
@@ -11,9 +11,14 @@ test "a note that isn't in the song can't get into it" {
 }
 
 test "each note starts when the one before it ends" {
-  notes = Song(scales).notes
-  expect notes[0].start_ms() == 0 and notes[4].start_ms() == 1900
-  for i in 1..notes.size {
-    expect notes[i].start_ms() == notes[i - 1].start_ms() + notes[i - 1].length_ms()
+  song = Song(scales)
+  expect song.start_ms(0) == 0 and song.start_ms(4) == 1900
+  for i in 1..song.notes.size {
+    expect song.start_ms(i) == song.start_ms(i - 1) + song.notes[i - 1].length_ms()
   }
+}
+
+test "a long note puts off those after it by a beat" {
+  expect List.filled_by(12, i => Song(scales, long_1_and_7).start_ms(i))
+    == [0, 760, 1140, 1520, 2280, 2660, 3040, 3800, 4560, 4940, 5320, 5700]
 }
