@@ -94,13 +94,13 @@ pub fn start_over() {
 
 pub fn hold(holder: Holder) {
   if not @is_swimming { return }
-  @holders.add(holder)
   sing_one_note()
+  @holders.add(holder)
 }
 
 // A press can be over before the next frame, so its note starts at once.
 pub fn sing_one_note() {
-  if @is_swimming { advance(0, true) }
+  if @is_swimming { advance(0, true, is_new_press: @holders.is_empty()) }
 }
 
 // Returns whether it was holding the button.
@@ -146,8 +146,8 @@ fn tick(ms: u16) {
   }
 }
 
-fn advance(ms: u16, is_holding: Bool) {
-  for cue in cues.advance(edit @journey, ms, is_holding) { audio.play(cue) }
+fn advance(ms: u16, is_holding: Bool, is_new_press: Bool = false) {
+  for cue in cues.advance(edit @journey, ms, is_holding, is_new_press) { audio.play(cue) }
 }
 
 // The short wait keeps a late tap on Sing from landing on the button that takes its place.

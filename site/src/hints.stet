@@ -13,7 +13,7 @@ live next = game.journey.dive.next_note()
 pub live windows = if @chart is some(chart) { chart.gold(@whale_song, @next) } else { [] }
 
 pub view Prompt() {
-  live is_good = survey.is_good_moment(game.journey.dive)
+  live is_good = survey.is_good_moment(game.journey.dive, is_new_press: not game.is_singing)
 
   <p class="prompt" class.now={@is_good} role="status">
     if @is_good { "Sing now" } else { "Wait" }

@@ -1,35 +1,36 @@
 import ./crossing { Call }
 import ./dive { Dive }
-import ./helpers { scales }
-import ./song { Note, Pitch, Song, Tune }
+import ./helpers { all_long, scales }
+import ./song { Note, Pitch, Rhythm, Song, Tune }
 import ./survey { Survey }
 
 fn one_pitch(pitch: Pitch) -> Tune { List.filled(12, pitch) }
 
 // Plays as a careful person might, by starting each note well inside a window.
-fn notes_heard_with_care(water: Crossing, tune: Tune) -> Int {
+fn notes_heard_with_care(water: Crossing, tune: Tune, rhythm: Rhythm) -> Int {
   chart = Survey(water)
-  var dive = Dive(water, Song(tune))
+  var dive = Dive(water, Song(tune, rhythm))
   while not dive.is_over() {
     is_safe = dive.next_note() is some(note)
       and chart.windows([note]).any(((from, to)) => from + 100 <= dive.now <= to - 100)
-    dive.advance(0, is_safe)
+    dive.advance(0, is_safe, is_new_press: true)
     dive.advance(20, false)
   }
 
   dive.heard().notes.size
 }
 
-test "a whole song can get over every crossing, whether it's low, high or both" {
+test "a whole song can get over every crossing, whether it's low, high, both or long" {
   set_time_limit(120s)
   water = route[each(0..5)]
   for tune in [one_pitch(0), one_pitch(7), scales] {
-    expect notes_heard_with_care(water, tune) == 12
+    expect notes_heard_with_care(water, tune, song.usual_rhythm) == 12
+    expect notes_heard_with_care(water, tune, all_long) == 12
   }
 }
 
 // Each note is given the pitch that has to wait longest. A note that starts sooner never holds up a
-// later one, so if this song fits then every song does.
+// later one, so if this song fits then every song does. Taps wait no longer in any other rhythm.
 test "every song that can be written can get over every crossing whole" {
   set_time_limit(120s)
   chart = Survey(route[each(0..5)])

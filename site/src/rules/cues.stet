@@ -7,10 +7,15 @@ import ./song { Note }
 pub type Cue = sung(Note) | heard(Note) | buried(Note)
 
 // Lets time pass, and returns what there is to play.
-pub fn advance(edit journey: Journey, ms: u16, is_holding: Bool) -> List<Cue> {
+pub fn advance(
+  edit journey: Journey,
+  ms: u16,
+  is_holding: Bool,
+  is_new_press: Bool = false,
+) -> List<Cue> {
   spec before = old journey.dive
   claim journey.passed == old journey.passed and journey.original == old journey.original
-  claim before.after(ms, is_holding) == some(journey.dive)
+  claim before.after(ms, is_holding, is_new_press) == some(journey.dive)
 
   // Over any number of frames, the player hears just the notes that the listener has, once each.
   claim every note: Note {
@@ -38,7 +43,7 @@ pub fn advance(edit journey: Journey, ms: u16, is_holding: Bool) -> List<Cue> {
   }
 
   (calls_before, ms_before) = (journey.dive.calls.size, journey.dive.now)
-  journey.advance(ms, is_holding)
+  journey.advance(ms, is_holding, is_new_press)
   since(journey.dive, calls_before, ms_before)
 }
 

@@ -19,10 +19,11 @@ pub type Dive {
   // The whale sings the notes that it knows in order, and neither skips nor repeats one.
   claim @calls.size <= @song.notes.size
   claim every i in 0..@calls.size { @calls[i].note == @song.notes[i] }
-  // It sings only during the dive, and finishes each note before it starts the next.
+  // It sings only during the dive, and gives each note at least the time that it has in the usual
+  // rhythm.
   claim every call in @calls { call.sung_at <= @now and call.sung_at < @crossing.dive_ms() }
   claim every i in 1..@calls.size {
-    @calls[i].sung_at >= @calls[i - 1].sung_at + @calls[i - 1].note.length_ms()
+    @calls[i].sung_at >= @calls[i - 1].sung_at + song.usual_length_ms(@calls[i - 1].note.place)
   }
   // Each note's rays were traced from where the whale was when it sang.
   claim every call in @calls { call.rays == @crossing.rays_at(call.sung_at) }
@@ -30,8 +31,9 @@ pub type Dive {
 pub fn Dive.new(take crossing: Crossing, take song: Song) -> Dive { Dive { crossing, song } }
 
 // Lets time pass. While the button is held, each note begins just as the last one ends, so the song
-// is the same whatever the frame rate.
-pub fn Dive.advance(edit self, ms: u16, is_holding: Bool) {
+// is the same whatever the frame rate. It's a new press if the button has only now gone down.
+pub fn Dive.advance(edit self, ms: u16, is_holding: Bool, is_new_press: Bool = false) {
+  spec is_prompt = is_new_press and old (@now >= end_in_usual_rhythm(@calls))
   claim @now == old @now + ms
   claim identical(@crossing, old @crossing) and identical(@song, old @song)
   claim @calls.size >= old @calls.size and @calls[..old @calls.size] == old @calls
@@ -42,9 +44,19 @@ pub fn Dive.advance(edit self, ms: u16, is_holding: Bool) {
     @calls.size > old @calls.size
   }
 
-  // Each new note starts as soon as it can: at once, or else just as the one before it ends.
+  // Nor is a new press that the usual rhythm would have had room for.
+  claim if is_holding and is_prompt and old @next_note() is not none {
+    @calls.size > old @calls.size
+  }
+
+  // That one's note starts at once. Any other starts as soon as the one before it has ended.
   claim every i in old @calls.size..@calls.size {
-    @calls[i].sung_at == max(old @now, end_of_singing(@calls, i))
+    @calls[i].sung_at
+      == if is_prompt and i == old @calls.size {
+        old @now
+      } else {
+        max(old @now, end_of_singing(@calls, i))
+      }
   }
 
   // Only the end of the song or of the dive leaves the whale silent while the button is held.
@@ -57,7 +69,7 @@ pub fn Dive.advance(edit self, ms: u16, is_holding: Bool) {
   while is_holding and @next_note() is some(note) {
     invariant @now == old @now or @calls.size > old @calls.size and @now <= @voice_free_at()
 
-    sung_at = max(@now, @voice_free_at())
+    sung_at = @next_start(is_new_press)
     if sung_at > end or sung_at >= @crossing.dive_ms() { break }
     @now = sung_at
     @calls.push(Call { note, sung_at: u32(sung_at), rays: @crossing.rays_at(sung_at) })
@@ -71,26 +83,38 @@ spec fn end_of_singing(calls: [Call], count: Int) -> Int {
   if count == 0 { 0 } else { calls[count - 1].sung_at + calls[count - 1].note.length_ms() }
 }
 
+// When the last call would have ended, if its note hadn't been made long.
+spec fn end_in_usual_rhythm(calls: [Call]) -> Int {
+  latest = calls.last() else return 0
+  latest.sung_at + song.usual_rhythm[latest.note.place] * song.beat_ms
+}
+
 // The dive as `advance` would leave it. This is only for claims, which can't call a function that
 // edits. It's never none, but the prover needs an optional to allow for a call that doesn't return.
-pub fn Dive.after(self, ms: u16, is_holding: Bool) -> Dive? {
+pub fn Dive.after(self, ms: u16, is_holding: Bool, is_new_press: Bool = false) -> Dive? {
   var later = self
-  later.advance(ms, is_holding)
+  later.advance(ms, is_holding, is_new_press)
   later
 }
 
 // Two short frames leave the same notes, sung at the same moments, as one long one.
-pub proof fn frame_rate_changes_nothing(dive: Dive, first: u16, second: u16, is_holding: Bool) {
+pub proof fn frame_rate_changes_nothing(
+  dive: Dive,
+  first: u16,
+  second: u16,
+  is_holding: Bool,
+  is_new_press: Bool,
+) {
   require Int(first) + second <= 65_535
-  claim if dive.after(first, is_holding) is some(midway)
+  claim if dive.after(first, is_holding, is_new_press) is some(midway)
       and midway.after(second, is_holding) is some(jerky)
-      and dive.after(first + second, is_holding) is some(smooth) {
+      and dive.after(first + second, is_holding, is_new_press) is some(smooth) {
     jerky.calls == smooth.calls
   }
 
-  if dive.after(first, is_holding) is some(midway)
+  if dive.after(first, is_holding, is_new_press) is some(midway)
       and midway.after(second, is_holding) is some(jerky)
-      and dive.after(first + second, is_holding) is some(smooth) {
+      and dive.after(first + second, is_holding, is_new_press) is some(smooth) {
     prove every i in 0..min(jerky.calls.size, smooth.calls.size) {
       jerky.calls[i] == smooth.calls[i]
     }
@@ -110,6 +134,18 @@ pub fn Dive.voice_free_at(self) -> Int {
 
   latest = @calls.last() else return 0
   Int(latest.sung_at) + latest.note.length_ms()
+}
+
+// When the next note would begin if the button were down from now on. A new press needn't wait for
+// the second beat of a note that was made long, since the oceans have room only for the usual
+// rhythm, and any song has to be able to cross them.
+pub fn Dive.next_start(self, is_new_press: Bool) -> Int {
+  latest = @calls.last() else return @now
+  if is_new_press and @now - latest.sung_at >= song.usual_length_ms(latest.note.place) {
+    return @now
+  }
+
+  max(@now, @voice_free_at())
 }
 
 pub fn Dive.noise_now(self) -> Int { noise.level(@crossing.noises, @pitch_now(), @now) }
@@ -132,9 +168,15 @@ pub fn Dive.is_over(self) -> Bool {
 }
 
 // Ending a dive never costs a note: no waiting or pressing could have brought the listener another.
-pub proof fn nothing_comes_after_the_end(dive: Dive, ms: u16, is_holding: Bool, note: Note) {
+pub proof fn nothing_comes_after_the_end(
+  dive: Dive,
+  ms: u16,
+  is_holding: Bool,
+  is_new_press: Bool,
+  note: Note,
+) {
   require dive.is_over()
-  claim if dive.after(ms, is_holding) is some(later) {
+  claim if dive.after(ms, is_holding, is_new_press) is some(later) {
     later.is_over() and later.heard().notes.has(note) == dive.heard().notes.has(note)
   }
 }

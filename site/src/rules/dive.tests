@@ -1,5 +1,5 @@
 import ./atlantic
-import ./helpers { easy_crossing, scales }
+import ./helpers { all_long, easy_crossing, long_1_and_7, scales }
 import ./noise { Noise }
 
 fn places(song: Song) -> List<Int> { song.notes.map(note => Int(note.place)) }
@@ -36,6 +36,32 @@ test "tapping quickly doesn't hurry the song" {
   }
 
   expect dive.calls.map(call => call.sung_at) == [0, 400]
+}
+
+test "holding the button sings a song's own rhythm" {
+  var dive = Dive(easy_crossing(), Song(scales, long_1_and_7))
+  dive.advance(6000, true, is_new_press: true)
+  expect dive.calls.map(call => call.sung_at)
+    == [0, 760, 1140, 1520, 2280, 2660, 3040, 3800, 4560, 4940, 5320, 5700]
+}
+
+test "a tap waits one beat for a note that was made long, and two for the end of a phrase" {
+  var dive = Dive(easy_crossing(), Song(scales, each(song.usual_rhythm, long_1_and_7, all_long)))
+  for _ in 0..2000 {
+    dive.advance(0, true, is_new_press: true)
+    dive.advance(1, false)
+  }
+
+  expect dive.calls.map(call => call.sung_at) == [0, 380, 760, 1140, 1900]
+}
+
+test "a press that's held waits out a long note if it began in the first beat, but not the second" {
+  (pressed_at, starts) = each((379, [0, 760, 1520]), (380, [0, 380, 1140]))
+  var dive = Dive(easy_crossing(), Song(scales, all_long))
+  dive.advance(0, true, is_new_press: true)
+  dive.advance(u16(pressed_at), false)
+  dive.advance(1200, true, is_new_press: true)
+  expect dive.calls.map(call => Int(call.sung_at)) == starts
 }
 
 test "a note that arrives by seven paths is heard once" {

@@ -44,8 +44,8 @@ pub fn safe_stretches(chart: Survey) -> List<(Int, Int)> {
     .filter(((from, to)) => from <= to)
 }
 
-// When to begin each note of a whole song: at the earliest safe tenth at which the whale's voice is
-// free. If there's no room for them all, it has just those that fit.
+// When to tap each note of a whole song, in any rhythm: at the earliest safe tenth at which a tap
+// would begin it. If there's no room for them all, it has just those that fit.
 pub fn earliest_taps(chart: Survey) -> List<Int> {
   var taps = List<Int>(), free_at = 0
   for (from, to) in safe_stretches(chart) {

@@ -1,20 +1,25 @@
 // Whole journeys that are played from a list of presses.
 import ./fairness
-import ./helpers { scales }
+import ./helpers { all_long, nth_rhythm, scales }
 import ./journey { Journey, Route }
 import ./oceans { Ocean }
-import ./song { Song, Tune }
+import ./song { Rhythm, Song, Tune }
 import ./survey { Survey }
 
 // When the button goes down and up during one dive.
 type Presses = List<(Int, Int)>
 
-fn notes_across(route: Route, tune: Tune, presses: [Presses]) -> Int {
-  var journey = Journey(route, Song(tune))
+fn notes_across(
+  route: Route,
+  tune: Tune,
+  presses: [Presses],
+  rhythm: Rhythm = song.usual_rhythm,
+) -> Int {
+  var journey = Journey(route, Song(tune, rhythm))
   for dive_presses in presses {
     for (down, up) in dive_presses {
       journey.advance(u16(down - journey.dive.now), false)
-      journey.advance(u16(up - down), true)
+      journey.advance(u16(up - down), true, is_new_press: true)
     }
 
     journey.advance(40_000, false)
@@ -73,4 +78,23 @@ test "presses that get a whole song over one ocean seldom get seven notes over t
   }
 
   expect too_alike.all(counts => counts.all(count => count <= 99))
+}
+
+test "a song of twelve long notes crosses every ocean whole, by taps at safe tenths" {
+  set_time_limit(10m)
+  for number in 1..=999 {
+    route = Ocean.numbered(number).route()
+    taps = route.map(water => earliest_taps(Survey(water)))
+    expect (number, notes_across(route, songs[2], taps, all_long)) == (number, 12)
+  }
+}
+
+// At their full lengths, only seven long notes would fit at the safe tenths of its last crossing.
+test "the same taps get every rhythm across Ocean 52 whole" {
+  set_time_limit(2m)
+  route = Ocean.numbered(52).route()
+  taps = route.map(water => earliest_taps(Survey(water)))
+  rhythms = List.filled_by(512, nth_rhythm)
+  expect Set.of(rhythms).size == 512
+  for rhythm in rhythms { expect notes_across(route, scales, taps, rhythm) == 12 }
 }

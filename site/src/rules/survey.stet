@@ -117,16 +117,16 @@ proof fn arrivals_decide(water: Crossing, call: Call) {
 }
 
 // Whether the whale's next note would be heard if the button were held from now on.
-pub fn is_good_moment(dive: Dive) -> Bool {
+pub fn is_good_moment(dive: Dive, is_new_press: Bool = false) -> Bool {
   // The hint is right about what holding the button would do. A second outlasts any note.
-  claim if dive.after(1000, true) is some(held) {
+  claim if dive.after(1000, true, is_new_press) is some(held) {
     result
       == (held.calls.get(dive.calls.size) is some(call)
         and dive.crossing.heard_at(call) is not none)
   }
 
   note = dive.next_note() else return false
-  start = max(dive.now, dive.voice_free_at())
+  start = dive.next_start(is_new_press)
   if start >= dive.crossing.dive_ms() { return false }
 
   call = Call { note, sung_at: u32(start), rays: dive.crossing.rays_at(start) }

@@ -1,5 +1,5 @@
 import ./atlantic
-import ./helpers { easy_crossing, scales }
+import ./helpers { all_long, easy_crossing, scales }
 import ./noise { Noise }
 import ./song { Song }
 
@@ -29,6 +29,20 @@ test "while a note is sounding, the hint is about the one that would follow it" 
   dive.advance(0, true)
   was_good = is_good_moment(dive)
   dive.advance(400, true)
+  dive.advance(4000, false)
+  expect (dive.fate(1) == :heard) == is_second_heard
+  expect was_good == is_second_heard
+}
+
+// The second note would begin 0.4 s after the first for a new press, and 0.76 s after it if held.
+test "in the second beat of a long note, the hint depends on whether the button is already down" {
+  (first_at, is_new_press, is_second_heard) =
+    each((3700, true, true), (3700, false, false), (5200, true, false), (5200, false, true))
+  var dive = Dive(easy_crossing([Noise { racket: :ice, loudest_at: 7000 }]), Song(scales, all_long))
+  dive.advance(u16(first_at), false)
+  dive.advance(400, true)
+  was_good = is_good_moment(dive, is_new_press)
+  dive.advance(400, true, is_new_press)
   dive.advance(4000, false)
   expect (dive.fate(1) == :heard) == is_second_heard
   expect was_good == is_second_heard
