@@ -1,23 +1,28 @@
-// The song and the ocean that are chosen. They're kept in the address, so a link can carry them.
+// The chosen song, rhythm and ocean. They're kept in the address, so a link can carry them.
 import browser
 import router
 import widgets/toasts
 import ./rules/oceans { Ocean }
-import ./rules/song { Tune }
+import ./rules/song { Rhythm, Tune, usual_rhythm }
 import ./rules/tunes
 
-pub data Choice { tune: Tune, ocean: Ocean }
+pub data Choice { tune: Tune, rhythm: Rhythm, ocean: Ocean }
 
 pub live tune: Tune = tunes.from_digits(router.query("song") else "") else tunes.presets[0].tune
+pub live rhythm: Rhythm = tunes.rhythm_from_digits(router.query("beats") else "") else usual_rhythm
 pub live ocean = oceans.from_digits(router.query("ocean") else "") else Ocean.classic
 pub live has_bad_ocean = router.query("ocean") is not none and @ocean == :classic
-pub live choice = Choice { tune: @tune, ocean: @ocean }
+pub live choice = Choice { tune: @tune, rhythm: @rhythm, ocean: @ocean }
 
 fn query_of(wanted: Choice) -> Href {
   digits = tunes.to_digits(wanted.tune)
+  beats = tunes.rhythm_to_digits(wanted.rhythm)
+  is_usual = wanted.rhythm == usual_rhythm
   match wanted.ocean {
-    :classic => "?song={digits}"
-    :numbered(number) => "?song={digits}&ocean={number}"
+    :classic if is_usual => "?song={digits}"
+    :classic => "?song={digits}&beats={beats}"
+    :numbered(number) if is_usual => "?song={digits}&ocean={number}"
+    :numbered(number) => "?song={digits}&beats={beats}&ocean={number}"
   }
 }
 

@@ -1,5 +1,5 @@
 import test_tabs { BrowserTab, css, wait }
-import ./playing { become, cross_safely, finish_dive, heading, open_page, sing_for }
+import ./playing { become, classic_holds, cross_safely, dive_and_hold, heading, open_page }
 import ./story
 
 with test_tabs
@@ -8,26 +8,11 @@ fn ocean_named(tab: BrowserTab) -> Text { tab.texts(css(".ocean-name")).join(" |
 
 test "an address with no ocean opens Classic, which plays as it always has" {
   set_time_limit(5m)
-  holds: List<List<(Int, Int)>> = [
-    [(3400, 9400)],
-    [(6800, 9400), (15_200, 18_600)],
-    [(3000, 4200), (7000, 7200), (9600, 10_800), (18_400, 20_200)],
-    [(3600, 6000), (11_400, 11_600), (17_000, 18_400)],
-    [(4000, 5400), (8000, 8200), (14_800, 17_600)],
-  ]
   tab = open_page("/?song=145676453576")
   tab.click("Begin")
   expect ocean_named(tab) == "Classic"
-  for leg, dive_holds in holds {
-    tab.click("Dive")
-    var now = 0
-    for (down, up) in dive_holds {
-      wait(Duration.from_ms(down - now))
-      sing_for(tab, Duration.from_ms(up - down))
-      now = up
-    }
-
-    finish_dive(tab)
+  for leg, holds in classic_holds {
+    dive_and_hold(tab, holds)
     expect tab.texts(css(".tally li"))[2] == "{12 - leg} heard"
     if leg < 4 { become(tab, story.whales[leg + 1].name) }
   }

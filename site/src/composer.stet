@@ -2,17 +2,17 @@
 import ./address { Choice }
 import ./audio
 import ./recital
-import ./rules/song { Pitch, Place, Song, Tune }
+import ./rules/song { Pitch, Place, Song, Tune, usual_rhythm }
 import ./rules/tunes
 import ./scale
 import ./score { Bead }
 import ./sound/speaker { Speaker }
 
-pub live chosen = Song(address.tune)
+pub live chosen = Song(address.tune, address.rhythm)
 
 // Back returns to the song that a preset replaces.
 fn choose(preset: Tune) {
-  address.step_to(Choice { ..address.choice, tune: preset })
+  address.step_to(Choice { ..address.choice, tune: preset, rhythm: usual_rhythm })
   listen()
 }
 
@@ -32,7 +32,7 @@ pub view Presets() {
     for preset in tunes.presets key preset.title {
       <button
         class="quiet small"
-        aria-pressed={preset.tune == address.tune}
+        aria-pressed={Song(preset.tune) == @chosen}
         on.click={choose(preset.tune)}
       >
         {preset.title}

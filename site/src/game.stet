@@ -51,7 +51,7 @@ pub fn begin() {
   recital.stop()
   audio.wake()
   @choice = address.choice
-  @journey = Journey(@route, Song(@choice.tune))
+  @journey = Journey(@route, Song(@choice.tune, @choice.rhythm))
   @phase = :ready
 }
 

@@ -67,6 +67,35 @@ pub fn labels(tab: BrowserTab, score: Str = ".score") -> List<Text> {
   })
 }
 
+// The numbers of the notes that a score draws twice as wide as its narrowest.
+pub fn wide_notes(tab: BrowserTab, score: Str = ".score") -> List<Int> {
+  widths = tab.bounding_boxes(css("{score} .bead")).map(box => box.width)
+  beat = widths.min() else panic("a score has twelve beads")
+  expect widths.all(width => width.is_near(beat, 1.0) or width.is_near(2.0 * beat, 1.0))
+  List.filled_by(12, i => i + 1).filter(number => widths[number - 1] > 1.5 * beat)
+}
+
+// When the button goes down and up on each crossing of Classic, in two tickets' cases.
+pub const classic_holds: List<List<(Int, Int)>> = [
+  [(3400, 9400)],
+  [(6800, 9400), (15_200, 18_600)],
+  [(3000, 4200), (7000, 7200), (9600, 10_800), (18_400, 20_200)],
+  [(3600, 6000), (11_400, 11_600), (17_000, 18_400)],
+  [(4000, 5400), (8000, 8200), (14_800, 17_600)],
+]
+
+pub fn dive_and_hold(tab: BrowserTab, holds: [(Int, Int)]) {
+  tab.click("Dive")
+  var now = 0
+  for (down, up) in holds {
+    wait(Duration.from_ms(down - now))
+    sing_for(tab, Duration.from_ms(up - down))
+    now = up
+  }
+
+  finish_dive(tab)
+}
+
 // Sings the first three notes from too near the surface, and the other nine in the channel.
 pub fn lose_three_notes(tab: BrowserTab) {
   wait(1600ms)

@@ -1,5 +1,5 @@
 // The songs to choose from, and how one is written in a link.
-import ./song { Pitch, Tune }
+import ./song { Beats, Pitch, Rhythm, Tune }
 
 pub data Preset { title: Text, tune: Tune }
 
@@ -9,13 +9,21 @@ pub const presets: List<Preset> = [
   Preset { title: "Breach", tune: [1, 4, 5, 6, 7, 6, 4, 5, 3, 5, 7, 6] },
 ]
 
-// A link has one digit for each note.
+// A link has one digit for each note's pitch, and may have one for each note's length.
 pub fn to_digits(tune: Tune) -> Text { tune.map(pitch => "{pitch}").join("") }
+
+pub fn rhythm_to_digits(rhythm: Rhythm) -> Text { rhythm.map(beats => "{beats}").join("") }
 
 pub fn from_digits(text: Str) -> Tune? {
   var pitches = List<Pitch>()
   for digit in text.bytes { pitches.push(try Pitch.of(Int(digit) - '0')) }
   Tune.of(pitches)
+}
+
+pub fn rhythm_from_digits(text: Str) -> Rhythm? {
+  var lengths = List<Beats>()
+  for digit in text.bytes { lengths.push(try Beats.of(Int(digit) - '0')) }
+  Rhythm.of(lengths)
 }
 
 expect to_digits(presets[0].tune) == "134565434210"
