@@ -11,7 +11,7 @@ It's written in Stet, whose pages are experimental. It has been tried only in Ch
 
 ## How to play
 
-Choose an ocean and a song, or write your own: drag its notes, and press their numbers to make them long or short. A link can carry it all. If you try a preset or another ocean, Back returns to what you had. Your whale dives and rises by itself. **Hold Space, the Sing button or the sea itself** to sing the next notes. Faint rays show where a note would go, and the listener's hoop lights up when it would be heard. Then become the listener, or dive again. Escape pauses, and the light bulb shows when to sing.
+Choose an ocean and a song, or write your own: drag its notes, and tap their numbers to make them long or short. A link can carry it all. If you try a preset or another ocean, Back returns to what you had. Your whale dives and rises by itself. **Hold Space, the Sing button or the sea itself** to sing the next notes. Faint rays show where a note would go, and the listener's hoop lights up when it would be heard. Then become the listener, or dive again. Escape pauses, and the light bulb shows when to sing.
 
 ## The rules
 

@@ -2,7 +2,7 @@
 import ./address { Choice }
 import ./audio
 import ./recital
-import ./rules/song { Pitch, Place, Song, Tune, usual_rhythm }
+import ./rules/song { Note, Pitch, Place, Song, Tune, usual_rhythm }
 import ./rules/tunes
 import ./scale
 import ./score { Bead }
@@ -19,6 +19,17 @@ fn choose(preset: Tune) {
 fn set_pitch(place: Place, pitch: Pitch) {
   var changed = copy address.choice
   changed.tune[place] = pitch
+  rewrite(changed, place)
+}
+
+fn switch_length(place: Place) {
+  var changed = copy address.choice
+  changed.rhythm[place] = if changed.rhythm[place] == 1 { 2 } else { 1 }
+  rewrite(changed, place)
+}
+
+// A change to one note sounds it, and gives Back nothing to undo.
+fn rewrite(changed: Choice, place: Place) {
   address.replace_with(changed)
   recital.stop()
   audio.wake()
@@ -43,24 +54,51 @@ pub view Presets() {
 
 // Each bead has an invisible slider over it, which takes the pointer, a finger and the arrow keys.
 pub view Composer() {
-  <ol class="score composer" aria-label="The song">
-    for note in @chosen.notes key note.place {
-      name = scale.tone(note.pitch).label
-      <Bead note={note} look={:lit} label={name} is_sounding={recital.is_sounding(:original, note)}>
-        <input
-          type="range"
-          min="0"
-          max="7"
-          aria-label="Pitch of note {note.place + 1}"
-          aria-valuetext={name}
-          value={note.pitch}
-          on.input={set_pitch(note.place, value)}
-        />
-      </Bead>
-    }
-  </ol>
+  <div class="staff">
+    <ol class="score composer" aria-label="The song">
+      for note in @chosen.notes key note.place {
+        name = scale.tone(note.pitch).label
+        <Bead
+          note={note}
+          look={:lit}
+          label={name}
+          is_sounding={recital.is_sounding(:original, note)}
+        >
+          <input
+            type="range"
+            min="0"
+            max="7"
+            aria-label="Pitch of note {note.place + 1}"
+            aria-valuetext={name}
+            value={note.pitch}
+            on.input={set_pitch(note.place, value)}
+          />
+        </Bead>
+      }
+    </ol>
+    <div class="lengths" role="group" aria-label="Long and short notes">
+      for note in @chosen.notes key note.place {
+        <LengthSwitch note={note}/>
+      }
+    </div>
+  </div>
   <p class="caption">
-    "Drag the notes to make it yours. "
+    "Drag a note, or tap its number. "
     <button class="link" on.click={address.copy_link(address.choice)}>"Copy a link"</button>
   </p>
+}
+
+// These are all one width, since a short bead is too narrow for a finger and moves as others grow.
+view LengthSwitch(note: Note) {
+  <button
+    class="plain"
+    role="switch"
+    aria-label="Long note {note.place + 1}"
+    aria-checked={note.beats == 2}
+    disabled={song.ends_phrase(note.place)}
+    style.--tone="rgb({scale.tone(note.pitch).color})"
+    on.click={switch_length(note.place)}
+  >
+    "{note.place + 1}"
+  </button>
 }

@@ -13,3 +13,22 @@
 
 .title h1 { font-size: clamp(1.75rem, min(9vw, 9vh), 5.5rem); font-style: italic }
 .title p { max-width: 36rem; color: #c3d6e4; font-size: clamp(0.8rem, min(3.6vw, 2.1vh), 1.2rem); line-height: 1.45 }
+
+/* The switches take their room from the rest of the dock, so that the sea doesn't jump at Begin. */
+@media (width < 60rem) {
+  .dock.welcome { grid-template-rows: 5.25rem auto 4rem }
+  .welcome .telling { gap: 0.2rem }
+}
+
+@media (height < 32rem) and (width >= 35rem) {
+  .dock.welcome {
+    grid-template:
+      "telling staff actions" 5rem
+      "caption staff actions" 1.5rem
+      / max-content minmax(0, 1fr) clamp(5rem, 40vw - 11rem, 10rem);
+    gap: 0 0.75rem;
+  }
+
+  .welcome .song { display: contents }
+  .welcome .actions { grid-area: actions }
+}

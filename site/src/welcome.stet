@@ -19,7 +19,7 @@ pub view Welcome() {
   live best = prefs.best(address.ocean)
   live is_listening = recital.is_playing(:original)
 
-  <section class="dock">
+  <section class="dock welcome">
     <div class="telling">
       <p class="eyebrow">
         if @best > 0 {

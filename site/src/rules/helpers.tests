@@ -10,7 +10,11 @@ pub const all_long: Rhythm = List.filled(12, 2)
 
 // There are 512 rhythms. Each bit of the number makes one of the nine free notes long.
 pub fn nth_rhythm(number: Int) -> Rhythm {
-  List.filled_by(12, place => if place % 4 == 3 { 2 } else { 1 + ((number >> (place - place / 4)) & 1) })
+  List.filled_by(12, place => if place % 4 == 3 {
+    2
+  } else {
+    1 + ((number >> (place - place / 4)) & 1)
+  })
 }
 
 // For ten seconds the whale stays in the middle of the channel, level with its listener.
