@@ -2,7 +2,7 @@
 """Records the notes that the built page synthesizes, and measures them."""
 import unittest
 
-from ears import BEAT, CALM, SEMITONES, SILENT, SINGING, Clip, SoundTest, first_beat, sing_for
+from ears import BEAT, CALM, SEMITONES, SILENT, SINGING, Clip, SoundTest, first_beat, hertz, sing_for, strength
 
 
 class Notes(SoundTest):
@@ -20,6 +20,39 @@ class Notes(SoundTest):
         # The last note is held for a second beat, and then dies away to leave the sea.
         self.assertGreater(first_beat(tab, 14 * BEAT).loudness(), SINGING)
         self.assertTrue(SILENT < Clip(tab, 9, 0.5).loudness() < CALM)
+
+    def test_a_note_that_is_made_long_sounds_as_long_as_note_4(self):
+        tab = self.open_song("444444444444")
+        tab.click("Long note 1")
+        tab.wait(5)
+        tab.run("document.querySelectorAll('.composer input')[3].focus()")
+        tab.key_down("up")
+        tab.key_up("up")
+        tab.wait(5)
+        tab.click("Long note 1")
+        tab.wait(5)
+
+        # That was note 1 made long, then note 4, and then note 1 made short again.
+        for start, beats in [(0, 2), (5, 2), (10, 1)]:
+            self.assertGreater(first_beat(tab, start + (beats - 1) * BEAT).loudness(), SINGING)
+            self.assertLess(first_beat(tab, start + beats * BEAT).loudness(), SINGING)
+
+    def test_a_long_note_rings_on_beneath_a_tap_in_its_second_beat(self):
+        tab = self.open_song("070000000000&beats=211211121112")
+
+        # The game's clock starts with the page's first frame.
+        tab.wait(1)
+        tab.click("Begin")
+        tab.click("Dive")
+        for _ in range(2):
+            sing_for(tab, 0)
+            tab.wait(0.4)
+
+        tab.wait(1)
+        both = first_beat(tab, 0.4)
+        low, high = (strength(both.faded(), hertz(SEMITONES[name])) for name in ["low A", "high D"])
+        self.assertTrue(0.5 < low / high < 2, (low, high))
+        self.assertLess(Clip(tab, 0, 1.5).peak(), 1)
 
     def test_a_note_that_arrives_comes_back_from_the_right_and_a_buried_one_thuds(self):
         tab = self.open_song("570000000000")
