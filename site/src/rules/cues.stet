@@ -44,7 +44,20 @@ pub fn advance(
 
   (calls_before, ms_before) = (journey.dive.calls.size, journey.dive.now)
   journey.advance(ms, is_holding, is_new_press)
+  proof heard_notes_stay_heard(before, journey.dive)
   since(journey.dive, calls_before, ms_before)
+}
+
+proof fn heard_notes_stay_heard(before: Dive, later: Dive) {
+  require identical(later.crossing, before.crossing) and later.now >= before.now
+  require later.calls.size >= before.calls.size and later.calls[..before.calls.size] == before.calls
+  claim every note in before.heard().notes { later.heard().notes.has(note) }
+
+  prove every i in 0..before.calls.size {
+    if before.crossing.has_heard(before.calls[i], before.now) {
+      later.crossing.has_heard(later.calls[i], later.now)
+    }
+  }
 }
 
 // What has happened since the dive had that many calls, at that time. A note is heard only when its

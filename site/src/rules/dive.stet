@@ -67,7 +67,8 @@ pub fn Dive.advance(edit self, ms: u16, is_holding: Bool, is_new_press: Bool = f
 
   end = @now + ms
   while is_holding and @next_note() is some(note) {
-    invariant @now == old @now or @calls.size > old @calls.size and @now <= @voice_free_at()
+    invariant @now
+      == if @calls.size == old @calls.size { old @now } else { @calls[@calls.size - 1].sung_at }
 
     sung_at = @next_start(is_new_press)
     if sung_at > end or sung_at >= @crossing.dive_ms() { break }
@@ -119,6 +120,42 @@ pub proof fn frame_rate_changes_nothing(
       jerky.calls[i] == smooth.calls[i]
     }
   }
+}
+
+// In the usual rhythm a new press is no different from a held button, so it hurries no note.
+pub proof fn the_usual_rhythm_is_never_hurried(dive: Dive, ms: u16) {
+  require every note in dive.song.notes { note.beats == song.usual_rhythm[note.place] }
+  claim if dive.after(ms, true, is_new_press: true) is some(pressed)
+      and dive.after(ms, true) is some(held) {
+    pressed.calls == held.calls
+  }
+
+  if dive.after(ms, true, is_new_press: true) is some(pressed)
+      and dive.after(ms, true) is some(held) {
+    prove end_in_usual_rhythm(dive.calls) == end_of_singing(dive.calls, dive.calls.size)
+    prove every i in 0..min(pressed.calls.size, held.calls.size) {
+      pressed.calls[i] == held.calls[i]
+    }
+  }
+}
+
+// Taps that would sing a song in one rhythm sing it at the same moments in any other.
+pub proof fn rhythm_never_delays_a_tap(one: Dive, other: Dive) {
+  require are_in_step(one, other)
+  claim if one.after(0, true, is_new_press: true) is some(tapped)
+      and other.after(0, true, is_new_press: true) is some(also_tapped) {
+    are_in_step(tapped, also_tapped)
+  }
+}
+
+// The two dives have the same notes but for their lengths, and have begun them at the same moments.
+spec fn are_in_step(one: Dive, other: Dive) -> Bool {
+  identical(one.crossing, other.crossing)
+    and one.now == other.now
+    and one.song.notes.size == other.song.notes.size
+    and one.calls.size == other.calls.size
+    and every i in 0..one.song.notes.size { one.song.notes[i].place == other.song.notes[i].place }
+    and every i in 0..one.calls.size { one.calls[i].sung_at == other.calls[i].sung_at }
 }
 
 // It's none once the song is finished, or the whale is back at the surface.

@@ -1,7 +1,7 @@
 // A song's journey across the ocean, in which each whale that listens becomes the next to sing.
 import ./crossing { Crossing }
 import ./dive { Dive }
-import ./song { Song }
+import ./song { Rhythm, Song, Tune }
 
 pub type Route = List<Crossing> where it.size >= 1
 
@@ -95,4 +95,12 @@ pub fn Journey.versions(self) -> List<Song> {
   claim result[result.size - 1].is_part_of(@original)
 
   [@original] + @passed.map(earlier => earlier.heard()) + [@dive.heard()]
+}
+
+// Passing a song on never changes which of its notes are long.
+pub proof fn every_whale_has_the_rhythm(journey: Journey, tune: Tune, rhythm: Rhythm) {
+  require journey.original == Song(tune, rhythm)
+  claim every version in journey.versions() {
+    every note in version.notes { note.length_ms() == rhythm[note.place] * song.beat_ms }
+  }
 }
