@@ -53,6 +53,7 @@ Classic is the default, and there are 999 numbered oceans beside it.
 
 - A note always sounds for its full length. A tap during one does nothing, except in the second beat of a note that you made long. A second finger or key isn't a new press while the first is down. The second press of a double click on Dive or Resume does nothing. Notes that are unsung when the whale surfaces are lost.
 - Unless a dive is under way or another control has the focus, Space works the main button, even after a click on the sea. It does so once for each press, and that press sings nothing.
+- A note's length is switched by its number under the score, since pressing the note itself moves its pitch. The numbers are all one width, so they stay put as the notes grow.
 - A typed number counts on Enter, or on leaving the field, and spaces around it are ignored. A bad one, or none, is replaced by the chosen ocean's. Choosing the ocean that's already chosen gives Back nothing to undo.
 - An address with a good `beats` and a bad `song`, or none, opens Homeward's pitches in that rhythm.
 - If the only number with no best is the chosen one, "New ocean" draws from all the others.
@@ -65,20 +66,22 @@ Classic is the default, and there are 999 numbered oceans beside it.
 
 ## What's proved
 
-These hold for every song, every sea and every way of pressing the button. They're about calls that return, and don't rule out a panic. The claims are in site/src/rules, but for one in prefs.stet, and none of them covers what the page draws or plays.
+These hold for every song and rhythm, every sea and every way of pressing the button. They're about calls that return, and don't rule out a panic. The claims are in site/src/rules, but for one in prefs.stet, and none of them covers what the page draws or plays.
 
 | What's proved | Where the proof stops |
 |-|-|
 | A song's notes are always in their original order, and none is there twice. (song.stet) | |
 | Each whale starts with exactly the notes that it heard. No note is invented or changed, and one that an earlier crossing lost never comes back. (journey.stet) | |
+| Every whale has each of its notes at the length that the song began with. Notes 4, 8 and 12 are always long. (journey.stet, song.stet) | That a journey begins with the chosen rhythm is only tested. A short note 4, 8 or 12 is refused by a check on every call. |
 | A song is passed on only if some of it was heard, and only when no waiting or singing could add to it. Another try starts afresh. (journey.stet, dive.stet) | That the buttons make those moves is only tested. |
-| A whale sings its notes in turn, one at a time, and only while the button is held during its dive. A press starts a note at once if its voice is free, and each next note starts just as the last one ends. So the frame rate doesn't change when held notes are sung. (dive.stet, journey.stet) | Turning keys and touches into a press, the page's clock and the length of a note are only tested. |
+| A whale begins its notes in turn, and only while the button is held during its dive. A press starts a note at once if its voice is free, and while it's held, each next note starts just as the last one ends. So the frame rate doesn't change when held notes are sung. (dive.stet, journey.stet) | Turning keys and touches into a press, the page's clock and the length of a beat are only tested. |
+| Only a new press can begin a note before the last has ended, and only in the second beat of one that was made long. So in the usual rhythm it never does. The same taps begin a song's notes at the same moments in every rhythm. (dive.stet) | Telling a new press from a button that's already down is only tested. |
 | The listener has a note if and only if it was sung, and one of its rays has arrived louder than the calm sea and every noise at that moment. Ships cover low notes best, rain high ones, and ice all alike. (dive.stet, crossing.stet, noise.stet) | How many decibels a ray or a noise has is only tested. |
 | A note's rays start where the whale was when it sang. They never pass through the seabed, and a ray arrives if and only if it gets within earshot of the listener. (rays.stet, dive.stet) | Where the whale is, how a ray bends and so what it meets, and how long it takes are only tested. |
 | Each note is cued once when it's sung, and once more just when the listener gets it. An echo is never cued. A note that's lost against the seabed gets one thud, in the frame when the last of its rays to hit does so. No other note gets one, and so never one that's heard. (cues.stet) | Turning a cue into sound is only tested. |
 | A note is called lost only once it can't be heard. The seabed or the distance is blamed only if no ray arrived and most of them ended that way. A ship, rain or ice is blamed only if it covered a ray that a calm sea would have let through. The ray that's chosen to show the loss ends on the seabed, out of earshot or at the listener, to match. (dive.stet) | The words on the page, and drawing that ray, are only tested. |
 | A note is heard if and only if the hoop was lit for it at the instant that it began. It's drowned or too faint if and only if the hoop warned. With nothing left to sing, the hoop is dark. (aim.stet) | Drawing the three looks is only tested. A held note can begin between two frames, at an instant that's never drawn. |
-| "Sing now" shows just when holding the button would get the next note heard, even if that note has to wait for the one before it. At each tenth of a second, the gold covers just the moments when the next note would be heard, or with none left, when every note of the whale's song would be. (survey.stet) | Nothing is claimed between those tenths, where a test finds Classic's gold wrong for 17 ms of the last dive, at two pitches. A numbered ocean's may have such holes too, though the search found none in its safe stretches, at every 10 ms. Asking about the right sea, song and note is only tested. |
+| "Sing now" shows just when holding the button would get the next note heard, even if that note has to wait for the one before it, whether the button is already down or not. At each tenth of a second, the gold covers just the moments when the next note would be heard, or with none left, when every note of the whale's song would be. (survey.stet) | Nothing is claimed between those tenths, where a test finds Classic's gold wrong for 17 ms of the last dive, at two pitches. A numbered ocean's may have such holes too, though the search found none in its safe stretches, at every 10 ms. Asking about the right sea, song, note and button is only tested. |
 | A ship or a squall is over the listener when it's loudest, and is never quieter for being nearer. A floe starts to glow at least 2.2 s before its crack makes any noise, and is brightest as it cracks. (omens.stet) | Drawing them so is only tested. The glow is too faint to see for about its first second, and can come too late for a note that's about to be sung, which is why the hoop warns. |
 | A note that's begun at a safe tenth is heard, whatever its pitch and whatever else is sung. (fairness.stet) | That every numbered crossing has room for twelve such taps is only tested, though on all 4,995 of them. |
 | Saving a numbered ocean's best writes only to that ocean's key, which no other ocean has, and only over a lower or impossible best that it has just read there. (prefs.stet, bests.stet) | That it's saved at all, that a journey saves to its own ocean, and all of Classic's best are only tested. A browser has no lock, so two tabs could still clash by finishing the same ocean within a few milliseconds. |
@@ -87,13 +90,14 @@ These hold for every song, every sea and every way of pressing the button. They'
 ## What's only tested
 
 - The numbers that those rules are given. The bending is compared with Snell's law.
-- That a whole song can get over every crossing of Classic. Three songs are played through, and the hints' stretches are found to have room for any other.
-- All 999 oceans, one by one: their kinds of crossing, dives, seams and clearances, room at safe tenths, the length of the gold, that each ridge and noise costs notes, and their words. Three songs are played over each in three ways, and the same presses over the next number get seven notes or more once in those 8,991 tries. A checksum keeps every ocean as it is.
+- That a whole song can get over every crossing of Classic. Three songs are played through, in the usual rhythm and with every note long, and the hints' stretches are found to have room for any other.
+- All 999 oceans, one by one: their kinds of crossing, dives, seams and clearances, room at safe tenths, the length of the gold, that each ridge and noise costs notes, and their words. Three songs are played over each in three ways, and the same presses over the next number get seven notes or more once in those 8,991 tries. A song of twelve long notes is tapped over each, and all 512 rhythms over Ocean 52. A checksum keeps every ocean as it is.
 - That choosing an ocean or reaching a crossing keeps the built page busy for under a second. It took 0.1 s at most, with hints on, on a desktop processor.
 - The page itself: keys and their repeats, touch, double clicks, a screen reader's click, pausing, the scores and figures, links to songs and oceans, Back, reduced motion, whole journeys over Classic and several numbered oceans, and the ocean's controls and the finale on phones held either way. Moving to another window is tried by giving the focus to a frame.
+- Rhythms on the page: switching by mouse, keyboard and finger, what a screen reader is told, the wide beads, when Listen and the finale play each note, and the address. All 512 come back from their digits.
 - That only a better journey replaces an ocean's best, that an impossible one counts as none, and that two tabs keep each other's bests and settings.
 - The canvas, at chosen pixels: the whales, the path of a heard note and of a lost one, the faint rays, the hoop, the ridge, a ship and the panorama's paths. The hints are compared with notes that are really sung, on every crossing of Classic and of Ocean 417. So is the hoop in Classic, five times a second on a phone held either way. The squall and the floe are compared with the noise gauge.
-- The sound, which Chromium renders into memory as the built page is played: all eight pitches, how long a note lasts, which side each whale is on, the thud, each racket, muting, and the finale's two songs, which don't clip when they're played together. It's also recorded from a muted start, through a stall, and after a time when it wasn't allowed. The browser's refusal is imitated, and no real phone has been tried.
+- The sound, which Chromium renders into memory as the built page is played: all eight pitches, how long a short or a long note lasts, a long one ringing on beneath a tap, which side each whale is on, the thud, each racket, muting, and the finale's two songs, which don't clip when they're played together. It's also recorded from a muted start, through a stall, and after a time when it wasn't allowed. The browser's refusal is imitated, and no real phone has been tried.
 
 No test says whether the synthesizer sounds good, or sends it to a real loudspeaker.
 

@@ -58,6 +58,8 @@ pub fn Survey.windows(self, notes: [Note]) -> List<(Int, Int)> {
   var windows = List<(Int, Int)>()
   for step in 0..@arrivals.size {
     invariant every window in windows { 0 <= window.0 <= window.1 <= (step - 1) * step_ms }
+
+    // The windows are already right about every step that has been looked at.
     invariant every earlier in 0..step {
       covers(windows, earlier * step_ms) == would_all_be_heard(@crossing, notes, earlier * step_ms)
     }
