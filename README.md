@@ -75,7 +75,7 @@ These hold for every song and rhythm, every sea and every way of pressing the bu
 | Every whale has each of its notes at the length that the song began with. Notes 4, 8 and 12 are always long. (journey.stet, song.stet) | That a journey begins with the chosen rhythm is only tested. A short note 4, 8 or 12 is refused by a check on every call. |
 | A song is passed on only if some of it was heard, and only when no waiting or singing could add to it. Another try starts afresh. (journey.stet, dive.stet) | That the buttons make those moves is only tested. |
 | A whale begins its notes in turn, and only while the button is held during its dive. A press starts a note at once if its voice is free, and while it's held, each next note starts just as the last one ends. So the frame rate doesn't change when held notes are sung. (dive.stet, journey.stet) | Turning keys and touches into a press, the page's clock and the length of a beat are only tested. |
-| Only a new press can begin a note before the last has ended, and only in the second beat of one that was made long. So in the usual rhythm it never does. The same taps begin a song's notes at the same moments in every rhythm. (dive.stet) | Telling a new press from a button that's already down is only tested. |
+| Only a new press can begin a note before the last has ended, and only in the second beat of one that was made long. So in the usual rhythm it never does. The same taps begin a song's notes at the same moments in every rhythm. (dive.stet) | A tap here takes no time, and a press that lingers is a hold. Telling a new press from a button that's already down is only tested. |
 | The listener has a note if and only if it was sung, and one of its rays has arrived louder than the calm sea and every noise at that moment. Ships cover low notes best, rain high ones, and ice all alike. (dive.stet, crossing.stet, noise.stet) | How many decibels a ray or a noise has is only tested. |
 | A note's rays start where the whale was when it sang. They never pass through the seabed, and a ray arrives if and only if it gets within earshot of the listener. (rays.stet, dive.stet) | Where the whale is, how a ray bends and so what it meets, and how long it takes are only tested. |
 | Each note is cued once when it's sung, and once more just when the listener gets it. An echo is never cued. A note that's lost against the seabed gets one thud, in the frame when the last of its rays to hit does so. No other note gets one, and so never one that's heard. (cues.stet) | Turning a cue into sound is only tested. |
