@@ -66,30 +66,35 @@ Classic is the default, and there are 999 numbered oceans beside it.
 
 ## What's proved
 
-These hold for every song and rhythm, every sea and every way of pressing the button. They're about calls that return, and don't rule out a panic. The claims are in site/src/rules, but for one in prefs.stet, and none of them covers what the page draws or plays.
+The rules below are proved for every song, rhythm and sea, and every way of pressing the button. The claims are in site/src/rules, but for one in prefs.stet. They don't rule out a crash or a hang, and they share three gaps:
 
-| What's proved | Where the proof stops |
+- **The page is only tested.** That covers turning keys and touches into presses, the clock, what each button does, handing the rules the right song and ocean, and all that's drawn, written or played.
+- **The sea's numbers are only tested.** Those are where the whale is, how a ray bends and so what it meets, how long it takes, how loud a ray or a noise is, how far earshot reaches and how long a beat lasts.
+- **The gold and the safe tenths are proved only at exact tenths of a second.** A note that's begun between two gold tenths can be lost. About a quarter of the numbered crossings have such a hole, which can fill nearly the whole tenth, and Classic's last dive has 17 ms of them. None was found between safe tenths, in a check at every 10 ms. The proofs about the hoop and "Sing now" hold at every moment.
+
+| What's proved | Where else the proof stops |
 |-|-|
 | A song's notes are always in their original order, and none is there twice. (song.stet) | |
 | Each whale starts with exactly the notes that it heard. No note is invented or changed, and one that an earlier crossing lost never comes back. (journey.stet) | |
-| Every whale has each of its notes at the length that the song began with. Notes 4, 8 and 12 are always long. (journey.stet, song.stet) | That a journey begins with the chosen rhythm is only tested. A short note 4, 8 or 12 is refused by a check on every call. |
-| A song is passed on only if some of it was heard, and only when no waiting or singing could add to it. Another try starts afresh. (journey.stet, dive.stet) | That the buttons make those moves is only tested. |
-| A whale begins its notes in turn, and only while the button is held during its dive. A press starts a note at once if its voice is free, and while it's held, each next note starts just as the last one ends. So the frame rate doesn't change when held notes are sung. (dive.stet, journey.stet) | Turning keys and touches into a press, the page's clock and the length of a beat are only tested. |
-| Only a new press can begin a note before the last has ended, and only in the second beat of one that was made long. So in the usual rhythm it never does. The same taps begin a song's notes at the same moments in every rhythm. (dive.stet) | A tap here takes no time, and a press that lingers is a hold. Telling a new press from a button that's already down is only tested. |
-| The listener has a note if and only if it was sung, and one of its rays has arrived louder than the calm sea and every noise at that moment. Ships cover low notes best, rain high ones, and ice all alike. (dive.stet, crossing.stet, noise.stet) | How many decibels a ray or a noise has is only tested. |
-| A note's rays start where the whale was when it sang. They never pass through the seabed, and a ray arrives if and only if it gets within earshot of the listener. (rays.stet, dive.stet) | Where the whale is, how a ray bends and so what it meets, and how long it takes are only tested. |
-| Each note is cued once when it's sung, and once more just when the listener gets it. An echo is never cued. A note that's lost against the seabed gets one thud, in the frame when the last of its rays to hit does so. No other note gets one, and so never one that's heard. (cues.stet) | Turning a cue into sound is only tested. |
-| A note is called lost only once it can't be heard. The seabed or the distance is blamed only if no ray arrived and most of them ended that way. A ship, rain or ice is blamed only if it covered a ray that a calm sea would have let through. The ray that's chosen to show the loss ends on the seabed, out of earshot or at the listener, to match. (dive.stet) | The words on the page, and drawing that ray, are only tested. |
-| A note is heard if and only if the hoop was lit for it at the instant that it began. It's drowned or too faint if and only if the hoop warned. With nothing left to sing, the hoop is dark. (aim.stet) | Drawing the three looks is only tested. A held note can begin between two frames, at an instant that's never drawn. |
-| "Sing now" shows just when holding the button would get the next note heard, even if that note has to wait for the one before it, whether the button is already down or not. At each tenth of a second, the gold covers just the moments when the next note would be heard, or with none left, when every note of the whale's song would be. (survey.stet) | Nothing is claimed between those tenths, where a test finds Classic's gold wrong for 17 ms of the last dive, at two pitches. A numbered ocean's may have such holes too, though the search found none in its safe stretches, at every 10 ms. Asking about the right sea, song, note and button is only tested. |
-| A ship or a squall is over the listener when it's loudest, and is never quieter for being nearer. A floe starts to glow at least 2.2 s before its crack makes any noise, and is brightest as it cracks. (omens.stet) | Drawing them so is only tested. The glow is too faint to see for about its first second, and can come too late for a note that's about to be sung, which is why the hoop warns. |
+| Passing a song on never changes which notes are long. (journey.stet, song.stet) | That notes 4, 8 and 12 are long is checked on every call. |
+| A song is passed on only if some of it was heard, and no more could be. Another try starts afresh. (journey.stet, dive.stet) | |
+| A whale sings its notes in turn, and only while the button is down during its dive. A press starts a note at once if the last has ended. While it's held, each note starts just as the last ends, whatever the frame rate. (dive.stet, journey.stet) | The page ignores a click or touch on Sing that begins within half a second of clicking Dive or Resume, however long it's held. |
+| Only a new press can begin a note before the last has ended, and only in the second beat of one that you made long. The same taps begin the notes at the same moments in every rhythm. (dive.stet) | That's for taps that take no time. A real tap that comes a moment early can still sing after a short note, but sings nothing after one that you made long. |
+| A note is heard exactly when it was sung and one of its rays has arrived louder than the calm sea and every noise at that moment. Ships cover low notes best, rain high ones, and ice all alike. (dive.stet, crossing.stet, noise.stet) | |
+| A note's rays start where the whale sang it, and never pass through the seabed. A ray arrives exactly when it gets within earshot of the listener. (rays.stet, dive.stet) | |
+| A note sounds once when it's sung, and once more if the listener gets it, never for an echo. A note that's lost against the seabed thuds once, when the last of its rays to hit does so. No other note thuds. (cues.stet) | |
+| A note is called lost only once it can't be heard. The seabed or the distance is blamed only if no ray arrived and most ended that way. A ship, rain or ice is blamed only if it covered a ray that a calm sea would have let through. The ray that shows the loss ends in a way that matches. (dive.stet) | |
+| The hoop at the instant that a note begins tells its fate. If it's lit the note is heard, if it warns the note is drowned or too faint, and if it's dark no ray arrives. With nothing left to sing, it's dark. (aim.stet) | A held note can begin between two frames, at an instant that's never drawn. |
+| "Sing now" shows exactly when holding the button would get the next note heard, even if it has to wait for the one before. (survey.stet) | |
+| The gold covers just the tenths at which the next note would be heard. With none left, it covers those at which every note of the whale's song would be. (survey.stet) | |
+| A ship or a squall is over the listener when it's loudest, and is never quieter for being nearer. A floe starts to glow at least 2.2 s before it makes any noise, and is brightest as it cracks. (omens.stet) | The glow is too faint to see for about its first second. It can come too late for a note that's about to be sung, which is why the hoop warns. |
 | A note that's begun at a safe tenth is heard, whatever its pitch and whatever else is sung. (fairness.stet) | That every numbered crossing has room for twelve such taps is only tested, though on all 4,995 of them. |
-| Saving a numbered ocean's best writes only to that ocean's key, which no other ocean has, and only over a lower or impossible best that it has just read there. (prefs.stet, bests.stet) | That it's saved at all, that a journey saves to its own ocean, and all of Classic's best are only tested. A browser has no lock, so two tabs could still clash by finishing the same ocean within a few milliseconds. |
-| The numbers that "New ocean" draws from are just the other ones with no best, or if there are none, all the others. (bests.stet) | Giving that rule the chosen ocean and the saved bests, and drawing one, are only tested. |
+| Saving a numbered ocean's best never writes over another ocean's, and replaces only a lower or impossible one. (prefs.stet, bests.stet) | That it's saved at all, and all of Classic's best, are only tested. Two tabs could still clash by finishing the same ocean within a few milliseconds. |
+| "New ocean" draws from just the other numbers with no best, or if there are none, from all the others. (bests.stet) | Reading the saved bests, and the draw itself, are only tested. |
 
 ## What's only tested
 
-- The numbers that those rules are given. The bending is compared with Snell's law.
+- The sea's numbers. The bending is compared with Snell's law.
 - That a whole song can get over every crossing of Classic. Three songs are played through, in the usual rhythm and with every note long, and the hints' stretches are found to have room for any other.
 - All 999 oceans, one by one: their kinds of crossing, dives, seams and clearances, room at safe tenths, the length of the gold, that each ridge and noise costs notes, and their words. Three songs are played over each in three ways, and the same presses over the next number get seven notes or more once in those 8,991 tries. A song of twelve long notes is tapped over each, and all 512 rhythms over Ocean 52. A checksum keeps every ocean as it is.
 - That choosing an ocean or reaching a crossing keeps the built page busy for under a second. It took 0.1 s at most, with hints on, on a desktop processor.
