@@ -25,3 +25,26 @@ README.md names each of these gaps, and each can cost a player notes.
 - **A tap that's a little early is dropped after a note that you made long.** Press for 0.1 s at 1.00 s, and again at 1.35 s. The usual rhythm sings two notes, and `?beats=211211121112` sings one. So a tap can fare worse than in the usual rhythm, though README.md says that it never has to wait longer.
 - **The page never says that a long song needs taps.** Holding the button whenever "Sing now" shows gets all of Homeward over Classic. With `beats=222222222222`, it loses three notes at the ridge.
 - **A hold that begins within half a second of clicking Resume sings nothing, however long it lasts.** I pressed Sing after 0.4 s and held it for 3 s. It's taken for the second half of a double click.
+
+## 2027-01-09, of e1ab1ce
+
+I looked where the review above didn't, again in Chromium. I measured the sound that the page sends to the loudspeaker. I tried a refused clipboard, plain HTTP, a site in a subfolder, Back after a reload or another page, a page that's restored after another tab has set a best, and a typed ocean that's left by a click on another control. I also tried wide fingers on the beads and switches, a finger held past a dive's end, the dialog during a dive and a handover, and a processor six times slower with the window turned in mid-hold. I checked the layout at 17 sizes from 280 to 2560 wide, forced colors, and the first screen's accessibility tree. Nothing panicked, and I saw no proved rule broken. I didn't listen by ear, or try a real phone or screen reader. The code hasn't changed since the review above, so its bugs are still open.
+
+### Bugs
+
+1. **If the browser won't copy a link that has a rhythm and an ocean, the warning covers the main button, and a finger can't close it.**
+   - Input: deny the site the clipboard. At 844 by 390, open `?song=145676453576&beats=211211221112&ocean=417`, and tap "Copy a link".
+   - Right answer: a warning that shows the whole link, since that's what it's for, and that can be closed.
+   - What it did: the link ran off the screen after `&o`, so what can be read of it has no ocean. Dismiss was off the screen too, at 924 to 950 px. The warning covered all of Begin and Listen, and was still there after swipes, a tap and 20 s. A reload cleared it.
+   - At 390 by 800 it leaves a tenth of Begin, and stays over Sing in the dive. Dismiss is off the screen there, and at 1280 by 800. With a rhythm and no ocean, only 10 of its 26 px show on a phone. With no rhythm, it fits.
+
+2. **Dragging a note quickly overloads the sound.** This one is small.
+   - Input: on the first screen, drag note 12 from the bottom of its column to the top in half a second.
+   - Right answer: the output stays within full scale, which is 1.0, since anything beyond that is clipped. Listen peaks at 0.47, and twelve long notes that are tapped over one another in a dive peak at 0.71.
+   - What it did: the left channel peaked at 1.33, with 153 samples over full scale. Dragging up and down twice in 1.2 s peaked at 1.79, with 4,426 over. Arrow keys at 20 presses a second reached 2.07. One stroke that took a second or more didn't clip.
+
+### For the owner to decide
+
+- **"Start over" throws away a finished first crossing without asking.** With "Cahow heard all 12 notes" showing, one click on it returns to the first screen. It asks only after "Become Cahow", and its icon, a circling arrow, could be taken for "Dive again".
+- **On a phone held upright, "Copied a link" covers the middle of Begin while it shows.** At 390 by 664 and 320 by 568, a tap there does nothing. It goes away by itself.
+- **In forced colors, as in Windows' high contrast, the dive's score doesn't show how far the song has got.** Notes that are still to sing, on the way and heard are all the same empty outline. The counts beneath them are right.
