@@ -1,5 +1,5 @@
 // A fake speaker, and steps that the page tests share.
-import test_tabs { BrowserTab, TestColor, becomes_true, css, open_blank_tab, wait }
+import test_tabs { BoundingBox, BrowserTab, TestColor, becomes_true, css, open_blank_tab, wait }
 import ./rules/crossing { Crossing }
 import ./rules/fairness
 import ./rules/noise { Racket }
@@ -28,6 +28,35 @@ pub fn open_page(address: Str, is_motion_reduced: Bool = false) -> BrowserTab {
   tab.set_frame_rate(5)
   tab
 }
+
+// Phones held either way, and a desktop.
+pub const window_sizes: List<(Int, Int)> = [
+  (320, 568), (390, 664), (390, 800), (568, 320), (667, 375), (844, 390), (1280, 800),
+]
+
+pub type Pointer = mouse | finger
+
+// Presses whatever is at this point of the window.
+pub fn press_at(tab: BrowserTab, pointer: Pointer, point: (F64, F64), held: Duration = 0s) {
+  page = css(if tab.count(css("dialog[open]")) > 0 { "dialog" } else { ".game" })
+  corner = tab.bounding_box(page)
+  (x, y) = (point.0 - corner.x, point.1 - corner.y)
+  match pointer {
+    :mouse => {
+      tab.point_at(page, x, y)
+      tab.pointer_down()
+      wait(held)
+      tab.pointer_up()
+    }
+    :finger => {
+      tab.finger_down(page, x, y)
+      wait(held)
+      tab.finger_up()
+    }
+  }
+}
+
+pub fn middle(box: BoundingBox) -> (F64, F64) { (box.x + box.width / 2.0, box.y + box.height / 2.0) }
 
 pub fn open_game() -> BrowserTab {
   tab = open_page("/")
