@@ -1,6 +1,8 @@
 // The buttons that bring back the first screen put the song's controls under the pointer.
 import test_tabs { BrowserTab, css, wait }
-import ./playing { Pointer, heading, labels, middle, open_page, press_at, swim_to, wide_notes }
+import ./playing {
+  Pointer, heading, labels, middle, open_page, press_at, swim_to, wide_notes, window_sizes,
+}
 
 with test_tabs
 
@@ -51,4 +53,109 @@ test "a double tap on Yes, start over leaves the song alone, even if the second 
   press_at(tab, :finger, spot, held: 100ms)
   wait(1s)
   expect heading(tab) == "Choose a song" and tab.address() == own_song
+}
+
+// Plays until `button` is there to bring back the first screen.
+fn play_until(tab: BrowserTab, button: Str) {
+  match button {
+    "Start over" => tab.click("Begin")
+    "Yes, start over" => {
+      tab.click("Begin")
+      swim_to(tab, 1)
+      tab.click("Start over")
+    }
+    else => finish_journey(tab)
+  }
+
+  wait(1s)
+}
+
+// The pitches and the lengths, as the first screen and its address have them.
+fn song_shown(tab: BrowserTab) -> (List<Text>, List<Int>, Text) {
+  (labels(tab), wide_notes(tab), Text(tab.address().cut_text("&ocean=").0))
+}
+
+// The top of each note's column, each number and each preset.
+fn spots_that_change_the_song(tab: BrowserTab) -> List<(F64, F64)> {
+  notes = tab.bounding_boxes(css(".composer input")).map(box => (middle(box).0, box.y + 2.0))
+  notes + tab.bounding_boxes(css(".lengths button, .presets button")).map(middle)
+}
+
+// No time passes in a resize or a press, so one return to the first screen serves for every spot.
+test "wherever a second tap lands, at any size and after any way back, the song stays" {
+  set_time_limit(10m)
+  button = each("Start over", "Yes, start over", "Sing again", "New ocean")
+  tab = open_page("{own_song}&beats=211211221112")
+  before = song_shown(tab)
+  play_until(tab, button)
+  tab.tap(button)
+  wait(250ms)
+  for (width, height) in window_sizes {
+    tab.resize(width, height)
+    for spot in spots_that_change_the_song(tab) { press_at(tab, :finger, spot) }
+    expect song_shown(tab) == before
+  }
+
+  wait(1s)
+  expect song_shown(tab) == before
+}
+
+test "a press changes the song just if it begins over half a second after the click, however long it lasts" {
+  set_time_limit(10m)
+  (pointer, control) =
+    (each(Pointer.finger, Pointer.mouse), each("Pitch of note 12", "Long note 1", "Breach"))
+  tab = open_page(own_song)
+  for gap in [0ms, 250ms, 490ms, 510ms] {
+    for held in [0ms, 100ms, 600ms] {
+      tab.visit(own_song)
+      tab.set_frame_rate(5)
+      before = song_shown(tab)
+      spot = middle(tab.bounding_box(control))
+      play_until(tab, "Start over")
+      press_at(tab, pointer, middle(tab.bounding_box("Start over")))
+      wait(gap)
+      press_at(tab, pointer, spot, held)
+      wait(1s)
+      expect (gap, held, song_shown(tab) != before) == (gap, held, gap > 500ms)
+    }
+  }
+}
+
+test "a drag that begins too soon moves nothing" {
+  set_time_limit(3m)
+  tab = open_page(own_song)
+  before = song_shown(tab)
+  (x, y) = middle(tab.bounding_box("Pitch of note 12"))
+  play_until(tab, "Start over")
+  tab.click("Start over")
+  wait(400ms)
+  if each(true, false) {
+    tab.finger_down(css(".game"), x, y)
+    wait(1s)
+    tab.finger_move(css(".game"), x, y - 30.0)
+    tab.finger_up()
+  } else {
+    tab.point_at(css(".game"), x, y)
+    tab.pointer_down()
+    wait(1s)
+    tab.point_at(css(".game"), x, y - 30.0)
+    tab.pointer_up()
+  }
+
+  expect song_shown(tab) == before
+}
+
+test "keys change the song at once, and so does a click if a key brought back the first screen" {
+  set_time_limit(3m)
+  tab = open_page(own_song)
+  play_until(tab, "Start over")
+  tab.click("Start over")
+  tab.press_in("Pitch of note 12", "up")
+  tab.press_in("Long note 1", "space")
+  expect labels(tab)[11] == "low C" and wide_notes(tab) == [1, 4, 8, 12]
+
+  play_until(tab, "Start over")
+  tab.press_in("Start over", "enter")
+  tab.click("Long note 2")
+  expect wide_notes(tab) == [1, 2, 4, 8, 12]
 }

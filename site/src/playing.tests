@@ -56,7 +56,9 @@ pub fn press_at(tab: BrowserTab, pointer: Pointer, point: (F64, F64), held: Dura
   }
 }
 
-pub fn middle(box: BoundingBox) -> (F64, F64) { (box.x + box.width / 2.0, box.y + box.height / 2.0) }
+pub fn middle(box: BoundingBox) -> (F64, F64) {
+  (box.x + box.width / 2.0, box.y + box.height / 2.0)
+}
 
 pub fn open_game() -> BrowserTab {
   tab = open_page("/")
