@@ -127,13 +127,14 @@ class Tab:
     def texts(self, selector):
         return self.run(f"[...document.querySelectorAll({json.dumps(selector)})].map(it => it.textContent)")
 
+    def box(self, label):
+        return self.run(f"""[...document.querySelectorAll("button, input")]
+          .find(it => (it.ariaLabel ?? it.textContent) === {json.dumps(label)})
+          .getBoundingClientRect().toJSON()""")
+
     def click(self, label):
-        x, y = self.run(f"""{{
-          const box = [...document.querySelectorAll("button")]
-            .find(it => (it.ariaLabel ?? it.textContent) === {json.dumps(label)})
-            .getBoundingClientRect();
-          [box.x + box.width / 2, box.y + box.height / 2]
-        }}""")
+        box = self.box(label)
+        x, y = box["x"] + box["width"] / 2, box["y"] + box["height"] / 2
         for kind in ["mousePressed", "mouseReleased"]:
             self.call("Input.dispatchMouseEvent", type=kind, x=x, y=y, button="left", clickCount=1)
 

@@ -1,5 +1,5 @@
 #!/usr/bin/env -S python3 -B
-"""The two inputs that a page test can't give: a move to another window, and a screen reader's click."""
+"""The inputs that a page test can't give: another window, a screen reader's click and a wide finger."""
 import unittest
 
 from chromium import SiteTest
@@ -39,6 +39,28 @@ class Controls(SiteTest):
         tab.run("document.querySelector('.sing').click()")
         tab.wait(2)
         self.assertEqual(tab.texts(".tally li")[0], "11 to sing")
+
+    # Chromium moves a tap to a control that it narrowly misses, and does so as the finger is lifted.
+    def test_a_wide_finger_beside_the_song_changes_it_only_after_the_half_second(self):
+        for control, edge, miss in [("Pitch of note 12", "top", -3), ("Long note 1", "bottom", 3), ("Breach", "top", -3)]:
+            with self.subTest(control):
+                tab = self.open_tab("/?song=201231201320")
+                box = tab.box(control)
+                finger = {"x": box["x"] + box["width"] / 2, "y": box[edge] + miss, "radiusX": 15, "radiusY": 15}
+                tab.click("Begin")
+                tab.wait(1)
+                tab.click("Start over")
+                tab.wait(0.45)
+                tab.call("Input.dispatchTouchEvent", type="touchStart", touchPoints=[finger])
+                tab.wait(0.15)
+                tab.call("Input.dispatchTouchEvent", type="touchEnd", touchPoints=[])
+                tab.wait(1)
+                self.assertEqual(tab.run("location.search"), "?song=201231201320")
+
+                tab.call("Input.dispatchTouchEvent", type="touchStart", touchPoints=[finger])
+                tab.call("Input.dispatchTouchEvent", type="touchEnd", touchPoints=[])
+                tab.wait(1)
+                self.assertNotEqual(tab.run("location.search"), "?song=201231201320")
 
 
 unittest.main()

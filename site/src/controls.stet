@@ -3,8 +3,12 @@ import ./game
 
 const double_click_time = 500ms
 
-// When a pointer was last lifted between dives or in a pause, as it is to click Dive or Resume.
+// When a pointer was last lifted between dives or in a pause, as it is to click any button that
+// leads to another screen.
 var clicked_at = MonotonicTime.distant_past()
+
+// A press that begins within this time from now may be the second of a double click.
+pub fn double_click_left() -> Duration { @clicked_at + double_click_time - Clock.monotonic() }
 
 pub fn press_key(event: KeyEvent) {
   if event.key == "Escape" and not event.repeat and game.phase == :diving {

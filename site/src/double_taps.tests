@@ -1,5 +1,5 @@
 // The buttons that bring back the first screen put the song's controls under the pointer.
-import test_tabs { BrowserTab, css, wait }
+import test_tabs { BoundingBox, BrowserTab, css, wait }
 import ./playing {
   Pointer, heading, labels, middle, open_page, press_at, swim_to, wide_notes, window_sizes,
 }
@@ -75,29 +75,50 @@ fn song_shown(tab: BrowserTab) -> (List<Text>, List<Int>, Text) {
   (labels(tab), wide_notes(tab), Text(tab.address().cut_text("&ocean=").0))
 }
 
-// The top of each note's column, each number and each preset.
-fn spots_that_change_the_song(tab: BrowserTab) -> List<(F64, F64)> {
-  notes = tab.bounding_boxes(css(".composer input")).map(box => (middle(box).0, box.y + 2.0))
-  notes + tab.bounding_boxes(css(".lengths button, .presets button")).map(middle)
+// A point on each note, number and preset that reaches into `area`.
+fn song_controls_in(tab: BrowserTab, area: BoundingBox) -> List<(F64, F64)> {
+  tab.bounding_boxes(css(".composer input, .lengths button, .presets button"))
+    .filter(box => box.overlaps(area))
+    .map(box => (middle(box).0, box.y + 2.0))
 }
 
-// No time passes in a resize or a press, so one return to the first screen serves for every spot.
+// No time passes in a resize or a press, so one return to the first screen serves for every size.
+// Start over has none of the song's controls under it, so after that they're all tried.
 test "wherever a second tap lands, at any size and after any way back, the song stays" {
   set_time_limit(10m)
   button = each("Start over", "Yes, start over", "Sing again", "New ocean")
   tab = open_page("{own_song}&beats=211211221112")
   before = song_shown(tab)
   play_until(tab, button)
-  tab.tap(button)
-  wait(250ms)
+  var areas = List<BoundingBox>()
   for (width, height) in window_sizes {
     tab.resize(width, height)
-    for spot in spots_that_change_the_song(tab) { press_at(tab, :finger, spot) }
+    box = tab.bounding_box(if button == "Start over" { css(".game") } else { button })
+
+    // A finger can stray this far from its first tap.
+    areas.push(BoundingBox {
+      x: box.x - 20.0,
+      y: box.y - 20.0,
+      width: box.width + 40.0,
+      height: box.height + 40.0,
+    })
+  }
+
+  tab.tap(button)
+  wait(250ms)
+  var presses = 0
+  for i, (width, height) in window_sizes {
+    tab.resize(width, height)
+    for spot in song_controls_in(tab, areas[i]) {
+      press_at(tab, :finger, spot)
+      presses += 1
+    }
+
     expect song_shown(tab) == before
   }
 
   wait(1s)
-  expect song_shown(tab) == before
+  expect presses > 0 and song_shown(tab) == before
 }
 
 test "a press changes the song just if it begins over half a second after the click, however long it lasts" {
@@ -158,4 +179,14 @@ test "keys change the song at once, and so does a click if a key brought back th
   tab.press_in("Start over", "enter")
   tab.click("Long note 2")
   expect wide_notes(tab) == [1, 2, 4, 8, 12]
+}
+
+test "the first screen's other buttons work at once" {
+  set_time_limit(3m)
+  tab = open_page(own_song)
+  play_until(tab, "Start over")
+  tab.tap("Start over")
+  tab.tap("Listen")
+  tab.tap("Copy a link")
+  expect tab.is_visible("Stop") and (tab.copied() else "").ends_with(own_song)
 }

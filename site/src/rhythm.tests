@@ -117,6 +117,7 @@ test "whales hold the rhythm, and the finale plays it, links to it and keeps it"
   tab.click("Sing again")
   expect tab.address() == long_breach and wide_notes(tab) == [1, 4, 7, 8, 12]
   expect tab.is_visible("Your best is 6 of 12")
+  wait(1s)
   tab.click("Homeward")
   expect tab.is_visible("Your best is 6 of 12")
 }

@@ -14,6 +14,11 @@
 .title h1 { font-size: clamp(1.75rem, min(9vw, 9vh), 5.5rem); font-style: italic }
 .title p { max-width: 36rem; color: #c3d6e4; font-size: clamp(0.8rem, min(3.6vw, 2.1vh), 1.2rem); line-height: 1.45 }
 
+/* It reaches well past the song, since a browser moves a tap to a control that it narrowly misses. */
+.welcome { position: relative }
+.shield { position: absolute; inset: -2rem 0 0 }
+.welcome :global(:is(.actions, .caption) button) { position: relative; z-index: 1 }
+
 /* The switches take their room from the rest of the dock, so that the sea doesn't jump at Begin. */
 @media (width < 60rem) {
   .dock.welcome { grid-template-rows: 5.25rem auto 4rem }

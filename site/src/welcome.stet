@@ -1,6 +1,7 @@
 // The first screen, where a whale sings by itself while the player chooses a song.
 import ./address
 import ./composer { Composer, Presets }
+import ./controls
 import ./game
 import ./prefs
 import ./recital
@@ -41,5 +42,24 @@ pub view Welcome() {
         if @is_listening { "Stop" } else { "Listen" }
       </button>
     </div>
+    <Shield/>
   </section>
+}
+
+// If a click has brought back the first screen, this lies over the song and takes any press that
+// begins too soon. Stet drops a button's second click only if it ends in time, and never a
+// slider's.
+view Shield() {
+  var is_up = controls.double_click_left() > 0s
+
+  task lower {
+    await sleep(controls.double_click_left())
+    @is_up = false
+  }
+
+  // Otherwise a finger would click whatever is under it when it's lifted, and a mouse would take
+  // the focus from Begin.
+  if @is_up {
+    <div class="shield" on.touchstart.prevent={} on.mousedown.prevent={}></div>
+  }
 }
