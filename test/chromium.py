@@ -95,7 +95,7 @@ class Tab:
         self.browser = browser
         self.target = browser.call("Target.createTarget", url="about:blank", newWindow=True)["targetId"]
         self.session = browser.call("Target.attachToTarget", targetId=self.target, flatten=True)["sessionId"]
-        self.call("Emulation.setDeviceMetricsOverride", width=500, height=640, deviceScaleFactor=1, mobile=False)
+        self.resize(500, 640)
         self.call("Emulation.setFocusEmulationEnabled", enabled=True)
         self.call("Page.enable")
         for script in ["clock.js", *scripts]:
@@ -121,6 +121,9 @@ class Tab:
             assert time.monotonic() < deadline, "the page never loaded"
             time.sleep(0.05)
 
+    def resize(self, width, height):
+        self.call("Emulation.setDeviceMetricsOverride", width=width, height=height, deviceScaleFactor=1, mobile=False)
+
     def wait(self, seconds):
         self.run(f"testClock.wait({round(seconds * 1000)})")
 
@@ -138,6 +141,13 @@ class Tab:
         for kind in ["mousePressed", "mouseReleased"]:
             self.call("Input.dispatchMouseEvent", type=kind, x=x, y=y, button="left", clickCount=1)
 
+        self.wait(0)
+
+    def tap(self, label):
+        box = self.box(label)
+        finger = {"x": box["x"] + box["width"] / 2, "y": box["y"] + box["height"] / 2}
+        self.call("Input.dispatchTouchEvent", type="touchStart", touchPoints=[finger])
+        self.call("Input.dispatchTouchEvent", type="touchEnd", touchPoints=[])
         self.wait(0)
 
     def key_down(self, name):
