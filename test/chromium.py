@@ -14,7 +14,12 @@ import unittest
 HERE = pathlib.Path(__file__).parent
 
 # Each key's `key`, `code`, virtual key code and text.
-KEYS = {"space": (" ", "Space", 32, " "), "up": ("ArrowUp", "ArrowUp", 38, "")}
+KEYS = {
+    "space": (" ", "Space", 32, " "),
+    "enter": ("Enter", "Enter", 13, "\r"),
+    "tab": ("Tab", "Tab", 9, ""),
+    "up": ("ArrowUp", "ArrowUp", 38, ""),
+}
 
 
 class QuietFiles(http.server.SimpleHTTPRequestHandler):
@@ -149,6 +154,10 @@ class Tab:
         self.call("Input.dispatchTouchEvent", type="touchStart", touchPoints=[finger])
         self.call("Input.dispatchTouchEvent", type="touchEnd", touchPoints=[])
         self.wait(0)
+
+    def press(self, name):
+        self.key_down(name)
+        self.key_up(name)
 
     def key_down(self, name):
         self.send_key("keyDown", name)

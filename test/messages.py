@@ -1,11 +1,13 @@
 #!/usr/bin/env -S python3 -B
 """The messages that follow "Copy a link". A page test can't refuse the clipboard."""
+import itertools
 import time
 import unittest
 
 from chromium import SiteTest
 
 LONGEST_LINK = "/?song=145676453576&beats=211211221112&ocean=417"
+SIZES = [(320, 568), (390, 664), (390, 800), (568, 320), (667, 375), (844, 390), (960, 540), (1280, 800)]
 
 
 def overlap(one, other):
@@ -13,8 +15,29 @@ def overlap(one, other):
     return across and one["top"] < other["bottom"] and other["top"] < one["bottom"]
 
 
+def holds(outer, inner):
+    across = outer["left"] <= inner["left"] and inner["right"] <= outer["right"]
+    return across and outer["top"] <= inner["top"] and inner["bottom"] <= outer["bottom"]
+
+
+def box_of(tab, selector):
+    """This includes any text that spills out of the element."""
+    return tab.run(f"""{{
+      const range = new Range();
+      range.selectNode(document.querySelector("{selector}"));
+      range.getBoundingClientRect().toJSON()
+    }}""")
+
+
 def messages_box(tab):
     return tab.run("document.querySelector('.toasts').getBoundingClientRect().toJSON()")
+
+
+def finish_dive(tab, good_moment):
+    tab.wait(good_moment)
+    tab.press("space")
+    while "Dive again" not in tab.texts(".actions button"):
+        tab.wait(1)
 
 
 class Messages(SiteTest):
@@ -55,6 +78,75 @@ class Messages(SiteTest):
         tab.wait(1)
         self.assertEqual(tab.texts(".toast span"), ["Copied a link to this song and ocean."])
         self.assertEqual(tab.texts(".actions button"), ["Dive"])
+
+    def check_every_size(self, tab, main_button):
+        """The newest message can be read and closed, and none is over the main button."""
+        for width, height in SIZES:
+            tab.resize(width, height)
+            window = {"left": 0, "top": 0, "right": width, "bottom": height}
+            for scroll in [0, 9999]:
+                with self.subTest(main_button, width=width, height=height, scroll=scroll):
+                    tab.run(f"scrollTo(0, {scroll})")
+                    messages = messages_box(tab)
+                    self.assertFalse(overlap(messages, tab.box(main_button)), "it covers the main button")
+                    for part in ["span", "button"]:
+                        box = box_of(tab, f".toast:last-child {part}")
+                        self.assertTrue(holds(window, box) and holds(messages, box), f"its {part} is cut off")
+
+        tab.resize(500, 640)
+        tab.run("scrollTo(0, 0)")
+
+    # Warnings are never replaced, so someone who keeps trying gets a pile of them.
+    def test_however_many_warnings_are_open_every_screen_can_be_played(self):
+        self.allow_copying(False)
+        for warnings in [1, 6]:
+            tab = self.open_tab("/?song=145676453576&beats=211211221112")
+            for _ in range(warnings):
+                self.copy(tab)
+
+            self.check_every_size(tab, "Begin")
+            tab.click("Begin")
+            for leg, good_moment in enumerate([3.4, 7, 3.4, 3.8, 4.4]):
+                if leg == 1:
+                    self.check_the_screens_of_a_dive(tab)
+
+                tab.click("Restart the dive" if leg == 1 else "Dive")
+                finish_dive(tab, good_moment)
+                onward = tab.texts(".actions button")[0]
+                self.check_every_size(tab, onward)
+                tab.click(onward)
+                tab.wait(3)
+
+            self.check_every_size(tab, "Hear both together")
+            self.assertEqual(len(tab.texts(".toast")), warnings)
+
+    def check_the_screens_of_a_dive(self, tab):
+        self.check_every_size(tab, "Dive")
+        tab.click("Dive")
+        self.check_every_size(tab, "Hold to sing")
+        tab.click("Start over")
+        tab.run("document.getAnimations().forEach(it => it.finish())")
+        self.check_every_size(tab, "Yes, start over")
+        tab.click("Keep going")
+        tab.wait(1)
+        self.check_every_size(tab, "Resume")
+
+    def test_either_message_fits_with_the_longest_link_and_any_hand_closes_it(self):
+        for is_allowed in [False, True]:
+            self.allow_copying(is_allowed)
+            tab = self.open_tab(LONGEST_LINK)
+            for (width, height), close in zip(SIZES, itertools.cycle([tab.tap, tab.click, None])):
+                self.copy(tab)
+                self.check_every_size(tab, "Begin")
+                tab.resize(width, height)
+                if close:
+                    close("Dismiss")
+                else:
+                    for key in ["tab", "tab", "tab", "enter"]:
+                        tab.press(key)
+
+                tab.wait(1)
+                self.assertEqual(tab.texts(".toast"), [], (width, height))
 
 
 unittest.main()
