@@ -25,6 +25,24 @@ body { margin: 0; background: var(--abyss) }
 .game dialog { border-color: #34506a; background: #0a1a2c }
 .game dialog h2 { margin-bottom: 0.5rem; font-size: 1.4rem }
 
+/* Messages keep to the window's top half, clear of the main button and of a dialog's. If they pile
+   up there, the newest is the one in view. Only `!important` can change the widget's own height. */
+.toasts {
+  --top: 3rem;
+  --toasts-inset: var(--top) 1rem auto;
+  width: auto;
+  max-width: 28rem;
+  max-height: calc(50dvh - var(--top)) !important;
+  margin-inline: auto;
+  overflow-y: auto;
+  scroll-snap-type: y mandatory;
+  scrollbar-width: none;
+}
+
+.toast { margin: 0; overflow-wrap: anywhere }
+.toast + .toast { margin-top: 0.5rem }
+.toast:is(:last-child, :focus-within) { scroll-snap-align: end }
+
 .stage { position: relative }
 .stage canvas { position: absolute; inset: 0; width: 100%; height: 100% }
 
@@ -118,6 +136,7 @@ body { margin: 0; background: var(--abyss) }
 @media (height < 32rem) and (width >= 35rem) {
   .game { grid-template-rows: minmax(12rem, 1fr) auto }
   .game:has(.finale) { grid-template-rows: minmax(7rem, 1fr) auto }
+  .toasts { --top: 2.5rem; --toasts-inset: var(--top) 12.5rem auto 1rem }
   .dock { grid-template: 6.5rem / 5fr 4fr 10rem; gap: 1rem; min-height: 0; padding: 0.4rem 1rem }
   .telling { gap: 0.15rem; align-self: center }
   .telling h2 { font-size: 1.1rem }

@@ -51,8 +51,6 @@ test "notes are made long and short again by mouse, keyboard or finger, and the 
   tab.click("Copy a link")
   expect (tab.copied() else "").ends_with("{breach}&beats=211211221112")
 
-  // The toast may lie over the switches until it goes.
-  wait(10s)
   for number in [1, 7] { switch_note(tab, number, hand) }
   wait(1s)
   expect tab.address() == breach and tab.attribute("Breach", "aria-pressed") == "true"
