@@ -1,5 +1,8 @@
 import test_tabs { BrowserTab, css, wait }
-import ./playing { finish_dive, heading, open_game, open_page, start_diving, swim_to, tally }
+import ./playing {
+  Pointer, finish_dive, heading, middle, open_game, open_page, press_at, start_diving, swim_to,
+  tally,
+}
 
 with test_tabs
 
@@ -287,4 +290,29 @@ test "Space leaves the main button alone if another has the focus, or a dialog i
   tab.press("space")
   tab.click("Keep going")
   expect tab.is_visible("Dive")
+}
+
+// Presses Sing from `down` until `up`, which are counted from now.
+fn hold_sing(tab: BrowserTab, down: Duration, up: Duration, pointer: Pointer = :mouse) {
+  wait(down)
+  press_at(tab, pointer, middle(tab.bounding_box(css(".sing"))), held: up - down)
+}
+
+test "a hold that begins just after Resume sings from the half second's end" {
+  set_time_limit(3m)
+  tab = start_diving()
+  wait(3s)
+  tab.press("escape")
+  tab.click("Resume")
+  hold_sing(tab, 400ms, 3400ms)
+  wait(4s)
+  expect tally(tab) == "5 to sing, 0 on the way, 7 heard, 0 lost"
+}
+
+test "so does one just after Dive" {
+  set_time_limit(3m)
+  tab = start_diving()
+  hold_sing(tab, 400ms, 1s)
+  wait(1s)
+  expect left_to_sing(tab) == "10"
 }
