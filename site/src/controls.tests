@@ -316,3 +316,90 @@ test "so does one just after Dive" {
   wait(1s)
   expect left_to_sing(tab) == "10"
 }
+
+// The frames are 0.2 s apart, so the half second ends between two of them.
+test "a press on Sing sings just what fits between the half second's end and its own" {
+  set_time_limit(10m)
+  (button, pointer) = (each("Resume", "Restart the dive"), each(Pointer.mouse, Pointer.finger))
+  tab = start_diving()
+  for down in [0, 200, 400, 600] {
+    for up in [300, 490, 510, 800, 1000, 1400] {
+      if up < down { continue }
+      tab.press("escape")
+      tab.press_in("Restart the dive", "enter")
+      tab.press("escape")
+      press_once(tab, button, is_touch: pointer == :finger)
+      hold_sing(tab, Duration.from_ms(down), Duration.from_ms(up), pointer)
+      wait(Duration.from_ms(2000 - up))
+      counted = up - max(down, 500)
+      notes = if counted < 0 { 0 } else { 1 + counted / 380 }
+      expect (down, up, left_to_sing(tab)) == (down, up, "{12 - notes}")
+    }
+  }
+}
+
+test "the notes of an early hold begin at 0.50 s, and follow in the song's rhythm" {
+  set_time_limit(5m)
+  tab = start_diving()
+  wait(3s)
+  tab.press("escape")
+  tab.set_frame_rate(50)
+  wait(200ms)
+  tab.click("Resume")
+  wait(400ms)
+  tab.hover("Hold to sing")
+  tab.pointer_down()
+  var now = 3400
+  for before, ms in [3500, 3880, 4260, 4640, 5400, 5780, 6160] {
+    wait(Duration.from_ms(ms - 5 - now))
+    expect (ms, left_to_sing(tab)) == (ms, "{12 - before}")
+    wait(10ms)
+    expect (ms, left_to_sing(tab)) == (ms, "{11 - before}")
+    now = ms + 5
+  }
+}
+
+test "an early press is let go by a pause or an interrupted touch, like any other" {
+  set_time_limit(3m)
+  tab = start_diving()
+  wait(200ms)
+  tab.finger_down("Hold to sing", 40.0, 20.0)
+  if each(true, false) {
+    tab.press("escape")
+    tab.press("escape")
+  } else {
+    tab.cancel_touch()
+  }
+
+  wait(2s)
+  expect tab.is_visible("Hold to sing") and left_to_sing(tab) == "12"
+}
+
+test "a second Resume has a half second of its own" {
+  set_time_limit(3m)
+  tab = start_diving()
+  hold_sing(tab, 100ms, 200ms)
+  tab.press("escape")
+  wait(200ms)
+  tab.click("Resume")
+  hold_sing(tab, 0ms, 400ms)
+  wait(1s)
+  expect left_to_sing(tab) == "12"
+}
+
+test "an early press takes over from a key, and outlasts another finger" {
+  set_time_limit(3m)
+  tab = start_diving()
+  tab.key_down("space")
+  wait(200ms)
+  tab.finger_down("Hold to sing", 40.0, 20.0)
+  tab.finger_down("Hold to sing", 140.0, 20.0, finger: 2)
+  wait(200ms)
+  tab.finger_up(finger: 2)
+  wait(200ms)
+  tab.key_up("space")
+  wait(400ms)
+  tab.finger_up()
+  wait(1s)
+  expect left_to_sing(tab) == "9"
+}
