@@ -51,7 +51,8 @@ Classic is the default, and there are 999 numbered oceans beside it.
 
 ### What the brief and the tickets left open
 
-- A note always sounds for its full length. A tap during one does nothing, except in the second beat of a note that you made long. A second finger or key isn't a new press while the first is down. The second press of a double click on Dive or Resume does nothing. Notes that are unsung when the whale surfaces are lost.
+- A note always sounds for its full length. A tap during one does nothing, except in the second beat of a note that you made long. A second finger or key isn't a new press while the first is down. Notes that are unsung when the whale surfaces are lost.
+- A press on Sing within half a second of clicking Dive or Resume counts from the half second's end, if it's still down then. So a double click sings nothing.
 - Unless a dive is under way or another control has the focus, Space works the main button, even after a click on the sea. It does so once for each press, and that press sings nothing.
 - A double tap on a button that leads to another screen never changes your song. A press on the notes or their numbers does nothing if it begins within half a second of a click or tap that brought back the first screen, however long it lasts. Nor does one on a preset, since that can be under the finger too. Keys work at once.
 - A note's length is switched by its number under the score, since pressing the note itself moves its pitch. The numbers are all one width, so they stay put as the notes grow.
@@ -80,7 +81,7 @@ The rules below are proved for every song, rhythm and sea, and every way of pres
 | Each whale starts with exactly the notes that it heard. No note is invented or changed, and one that an earlier crossing lost never comes back. (journey.stet) | |
 | Passing a song on never changes which notes are long. (journey.stet, song.stet) | That notes 4, 8 and 12 are long is checked on every call. |
 | A song is passed on only if some of it was heard, and no more could be. Another try starts afresh. (journey.stet, dive.stet) | |
-| A whale sings its notes in turn, and only while the button is down during its dive. A press starts a note at once if the last has ended. While it's held, each note starts just as the last ends, whatever the frame rate. (dive.stet, journey.stet) | The page ignores a click or touch on Sing that begins within half a second of clicking Dive or Resume, however long it's held. |
+| A whale sings its notes in turn, and only while the button is down during its dive. A press starts a note at once if the last has ended. While it's held, each note starts just as the last ends, whatever the frame rate. (dive.stet, journey.stet) | The page holds back a click or touch on Sing until half a second after clicking Dive or Resume. That's only tested. |
 | Only a new press can begin a note before the last has ended, and only in the second beat of one that you made long. The same taps begin the notes at the same moments in every rhythm. (dive.stet) | That's for taps that take no time. A real tap that comes a moment early can still sing after a short note, but sings nothing after one that you made long. |
 | A note is heard exactly when it was sung and one of its rays has arrived louder than the calm sea and every noise at that moment. Ships cover low notes best, rain high ones, and ice all alike. (dive.stet, crossing.stet, noise.stet) | |
 | A note's rays start where the whale sang it, and never pass through the seabed. A ray arrives exactly when it gets within earshot of the listener. (rays.stet, dive.stet) | |

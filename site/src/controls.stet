@@ -39,6 +39,14 @@ pub fn press_pointer(event: PointerEvent) {
   if event.button == 0 { game.hold(:pointer(event.id)) }
 }
 
+// Stet drops the second click of a double click on Dive or Resume, but not its press. So one that
+// comes that soon has to outlast the double click.
+fn press_sing(event: PointerEvent) {
+  delay = double_click_left()
+  if delay < 0s { return press_pointer(event) }
+  if event.button == 0 { game.hold_after(delay, :pointer(event.id)) }
+}
+
 pub fn release_pointer(event: PointerEvent) {
   _ = game.let_go(:pointer(event.id))
   if not game.is_swimming { @clicked_at = Clock.monotonic() }
@@ -50,8 +58,7 @@ pub view SingButton() {
     class.singing={game.is_singing}
     aria-disabled={not game.can_sing}
     autofocus
-    // Stet drops the second click of a double click on Dive or Resume, but not its press.
-    on.pointerdown={if Clock.monotonic() - @clicked_at > double_click_time { press_pointer(event) }}
+    on.pointerdown={press_sing(event)}
     // With this handler, the button follows a pointer that slides off it.
     on.pointermove={}
     on.contextmenu.prevent={}

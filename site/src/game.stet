@@ -1,4 +1,5 @@
 // The state of the game, and the moves that change it.
+import browser
 import ./address { Choice }
 import ./audio
 import ./composer
@@ -33,6 +34,12 @@ pub var demo = rehearsal.start(address.ocean.route()[0], composer.chosen)
 pub var is_paused = false
 var holders = Set<Holder>()
 
+// These are down, but don't count yet.
+var early_holders = Set<Holder>()
+
+// The moment that the game has been brought up to, on the frames' clock.
+var counted = 0.0
+
 // How long the camera has been moving.
 var glide_ms = 0
 
@@ -63,13 +70,13 @@ pub fn start_dive() {
 
 pub fn pause() {
   @is_paused = @phase == :diving
-  @holders = Set<Holder>()
+  let_all_go()
 }
 
 pub fn resume() {
   audio.wake()
   @is_paused = false
-  @holders = Set<Holder>()
+  let_all_go()
 }
 
 pub fn pass_on() {
@@ -98,13 +105,32 @@ pub fn hold(holder: Holder) {
   @holders.add(holder)
 }
 
+// It counts from the end of the delay, if it's still down then. That may fall between two frames.
+pub action hold_after(delay: Duration, holder: Holder) {
+  restart if running
+
+  @early_holders.add(holder)
+  await sleep(delay)
+  for early in replace(edit @early_holders, Set<Holder>()) {
+    catch_up(window.performance.now())
+    hold(early)
+  }
+}
+
 // A press can be over before the next frame, so its note starts at once.
 pub fn sing_one_note() {
   if @is_swimming { advance(0, true, is_new_press: @holders.is_empty()) }
 }
 
 // Returns whether it was holding the button.
-pub fn let_go(holder: Holder) -> Bool { @holders.swap_remove(holder) }
+pub fn let_go(holder: Holder) -> Bool {
+  @holders.swap_remove(holder) or @early_holders.swap_remove(holder)
+}
+
+fn let_all_go() {
+  @holders = Set<Holder>()
+  @early_holders = Set<Holder>()
+}
 
 // This also lets go of the button, since a key that's released in another window is never reported.
 task pause_on_leaving {
@@ -121,13 +147,15 @@ task rehearse_in_the_chosen_ocean {
 }
 
 task keep_time {
-  var counted = await Window.next_frame()
-  loop {
-    now = await Window.next_frame()
-    elapsed = (now - counted).floor()
-    counted += elapsed
-    tick(u16(elapsed.to_int_clamped(0, longest_frame_ms)))
-  }
+  @counted = await Window.next_frame()
+  loop { catch_up(await Window.next_frame()) }
+}
+
+fn catch_up(now: F64) {
+  // A frame's time can be a little before a moment that has already been counted.
+  elapsed = max(now - @counted, 0.0).floor()
+  @counted += elapsed
+  tick(u16(elapsed.to_int_clamped(0, longest_frame_ms)))
 }
 
 fn tick(ms: u16) {
