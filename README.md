@@ -31,6 +31,7 @@ A note is short, which is one beat of 0.38 s, or long, which is two. The *usual 
 - Passing a song on never changes which of its notes are long.
 - A song in the usual rhythm, and so every link from before there were others, plays exactly as it did.
 - **A tap never has to wait longer than in the usual rhythm.** Once a note that you made long has had one beat, a new press begins the next, and the long one rings on beneath it. The ticket didn't ask for this. Without it, most rhythms couldn't cross most oceans whole, and the rules below say that any song can and that no ocean changes.
+- While a whale's song has a note that you made long, the page says "With long notes, tapping moves on sooner than holding." It does so before and during the dive, with hints on or off.
 - The address and both "Copy a link"s carry any other rhythm than the usual, as `beats=211211221112`. If that's anything but twelve 1s and 2s with a 2 at each phrase's end, the song opens in the usual rhythm, with its pitches and ocean.
 - The presets have the usual rhythm, and one shows as chosen only if the rhythm matches too. Choosing an ocean, "Sing again" and "New ocean" keep the rhythm. An ocean has one best, whatever the rhythm.
 

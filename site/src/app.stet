@@ -6,9 +6,8 @@ import ./dock { Dock }
 import ./finale { Finale }
 import ./game
 import ./gauges { Gauges }
-import ./hints { Prompt }
+import ./hints { Advice }
 import ./ocean { Ocean }
-import ./prefs
 import ./sound/speaker { Speaker, WebAudio }
 import ./top_bar { TopBar }
 import ./welcome { Title, Welcome }
@@ -31,7 +30,7 @@ view Page() {
       <TopBar/>
       if game.phase == :welcome { <Title/> }
       if game.phase is :ready | :diving | :review { <Gauges/> }
-      if prefs.has_hints and game.can_sing { <Prompt/> }
+      if game.phase is :ready | :diving { <Advice/> }
     </div>
     match game.phase {
       :welcome => <Welcome/>

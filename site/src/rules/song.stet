@@ -64,6 +64,14 @@ pub fn Song.new(tune: Tune, rhythm: Rhythm = usual_rhythm) -> Song {
 // When the note at this index begins, if the song is played straight through.
 pub fn Song.start_ms(self, index: Size) -> Int { @notes[..index].sum(note => note.length_ms()) }
 
+// Whether it has a note that the player made long.
+pub fn Song.has_note_made_long(self) -> Bool {
+  claim result == any note in @notes { note.beats > usual_rhythm[note.place] }
+  claim result or every note in @notes { note.beats == usual_rhythm[note.place] }
+
+  @notes.any(note => note.beats == 2 and not ends_phrase(note.place))
+}
+
 // The song with only those of its notes that are among `wanted`. That list can be in any order and
 // can repeat itself, as sounds that come by many paths do.
 pub fn Song.only(self, wanted: [Note]) -> Song {
