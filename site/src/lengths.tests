@@ -1,6 +1,6 @@
 // The switches on the first screen that make a note long or short.
 import test_tabs { BrowserTab, css, wait }
-import ./playing { SilentSpeaker, labels, open_page, wide_notes }
+import ./playing { SilentSpeaker, labels, middle, open_page, press_at, wide_notes }
 import ./rules/song { Note }
 import ./sound/speaker { Speaker }
 
@@ -115,4 +115,14 @@ test "the switches fit a phone held either way, and cover nothing" {
       expect box.y + box.height <= F64(height) and not boxes[..i].any(other => other.overlaps(box))
     }
   }
+}
+
+test "a tap straight below a note switches that note" {
+  set_time_limit(3m)
+  tab = open_page("{breach}&beats=222221121112")
+  note = middle(tab.bounding_boxes(css(".bead"))[5])
+  numbers = middle(tab.bounding_box(css(".lengths")))
+  press_at(tab, :finger, (note.0, numbers.1))
+  wait(1s)
+  expect tab.address() == "{breach}&beats=222222121112"
 }
