@@ -1,6 +1,6 @@
 // The switches on the first screen that make a note long or short.
-import test_tabs { BrowserTab, css, wait }
-import ./playing { SilentSpeaker, labels, middle, open_page, press_at, wide_notes }
+import test_tabs { BoundingBox, BrowserTab, css, wait }
+import ./playing { SilentSpeaker, labels, middle, open_page, press_at, wide_notes, window_sizes }
 import ./rules/song { Note }
 import ./sound/speaker { Speaker }
 
@@ -125,4 +125,37 @@ test "a tap straight below a note switches that note" {
   press_at(tab, :finger, (note.0, numbers.1))
   wait(1s)
   expect tab.address() == "{breach}&beats=222222121112"
+}
+
+// Each note's middle is over its own number, and so is all of the slider that moves it.
+fn expect_notes_over_numbers(tab: BrowserTab, numbers: [BoundingBox]) {
+  expect tab.bounding_boxes(css(".lengths button")) == numbers
+  (beads, sliders) = (tab.bounding_boxes(css(".bead")), tab.bounding_boxes(css(".composer input")))
+  for i, number in numbers {
+    expect middle(beads[i]).0.is_near(middle(number).0, 1.0)
+    expect sliders[i].x.is_near(number.x, 1.0) and sliders[i].width.is_near(number.width, 1.0)
+  }
+}
+
+// Going along the row twice puts all the long notes first and then last, which pushes the most.
+test "at every size, the notes stay over their numbers as the rhythm changes, and the numbers stay put" {
+  set_time_limit(10m)
+  (width, height) = window_sizes[each(0..window_sizes.size)]
+  tab = open_page(breach)
+  tab.resize(width, height)
+  numbers = tab.bounding_boxes(css(".lengths button"))
+  for _ in 0..2 {
+    for number in [1, 2, 3, 5, 6, 7, 9, 10, 11] {
+      switch_note(tab, number, :space)
+      expect_notes_over_numbers(tab, numbers)
+    }
+  }
+
+  for beats in ["222221121112", "111211222222"] {
+    tab.visit("{breach}&beats={beats}")
+    expect_notes_over_numbers(tab, numbers)
+    expect long_notes(tab).size == 7
+  }
+
+  expect tab.has_text(css(".caption"), "tap its number to change its length")
 }
