@@ -56,7 +56,7 @@ Classic is the default, and there are 999 numbered oceans beside it.
 - A press on Sing within half a second of clicking Dive or Resume counts from the half second's end, if it's still down then. So a double click sings nothing.
 - Unless a dive is under way or another control has the focus, Space works the main button, even after a click on the sea. It does so once for each press, and that press sings nothing.
 - A double tap on a button that leads to another screen never changes your song. A press on the notes or their numbers does nothing if it begins within half a second of a click or tap that brought back the first screen, however long it lasts. Nor does one on a preset, since that can be under the finger too. Keys work at once.
-- A note's length is switched by its number under the score, since pressing the note itself moves its pitch. The numbers are all one width, so they stay put as the notes grow.
+- A note's length is switched by its number under the score, since pressing the note itself moves its pitch. The numbers are all one width and stay put, and each note is centered over its own, at every size.
 - If the browser won't copy a link, a warning shows all of it, and stays until it's dismissed by finger, mouse or keyboard. Messages keep to the top half of the window, and never cover a screen's main button. If they pile up, the newest is the one in view.
 - A typed number counts on Enter, or on leaving the field, and spaces around it are ignored. A bad one, or none, is replaced by the chosen ocean's. Choosing the ocean that's already chosen gives Back nothing to undo.
 - An address with a good `beats` and a bad `song`, or none, opens Homeward's pitches in that rhythm.

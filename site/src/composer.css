@@ -1,10 +1,20 @@
 .presets { display: flex; flex-wrap: wrap; gap: 0.5rem; margin-top: 0.25rem }
 .presets button { border-radius: 2rem }
 
+/* Each note has a column of its own, over its number. A long one fills that, and a short one half. */
+.composer, .lengths { display: grid; grid-template-columns: repeat(12, minmax(0, 1fr)) }
+.composer :global(.bead) { --margin: 4%; justify-self: center; width: calc(var(--beats) * 50%) }
+
+/* In the narrowest columns it's flatter too, so that a long one still looks long. */
+.composer { container-type: inline-size }
+.composer :global(.bead)::before { max-height: 4.5cqw }
+
 .composer input {
   position: absolute;
-  inset: 0;
-  width: 100%;
+  inset: 0 auto 0 50%;
+  translate: -50%;
+  width: calc(200% / var(--beats));
+  max-width: none;
   height: 100%;
   min-height: 0;
   margin: 0;
@@ -15,7 +25,7 @@
   touch-action: none;
 }
 
-.lengths { display: grid; grid-template-columns: repeat(12, minmax(0, 1fr)); margin-top: 0.25rem }
+.lengths { margin-top: 0.25rem }
 
 .lengths button {
   display: grid;
@@ -38,11 +48,25 @@
 .lengths button[aria-checked="true"]:enabled { border-color: var(--primary); background: #0b2c3a }
 .lengths button:disabled { border-color: transparent; color: var(--faint-ink); opacity: 1 }
 
-.caption { color: var(--faint-ink); font-size: 0.8rem; text-align: center }
+/* It may need two lines, and borrows their room from around it, so that the sea doesn't jump at Begin. */
+.caption {
+  display: grid;
+  align-content: center;
+  height: calc(1lh + 0.75rem);
+  color: var(--faint-ink);
+  font-size: 0.8rem;
+  text-align: center;
+}
+
+.caption p { line-height: 1.15 }
 .caption button { font-size: inherit }
 
-/* Sideways, these two are cells of the first screen's own grid. */
+@media (width >= 60rem) and (height >= 32rem) {
+  .caption { margin-block: -0.375rem }
+}
+
+/* Sideways, these two are cells of the first screen's own grid. The caption mustn't widen its column. */
 @media (height < 32rem) and (width >= 35rem) {
   .staff { grid-area: staff }
-  .caption { grid-area: caption; font-size: 0.75rem; text-align: start }
+  .caption { grid-area: caption; contain: inline-size; font-size: 0.75rem; text-align: start }
 }

@@ -82,13 +82,15 @@ pub view Composer() {
       }
     </div>
   </div>
-  <p class="caption">
-    "Drag a note, or tap its number. "
-    <button class="link" on.click={address.copy_link(address.choice)}>"Copy a link"</button>
-  </p>
+  <div class="caption">
+    <p>
+      "Drag a note, or tap its number to change its length. "
+      <button class="link" on.click={address.copy_link(address.choice)}>"Copy a link"</button>
+    </p>
+  </div>
 }
 
-// These are all one width, since a short bead is too narrow for a finger and moves as others grow.
+// Pressing a bead moves its pitch, so its length is switched by the number under it.
 view LengthSwitch(note: Note) {
   <button
     class="plain"

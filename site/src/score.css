@@ -1,14 +1,14 @@
 .bead {
   --size: 1rem;
   position: relative;
-  flex-basis: 0;
+  flex: var(--beats) 0;
   margin: 0;
 }
 
 .bead::before {
   content: "";
   position: absolute;
-  inset: auto 10% calc(var(--pitch) / 7 * (100% - var(--size)));
+  inset: auto var(--margin, 10%) calc(var(--pitch) / 7 * (100% - var(--size)));
   box-sizing: border-box;
   height: var(--size);
   border: 1.5px solid var(--tone);

@@ -13,7 +13,7 @@ pub view Bead(note: Note, look: Look, label: Str, is_sounding: Bool = false, chi
     class="bead {look.name}"
     class.sounding={is_sounding}
     aria-label="Note {note.place + 1}: {label}"
-    style.flex-grow={note.beats}
+    style.--beats={note.beats}
     style.--pitch={note.pitch}
     style.--tone="rgb({scale.tone(note.pitch).color})"
   >

@@ -19,21 +19,22 @@
 .shield { position: absolute; inset: -2rem 0 0 }
 .welcome :global(:is(.actions, .caption) button) { position: relative; z-index: 1 }
 
-/* The switches take their room from the rest of the dock, so that the sea doesn't jump at Begin. */
+/* The switches and the caption take their room from the rest of the dock, so that the sea doesn't jump at Begin. */
 @media (width < 60rem) {
-  .dock.welcome { grid-template-rows: 5.25rem auto 4rem }
+  .dock.welcome { grid-template-rows: 5.25rem auto 3.25rem }
   .welcome .telling { gap: 0.2rem }
 }
 
 @media (height < 32rem) and (width >= 35rem) {
   .dock.welcome {
     grid-template:
-      "telling staff actions" 5rem
-      "caption staff actions" 1.5rem
+      "telling staff actions" 4.75rem
+      "caption staff actions" 1.75rem
       / max-content minmax(0, 1fr) clamp(5rem, 40vw - 11rem, 10rem);
     gap: 0 0.75rem;
   }
 
+  .welcome .telling { gap: 0.05rem }
   .welcome .song { display: contents }
   .welcome .actions { grid-area: actions }
 }
