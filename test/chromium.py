@@ -113,6 +113,9 @@ class Tab:
     def call(self, method, **params):
         return self.browser.call(method, self.session, **params)
 
+    def close(self):
+        self.browser.call("Target.closeTarget", targetId=self.target)
+
     def run(self, code):
         answer = self.call("Runtime.evaluate", expression=code, awaitPromise=True, returnByValue=True)
         if "exceptionDetails" in answer:
