@@ -27,6 +27,7 @@ Choose an ocean and a song, or write your own: drag its notes, and tap their num
 A note is short, which is one beat of 0.38 s, or long, which is two. The *usual rhythm* is three short notes and a long one, three times over.
 
 - On the first screen, notes 4, 8 and 12 stay long, and the other nine can be switched in any mix. Like dragging, switching sounds the note and gives Back nothing to undo. Dragging never changes a length, and switching never changes a pitch.
+- Nothing that you do on the first screen clips the sound. Each change sounds at once, and cuts short the note before it. The last sounds for its full length, unless you start Listen or a preset, which cut it short in the same way.
 - A long note is wide in every score. Listen and the finale play the song's rhythm, and so does a whale while the button is held. In the finale, a missing note's rest is as long as that note.
 - Passing a song on never changes which of its notes are long.
 - A song in the usual rhythm, and so every link from before there were others, plays exactly as it did.
@@ -52,7 +53,7 @@ Classic is the default, and there are 999 numbered oceans beside it.
 
 ### What the brief and the tickets left open
 
-- A note always sounds for its full length. A tap during one does nothing, except in the second beat of a note that you made long. A second finger or key isn't a new press while the first is down. Notes that are unsung when the whale surfaces are lost.
+- In a dive, a note always sounds for its full length. A tap during one does nothing, except in the second beat of a note that you made long. A second finger or key isn't a new press while the first is down. Notes that are unsung when the whale surfaces are lost.
 - A press on Sing within half a second of clicking Dive or Resume counts from the half second's end, if it's still down then. So a double click sings nothing.
 - Unless a dive is under way or another control has the focus, Space works the main button, even after a click on the sea. It does so once for each press, and that press sings nothing.
 - A double tap on a button that leads to another screen never changes your song. A press on the notes or their numbers does nothing if it begins within half a second of a click or tap that brought back the first screen, however long it lasts. Nor does one on a preset, since that can be under the finger too. Keys work at once.

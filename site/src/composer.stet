@@ -1,4 +1,5 @@
-// The song that the first whale will sing.
+// The song that the first whale will sing. Whatever makes a sound here hushes the note before it,
+// since quick presses would otherwise pile up notes until the sound clipped.
 import ./address { Choice }
 import ./audio
 import ./recital
@@ -33,10 +34,14 @@ fn rewrite(changed: Choice, place: Place) {
   address.replace_with(changed)
   recital.stop()
   audio.wake()
+  Speaker.hush()
   Speaker.sing(@chosen.notes[place], :singer)
 }
 
-pub fn listen() { recital.play([:original], @chosen, @chosen) }
+pub fn listen() {
+  Speaker.hush()
+  recital.play([:original], @chosen, @chosen)
+}
 
 pub view Presets() {
   <div class="presets" role="group" aria-label="Songs">

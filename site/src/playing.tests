@@ -15,6 +15,7 @@ pub SilentSpeaker is Speaker {
   fn wake(self) {}
   fn sing(self, _note: Note, _voice: Voice) {}
   fn thud(self) {}
+  fn hush(self) {}
   fn set_din(self, _racket: Racket?, _excess: Int) {}
   fn set_muted(self, _is_muted: Bool) {}
 }

@@ -14,17 +14,21 @@ pub port Speaker {
   sing(note: Note, voice: Voice)
   thud()
 
+  // Cuts short the last note that was begun.
+  hush()
+
   // The sound of the sea itself, with any racket that's `excess` decibels above the calm.
   set_din(racket: Racket?, excess: Int)
   set_muted(is_muted: Bool)
 }
 
-type Sound = note(Note, Voice) | thud
+type Sound = note(Note, Voice) | thud | hush
 
 // A sound that can't start before the next beat is left out.
 const longest_delay = Duration.from_ms(beat_ms)
 
 var audio: (AudioContext, Synth)? = none
+var last_envelope: GainNode? = none
 
 // A phone suspends the audio for a call, so this also resumes it. If the browser refuses, the game
 // goes on in silence.
@@ -55,9 +59,10 @@ action play(sound: Sound) {
   }
 
   match sound {
-    :note(note, voice) =>
+    :note(note, voice) => @last_envelope =
       synth.moan(scale.tone(note.pitch).hertz, F64(note.length_ms()) / 1000.0, timbre(voice))
     :thud => synth.thud()
+    :hush => if @last_envelope is some(envelope) { synth.cut_short(envelope) }
   }
 }
 
@@ -69,6 +74,8 @@ pub WebAudio is Speaker {
   fn sing(self, note: Note, voice: Voice) { play(:note(note, voice)) }
 
   fn thud(self) { play(:thud) }
+
+  fn hush(self) { play(:hush) }
 
   fn set_din(self, racket: Racket?, excess: Int) {
     (_, synth) = speaker.audio else return

@@ -4,6 +4,9 @@ import random
 
 const reverb_seconds = 3.2
 
+// How quickly a sound swells, as a time constant.
+const swell_seconds = 0.035
+
 // Notes go to `voices`. `din` is endless noise, which is shaped to suggest a ship, rain or ice.
 pub type Synth {
   context: BaseAudioContext,
@@ -59,8 +62,9 @@ fn noise_buffer(context: BaseAudioContext, seconds: F64, decay: F64) -> AudioBuf
 // get through.
 pub data Timbre { volume: F64, pan: F64, brightness: F64 }
 
-// A whale slides up to each note, wavers on it, and lets it fall away.
-pub fn Synth.moan(self, hertz: F64, seconds: F64, timbre: Timbre) {
+// A whale slides up to each note, wavers on it, and lets it fall away. This returns the note's
+// envelope, by which it can be cut short.
+pub fn Synth.moan(self, hertz: F64, seconds: F64, timbre: Timbre) -> GainNode {
   (start, end) = (@context.current_time, @context.current_time + seconds)
   throat = BiquadFilterNode(@context, type: :lowpass, q: 4)
   throat.frequency.set_value_at_time(hertz, start)
@@ -69,7 +73,8 @@ pub fn Synth.moan(self, hertz: F64, seconds: F64, timbre: Timbre) {
     start + seconds * 0.4,
   )
   throat.frequency.exponential_ramp_to_value_at_time(hertz, end + 0.4)
-  throat.connect(@envelope(seconds, timbre))
+  envelope = @envelope(seconds, timbre)
+  throat.connect(envelope)
 
   waver = OscillatorNode(@context, frequency: 5.2)
   waver_cents = GainNode(@context, gain: 0)
@@ -90,6 +95,14 @@ pub fn Synth.moan(self, hertz: F64, seconds: F64, timbre: Timbre) {
     tone.start(start)
     tone.stop(end + 1.0)
   }
+
+  envelope
+}
+
+// It fades just as fast as the next note swells. So however quickly notes replace one another,
+// their volumes add up to no more than one's.
+pub fn Synth.cut_short(self, envelope: GainNode) {
+  envelope.gain.set_target_at_time(0, @context.current_time, swell_seconds)
 }
 
 // Each has a shape, a multiple of the note's frequency, and a share of its volume.
@@ -111,7 +124,7 @@ pub fn Synth.thud(self) {
 fn Synth.envelope(self, seconds: F64, timbre: Timbre) -> GainNode {
   start = @context.current_time
   volume = GainNode(@context, gain: 0)
-  volume.gain.set_target_at_time(timbre.volume, start, 0.035)
+  volume.gain.set_target_at_time(timbre.volume, start, swell_seconds)
   volume.gain.set_target_at_time(0, start + seconds * 0.9, 0.09)
   place = StereoPannerNode(@context, pan: timbre.pan)
   volume.connect(place)
