@@ -11,7 +11,7 @@ It's written in Stet, whose pages are experimental. It has been tried only in Ch
 
 ## How to play
 
-Choose an ocean and a song, or write your own: drag its notes, and tap their numbers to make them long or short. A link can carry it all. If you try a preset or another ocean, Back returns to what you had. Your whale dives and rises by itself. **Hold Space, the Sing button or the sea itself** to sing the next notes. Faint rays show where a note would go, and the listener's hoop lights up when it would be heard. Then become the listener, or dive again. Escape pauses, and the light bulb shows when to sing.
+Choose an ocean and a song, or write your own: drag its notes, and tap their numbers to make them long or short. A link can carry it all. If you try a preset or another ocean, Back returns to what you had. Your whale dives and rises by itself. **Hold Space, the Sing button or the sea itself** to sing the next notes. Faint rays show where a note would go, and the listener's hoop lights up when it would be heard. Then become the listener, or dive again. The light bulb shows when to sing. Escape pauses, or first closes a tooltip if one is showing.
 
 ## The rules
 
@@ -31,7 +31,7 @@ A note is short, which is one beat of 0.38 s, or long, which is two. The *usual 
 - A long note is wide in every score. Listen and the finale play the song's rhythm, and so does a whale while the button is held. In the finale, a missing note's rest is as long as that note.
 - Passing a song on never changes which of its notes are long.
 - A song in the usual rhythm, and so every link from before there were others, plays exactly as it did.
-- **A tap never has to wait longer than in the usual rhythm.** Once a note that you made long has had one beat, a new press begins the next, and the long one rings on beneath it. The ticket didn't ask for this. Without it, most rhythms couldn't cross most oceans whole, and the rules below say that any song can and that no ocean changes.
+- **Once a note that you made long has had one beat, a new press begins the next,** and the long one rings on beneath it. Without that, most rhythms couldn't cross most oceans whole, and the rules below say that any song can and that no ocean changes.
 - While a whale's song has a note that you made long, the page says "With long notes, tapping moves on sooner than holding." It does so before and during the dive, with hints on or off.
 - The address and both "Copy a link"s carry any other rhythm than the usual, as `beats=211211221112`. If that's anything but twelve 1s and 2s with a 2 at each phrase's end, the song opens in the usual rhythm, with its pitches and ocean.
 - The presets have the usual rhythm, and one shows as chosen only if the rhythm matches too. Choosing an ocean, "Sing again" and "New ocean" keep the rhythm. An ocean has one best, whatever the rhythm.
@@ -69,6 +69,16 @@ Classic is the default, and there are 999 numbered oceans beside it.
 - The browser keeps your bests and the two switches. A saved best outside 0 to 12 counts as none for that ocean alone, and the switches are still kept. A best from before there were numbered oceans is Classic's. A best that the browser won't save gets a warning, and counts until the page is closed. A reload ends the journey, and keeps the song, its rhythm and the ocean.
 - The sea is a toy. Its bending follows Munk's sound-speed profile, but the distances, times and decibels are made up, and no humpback dives this deep.
 
+### Limits
+
+These are known, and stay as they are.
+
+- While a tooltip shows, it takes a second Escape to pause.
+- The gold is promised only at tenths of a second. A note that's begun between two gold tenths can be lost.
+- A tap that comes slightly early is dropped after a note that you made long, though after a short one it would still sing.
+- "Start over" asks only once the song has been passed on. Until then it throws away even a finished first crossing at once.
+- In forced colors, the counts show a dive's progress, and its score doesn't.
+
 ## What's proved
 
 The rules below are proved for every song, rhythm and sea, and every way of pressing the button. The claims are in site/src/rules, but for one in prefs.stet. They don't rule out a crash or a hang, and they share three gaps:
@@ -85,6 +95,7 @@ The rules below are proved for every song, rhythm and sea, and every way of pres
 | A song is passed on only if some of it was heard, and no more could be. Another try starts afresh. (journey.stet, dive.stet) | |
 | A whale sings its notes in turn, and only while the button is down during its dive. A press starts a note at once if the last has ended. While it's held, each note starts just as the last ends, whatever the frame rate. (dive.stet, journey.stet) | The page holds back a click or touch on Sing until half a second after clicking Dive or Resume. That's only tested. |
 | Only a new press can begin a note before the last has ended, and only in the second beat of one that you made long. The same taps begin the notes at the same moments in every rhythm. (dive.stet) | That's for taps that take no time. A real tap that comes a moment early can still sing after a short note, but sings nothing after one that you made long. |
+| A song counts as having a note that you made long just when one of its notes is longer than in the usual rhythm. Without one, a tap is no sooner than a hold. (song.stet, dive.stet) | That the sentence about tapping follows this is only tested. |
 | A note is heard exactly when it was sung and one of its rays has arrived louder than the calm sea and every noise at that moment. Ships cover low notes best, rain high ones, and ice all alike. (dive.stet, crossing.stet, noise.stet) | |
 | A note's rays start where the whale sang it, and never pass through the seabed. A ray arrives exactly when it gets within earshot of the listener. (rays.stet, dive.stet) | |
 | A note sounds once when it's sung, and once more if the listener gets it, never for an echo. A note that's lost against the seabed thuds once, when the last of its rays to hit does so. No other note thuds. (cues.stet) | |
@@ -104,10 +115,12 @@ The rules below are proved for every song, rhythm and sea, and every way of pres
 - All 999 oceans, one by one: their kinds of crossing, dives, seams and clearances, room at safe tenths, the length of the gold, that each ridge and noise costs notes, and their words. Three songs are played over each in three ways, and the same presses over the next number get seven notes or more once in those 8,991 tries. A song of twelve long notes is tapped over each, and all 512 rhythms over Ocean 52. A checksum keeps every ocean as it is.
 - That choosing an ocean or reaching a crossing keeps the built page busy for under a second. It took 0.1 s at most, with hints on, on a desktop processor.
 - The page itself: keys and their repeats, touch, double clicks, a screen reader's click, pausing, the scores and figures, links to songs and oceans, Back, reduced motion, whole journeys over Classic and several numbered oceans, and the ocean's controls and the finale on phones held either way. Moving to another window is tried by giving the focus to a frame.
+- That a double tap leaves the song alone, after each of the four ways back to the first screen, and when an early press on Sing counts.
+- At seven sizes from 320 by 568 to 1280 by 800: that each note is over its number, that the sentence about tapping can be read, and that messages leave each screen's main button clear, with the clipboard refused or allowed.
 - Rhythms on the page: switching by mouse, keyboard and finger, what a screen reader is told, the wide beads, when Listen and the finale play each note, and the address. All 512 come back from their digits.
 - That only a better journey replaces an ocean's best, that an impossible one counts as none, and that two tabs keep each other's bests and settings.
 - The canvas, at chosen pixels: the whales, the path of a heard note and of a lost one, the faint rays, the hoop, the ridge, a ship and the panorama's paths. The hints are compared with notes that are really sung, on every crossing of Classic and of Ocean 417. So is the hoop in Classic, five times a second on a phone held either way. The squall and the floe are compared with the noise gauge.
-- The sound, which Chromium renders into memory as the built page is played: all eight pitches, how long a short or a long note lasts, a long one ringing on beneath a tap, which side each whale is on, the thud, each racket, muting, and the finale's two songs, which don't clip when they're played together. It's also recorded from a muted start, through a stall, and after a time when it wasn't allowed. The browser's refusal is imitated, and no real phone has been tried.
+- The sound, which Chromium renders into memory as the built page is played: all eight pitches, how long a short or a long note lasts, a long one ringing on beneath a tap, which side each whale is on, the thud, each racket, muting, and the finale's two songs, which don't clip when they're played together. Nor do the first screen's controls, in every pairing and at several speeds. It's also recorded from a muted start, through a stall, and after a time when it wasn't allowed. The browser's refusal is imitated, and no real phone has been tried.
 
 No test says whether the synthesizer sounds good, or sends it to a real loudspeaker.
 
@@ -124,6 +137,6 @@ A numbered ocean is drawn from its number by rules/drafts.stet. Many drafts of a
 
     stet build tools/search/main.stet -o tmp/search && tmp/search > site/src/rules/attempts.txt
 
-The scripts in test/ play the built site in Chromium, for the sound, for its speed and for the inputs that a page test can't give. They share chromium.py, which drives the browser, and ears.py, which measures a recording.
+The scripts in test/ play the built site in Chromium, for the sound, for its speed, for a refused clipboard and for the inputs that a page test can't give. They share chromium.py, which drives the browser, and ears.py, which measures a recording.
 
 The page uses Stet's look, icons, dialog, toasts and tooltips. It leaves out four parts that might have fitted. widgets/shortcuts hears a key's press but not its release, and singing needs both. extra/data_table is for sorting and filtering, and the finale's five crossings are a list in a fixed order. extra/zoomable would take the presses on the sea that sing. widgets/combobox picks from a list, and an ocean's number is simply typed.

@@ -19,7 +19,8 @@
 .shield { position: absolute; inset: -2rem 0 0 }
 .welcome :global(:is(.actions, .caption) button) { position: relative; z-index: 1 }
 
-/* The switches and the caption take their room from the rest of the dock, so that the sea doesn't jump at Begin. */
+/* The switches and the caption take their room from the rest of the dock, so that the sea doesn't
+   jump at Begin. */
 @media (width < 60rem) {
   .dock.welcome { grid-template-rows: 5.25rem auto 3.25rem }
   .welcome .telling { gap: 0.2rem }
