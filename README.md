@@ -58,7 +58,7 @@ Classic is the default, and there are 999 numbered oceans beside it.
 - Unless a dive is under way or another control has the focus, Space works the main button, even after a click on the sea. It does so once for each press, and that press sings nothing.
 - A double tap on a button that leads to another screen never changes your song. A press on the notes or their numbers does nothing if it begins within half a second of a click or tap that brought back the first screen, however long it lasts. Nor does one on a preset, since that can be under the finger too. Keys work at once.
 - A note's length is switched by its number under the score, since pressing the note itself moves its pitch. The numbers are all one width and stay put, and each note is centered over its own, at every size.
-- If the browser won't copy a link, a warning shows all of it, and stays until it's dismissed by finger, mouse or keyboard. Messages keep to the top half of the window, and never cover a screen's main button. If they pile up, the newest is the one in view.
+- If the browser won't copy a link, a warning shows all of it, and stays until it's dismissed by finger, mouse or keyboard. Messages about a link or a numbered ocean's best keep to the top half of the window, clear of the screen's main button. If they pile up, the newest is the one in view.
 - A typed number counts on Enter, or on leaving the field, and spaces around it are ignored. A bad one, or none, is replaced by the chosen ocean's. Choosing the ocean that's already chosen gives Back nothing to undo.
 - An address with a good `beats` and a bad `song`, or none, opens Homeward's pitches in that rhythm.
 - If the only number with no best is the chosen one, "New ocean" draws from all the others.
@@ -78,6 +78,9 @@ These are known, and stay as they are.
 - A tap that comes slightly early is dropped after a note that you made long, though after a short one it would still sing.
 - "Start over" asks only once the song has been passed on. Until then it throws away even a finished first crossing at once.
 - In forced colors, the counts show a dive's progress, and its score doesn't.
+- If the browser won't save a switch or Classic's best, the notice is at the bottom, and can cover the main button until it's dismissed.
+- On the narrowest phones, a slow second tap on the top bar's "Start over" can land on "New ocean".
+- Pressing the finale's play buttons about twenty times a second can clip the sound.
 
 ## What's proved
 
@@ -116,7 +119,7 @@ The rules below are proved for every song, rhythm and sea, and every way of pres
 - That choosing an ocean or reaching a crossing keeps the built page busy for under a second. It took 0.1 s at most, with hints on, on a desktop processor.
 - The page itself: keys and their repeats, touch, double clicks, a screen reader's click, pausing, the scores and figures, links to songs and oceans, Back, reduced motion, whole journeys over Classic and several numbered oceans, and the ocean's controls and the finale on phones held either way. Moving to another window is tried by giving the focus to a frame.
 - That a double tap leaves the song alone, after each of the four ways back to the first screen, and when an early press on Sing counts.
-- At seven sizes from 320 by 568 to 1280 by 800: that each note is over its number, that the sentence about tapping can be read, and that messages leave each screen's main button clear, with the clipboard refused or allowed.
+- At seven sizes from 320 by 568 to 1280 by 800: that each note is over its number, that the sentence about tapping can be read, and that the messages about a link leave each screen's main button clear, with the clipboard refused or allowed.
 - Rhythms on the page: switching by mouse, keyboard and finger, what a screen reader is told, the wide beads, when Listen and the finale play each note, and the address. All 512 come back from their digits.
 - That only a better journey replaces an ocean's best, that an impossible one counts as none, and that two tabs keep each other's bests and settings.
 - The canvas, at chosen pixels: the whales, the path of a heard note and of a lost one, the faint rays, the hoop, the ridge, a ship and the panorama's paths. The hints are compared with notes that are really sung, on every crossing of Classic and of Ocean 417. So is the hoop in Classic, five times a second on a phone held either way. The squall and the floe are compared with the noise gauge.
