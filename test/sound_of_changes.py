@@ -2,10 +2,11 @@
 """Records the built page while the song is changed quickly on the first screen."""
 import itertools
 import json
+import math
 import random
 import unittest
 
-from ears import BEAT, SEMITONES, SINGING, Clip, SoundTest, first_beat, now
+from ears import BEAT, SEMITONES, SINGING, Clip, SoundTest, first_beat, hertz, now, strength
 
 HOMEWARD = "134565434210"
 
@@ -102,6 +103,26 @@ class Changes(SoundTest):
         tab.wait(1)
         for i, name in enumerate(list(SEMITONES)[1:]):
             self.assert_note(first_beat(tab, i * 0.33), name)
+
+    def test_listen_or_a_preset_cuts_short_the_last_change(self):
+        def high_d_in_its_second_beat(button):
+            tab = self.open_song("000000000006", longest_seconds=2)
+            focus(tab, "Pitch of note 12")
+            tab.press("up")
+            tab.wait(0.1)
+            if button:
+                tab.click(button)
+
+            tab.wait(1)
+            clip = Clip(tab, 0.45, 0.15)
+            return clip, 20 * math.log10(strength(clip.faded(), hertz(SEMITONES["high D"])))
+
+        alone, decibels = high_d_in_its_second_beat(None)
+        self.assert_note(alone, "high D")
+        self.assertGreater(alone.loudness(), SINGING)
+        for button in ["Listen", "Lullaby"]:
+            with self.subTest(button):
+                self.assertLessEqual(high_d_in_its_second_beat(button)[1], decibels - 15)
 
     # Notes of one pitch at a steady pace build up the loudest echo.
     def test_changing_and_listening_in_step_does_not_clip(self):

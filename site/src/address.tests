@@ -1,5 +1,7 @@
 import test_tabs { BrowserTab, css, wait }
-import ./playing { become, classic_holds, cross_safely, dive_and_hold, heading, open_page }
+import ./playing {
+  become, classic_holds, cross_safely, dive_and_hold, heading, labels, open_page, wide_notes,
+}
 import ./story
 
 with test_tabs
@@ -54,4 +56,17 @@ test "a preset or a moved note keeps the ocean, and so does the link" {
   expect (tab.copied() else "").ends_with("/?song=745676453576&ocean=417")
   wait(1s)
   expect tab.address() == "/?song=745676453576&ocean=417"
+}
+
+test "Back leaves a journey in its ocean, and Start over then goes by the address" {
+  set_time_limit(3m)
+  tab = open_page("/?song=145676453576&beats=211211221112&ocean=417")
+  breach = labels(tab)
+  for button in ["Lullaby", "Classic", "Begin"] { tab.click(button) }
+  tab.back()
+  tab.back()
+  expect ocean_named(tab) == "Classic" and wide_notes(tab) == [4, 8, 12]
+  tab.click("Start over")
+  expect ocean_named(tab) == "Ocean 417" and wide_notes(tab) == [1, 4, 7, 8, 12]
+  expect labels(tab) == breach and breach[..4] == ["low C", "G", "high A", "high C"]
 }

@@ -106,6 +106,15 @@ test "starting over asks first, once there's a crossing to lose" {
   expect tab.is_visible("Hold to sing")
 }
 
+test "starting over doesn't ask until the song has been passed on, even after a whole first dive" {
+  set_time_limit(3m)
+  tab = open_game()
+  dive_and_sing(tab, after: 3400ms, singing: 6s)
+  expect heading(tab) == "Cahow heard all 12 notes"
+  tab.click("Start over")
+  expect heading(tab) == "Choose a song" and tab.count(css("dialog[open]")) == 0
+}
+
 fn sea_height(tab: BrowserTab) -> F64 {
   expect not tab.overflows_horizontally(css("html"))
   tab.bounding_box(css("canvas")).height

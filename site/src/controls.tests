@@ -1,7 +1,7 @@
-import test_tabs { BrowserTab, css, wait }
+import test_tabs { BrowserTab, becomes_true, css, role, wait }
 import ./playing {
-  Pointer, finish_dive, heading, middle, open_game, open_page, press_at, start_diving, swim_to,
-  tally,
+  Pointer, finish_dive, heading, labels, middle, open_game, open_page, press_at, start_diving,
+  swim_to, tally,
 }
 
 with test_tabs
@@ -402,4 +402,46 @@ test "an early press takes over from a key, and outlasts another finger" {
   tab.finger_up()
   wait(1s)
   expect left_to_sing(tab) == "9"
+}
+
+// The second press begins 30 ms before the first note's first beat ends, and outlasts that beat.
+test "a tap that's slightly early sings after a short note, but not after one that was made long" {
+  set_time_limit(5m)
+  (address, is_second_sung) = each(("/", true), ("/?beats=211211121112", false))
+  tab = open_page(address)
+  tab.set_frame_rate(50)
+  wait(200ms)
+  tab.click("Begin")
+  tab.click("Dive")
+  wait(4s)
+  tab.key_down("space")
+  expect left_to_sing(tab) == "11"
+  wait(100ms)
+  tab.key_up("space")
+  wait(250ms)
+  tab.key_down("space")
+  wait(25ms)
+  expect left_to_sing(tab) == "11"
+  wait(10ms)
+  expect left_to_sing(tab) == if is_second_sung { "10" } else { "11" }
+  wait(65ms)
+  tab.key_up("space")
+  tab.set_frame_rate(5)
+  wait(4s)
+  expect labels(tab)[..3]
+    == ["heard", if is_second_sung { "heard" } else { "still to sing" }, "still to sing"]
+}
+
+test "while a tooltip shows, it takes a second Escape to pause" {
+  set_time_limit(3m)
+  tab = start_diving()
+  tab.resize(1280, 800)
+  tab.hover("Sound")
+  expect becomes_true(2s, () => tab.is_visible(role(:tooltip)))
+  tab.press("escape")
+  depth = tab.texts(css(".gauges dd"))[0]
+  wait(1s)
+  expect tab.is_visible("Hold to sing") and tab.texts(css(".gauges dd"))[0] != depth
+  tab.press("escape")
+  expect tab.is_visible("Resume")
 }

@@ -1,6 +1,7 @@
 import test_tabs { BrowserTab, becomes_true, css, wait }
 import ./playing {
   become, cross_safely, cross_the_ocean, finish_dive, heading, labels, open_game, open_page,
+  send_two_notes, swim_to,
 }
 import ./rules/tunes
 import ./story
@@ -220,4 +221,20 @@ test "a best that the browser won't save still shows, with a warning" {
   get_across(tab, 52, 2)
   expect tab.is_visible("Your best couldn’t be saved on this device.")
   expect best_in_finale(tab) == "Your best is 2 of 12."
+}
+
+test "Classic's best counts until a reload if the browser won't save it, and a notice says so" {
+  set_time_limit(5m)
+  tab = open_game()
+  tab.set_storage_full(true)
+  swim_to(tab, 4)
+  tab.click("Dive")
+  send_two_notes(tab, 4)
+  tab.click("Hear what crossed")
+  expect best_in_finale(tab) == "Your best is 2 of 12."
+  expect tab.is_visible("Your changes couldn't be saved on this device.")
+  tab.press_in("Sing again", "enter")
+  expect best_shown(tab) == "Your best is 2 of 12"
+  tab.reload()
+  expect best_shown(tab) == no_best
 }

@@ -1,6 +1,7 @@
 import ./atlantic
 import ./helpers { all_long, easy_crossing, long_1_and_7, scales }
 import ./noise { Noise }
+import ./oceans { Ocean }
 
 fn places(song: Song) -> List<Int> { song.notes.map(note => Int(note.place)) }
 
@@ -105,6 +106,12 @@ test "a note that no sea would have carried isn't blamed on the ice" {
   icy = atlantic.route[4]
   expect first_fate(Crossing { ..icy, noises: [] }, 11_500, pitch: 4) == :drowned(none)
   expect first_fate(icy, 11_500, pitch: 4) == :drowned(none)
+}
+
+test "a note can be lost between two tenths of a second at which it would be heard" {
+  water = Ocean.numbered(636).route()[1]
+  expect [7100, 7150, 7200].map(ms => first_fate(water, u16(ms), pitch: 7))
+    == [:heard, :drowned(:ship), :heard]
 }
 
 test "the noise is measured at the pitch of the next note" {
