@@ -6,6 +6,7 @@ import ./composer
 import ./prefs
 import ./recital
 import ./rules/cues
+import ./rules/dive { Button, Down }
 import ./rules/journey { Journey }
 import ./rules/rehearsal
 import ./rules/song { Song }
@@ -52,6 +53,9 @@ pub live fates = @journey.dive.fates()
 pub live is_swimming = @phase == :diving and not @is_paused
 pub live can_sing = @is_swimming and @journey.dive.next_note() is not none
 pub live is_singing = @can_sing and not @holders.is_empty()
+
+// What another press would amount to. A second finger or key isn't a new press.
+pub live next_press: Down = if @holders.is_empty() { :pressed } else { :held }
 pub live glide = F64(@glide_ms) / F64(glide_length_ms)
 
 pub fn begin() {
@@ -119,7 +123,7 @@ pub action hold_after(delay: Duration, holder: Holder) {
 
 // A press can be over before the next frame, so its note starts at once.
 pub fn sing_one_note() {
-  if @is_swimming { advance(0, true, is_new_press: @holders.is_empty()) }
+  if @is_swimming { advance(0, @next_press) }
 }
 
 // Returns whether it was holding the button.
@@ -167,15 +171,17 @@ fn tick(ms: u16) {
       @glide_ms += ms
       if @glide_ms >= glide_length_ms { @phase = :ready }
     }
-    :diving => if @is_swimming { advance(ms, @is_singing) }
+    :diving => if @is_swimming {
+      advance(ms, if @is_singing { :held } else { :up })
+    }
     :review => if @journey.dive.now < @journey.dive.crossing.dive_ms() + clearing_ms {
-      advance(ms, false)
+      advance(ms, :up)
     }
   }
 }
 
-fn advance(ms: u16, is_holding: Bool, is_new_press: Bool = false) {
-  for cue in cues.advance(edit @journey, ms, is_holding, is_new_press) { audio.play(cue) }
+fn advance(ms: u16, button: Button) {
+  for cue in cues.advance(edit @journey, ms, button) { audio.play(cue) }
 }
 
 // The short wait keeps a late tap on Sing from landing on the button that takes its place.

@@ -22,7 +22,7 @@ pub view Advice() {
 }
 
 view Prompt() {
-  live is_good = survey.is_good_moment(game.journey.dive, is_new_press: not game.is_singing)
+  live is_good = survey.is_good_moment(game.journey.dive, game.next_press)
 
   <p class="prompt" class.now={@is_good} role="status">
     if @is_good { "Sing now" } else { "Wait" }

@@ -40,9 +40,9 @@ test "hints are suggested after a loss, until they're on" {
 // This finds out by singing, and owes nothing to the survey that the hints come from.
 fn is_heard(water: Crossing, pitch: Pitch, ms: Int) -> Bool {
   var trial = Dive(water, Song(List.filled(12, pitch)))
-  trial.advance(u16(ms), false)
-  trial.advance(0, true)
-  trial.advance(6000, false)
+  trial.advance(u16(ms), :up)
+  trial.advance(0, :held)
+  trial.advance(6000, :up)
   trial.fate(0) == :heard
 }
 

@@ -64,9 +64,9 @@ test "the hoop isn't lit for a note that the ice will drown" {
 // This finds out by singing the first note, and owes nothing to the hoop's rule.
 fn hoop_deserved(leg: Size, ms: Int) -> Hoop {
   var trial = Dive(atlantic.route[leg], Song(tunes.presets[0].tune))
-  trial.advance(u16(ms), false)
-  trial.advance(0, true)
-  trial.advance(10_000, false)
+  trial.advance(u16(ms), :up)
+  trial.advance(0, :held)
+  trial.advance(10_000, :up)
   match trial.fate(0) {
     :heard => :lit
     :drowned(_) => :warning

@@ -13,8 +13,8 @@ fn notes_heard_with_care(water: Crossing, tune: Tune, rhythm: Rhythm) -> Int {
   while not dive.is_over() {
     is_safe = dive.next_note() is some(note)
       and chart.windows([note]).any(((from, to)) => from + 100 <= dive.now <= to - 100)
-    dive.advance(0, is_safe, is_new_press: true)
-    dive.advance(20, false)
+    if is_safe { dive.advance(0, :pressed) }
+    dive.advance(20, :up)
   }
 
   dive.heard().notes.size
@@ -82,7 +82,7 @@ test "whichever pitches a song has, there's gold after its dive" {
 
 test "holding the button from the surface loses most of the song" {
   var dive = Dive(route[each(0..5)], Song(scales))
-  dive.advance(30_000, true)
+  dive.advance(30_000, :held)
   expect dive.heard().notes.size < 6
 }
 

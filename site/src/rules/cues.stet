@@ -1,21 +1,16 @@
 // The moments of a dive that make a sound.
 import ./crossing { Call }
-import ./dive { Dive }
+import ./dive { Button, Dive }
 import ./journey { Journey }
 import ./song { Note }
 
 pub type Cue = sung(Note) | heard(Note) | buried(Note)
 
 // Lets time pass, and returns what there is to play.
-pub fn advance(
-  edit journey: Journey,
-  ms: u16,
-  is_holding: Bool,
-  is_new_press: Bool = false,
-) -> List<Cue> {
+pub fn advance(edit journey: Journey, ms: u16, button: Button) -> List<Cue> {
   spec before = old journey.dive
   claim journey.passed == old journey.passed and journey.original == old journey.original
-  claim before.after(ms, is_holding, is_new_press) == some(journey.dive)
+  claim before.after(ms, button) == some(journey.dive)
 
   // Over any number of frames, the player hears just the notes that the listener has, once each.
   claim every note: Note {
@@ -43,7 +38,7 @@ pub fn advance(
   }
 
   (calls_before, ms_before) = (journey.dive.calls.size, journey.dive.now)
-  journey.advance(ms, is_holding, is_new_press)
+  journey.advance(ms, button)
   proof heard_notes_stay_heard(before, journey.dive)
   since(journey.dive, calls_before, ms_before)
 }

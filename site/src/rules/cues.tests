@@ -10,7 +10,7 @@ fn cues_of_two_notes(water: Crossing, frame_ms: u16) -> List<Cue> {
   var dive = Dive(water, Song(scales)), cues = List<Cue>()
   while dive.now < 5000 {
     (calls, ms) = (dive.calls.size, dive.now)
-    dive.advance(frame_ms, dive.calls.size < 2)
+    dive.advance(frame_ms, if dive.calls.size < 2 { :held } else { :up })
     cues.extend(since(dive, calls, ms))
   }
 
@@ -35,10 +35,10 @@ test "a note that dies against the seabed is never heard" {
 // Sings one note, and returns its fate and each millisecond at which it thuds.
 fn thuds(leg: Size, sung_at: u16) -> (Fate, List<Int>) {
   var trial = Journey([atlantic.route[leg]], Song(tunes.presets[0].tune)), moments = List<Int>()
-  trial.advance(sung_at, false)
-  trial.advance(0, true)
+  trial.advance(sung_at, :up)
+  trial.advance(0, :held)
   for _ in 0..8000 {
-    for cue in advance(edit trial, 1, false) {
+    for cue in advance(edit trial, 1, :up) {
       if cue is :buried(_) { moments.push(trial.dive.now) }
     }
   }

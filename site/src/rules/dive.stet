@@ -8,6 +8,11 @@ import ./song { Note, Pitch, Song }
 // What has become of a note. It's `drowned(none)` if it arrived too faint for even a calm sea.
 pub type Fate = waiting | traveling | heard | drowned(Racket?) | seabed | astray | unsung
 
+// The button that makes the whale sing. It's `pressed` if it has only now gone down, and `held` if
+// it was down already.
+pub type Button = up | pressed | held
+pub type Down = Button where it != :up
+
 pub type Dive {
   pub readonly crossing: Crossing,
   pub readonly song: Song,
@@ -30,24 +35,22 @@ pub type Dive {
 
 pub fn Dive.new(take crossing: Crossing, take song: Song) -> Dive { Dive { crossing, song } }
 
-// Lets time pass. While the button is held, each note begins just as the last one ends, so the song
-// is the same whatever the frame rate. It's a new press if the button has only now gone down.
-pub fn Dive.advance(edit self, ms: u16, is_holding: Bool, is_new_press: Bool = false) {
-  spec is_prompt = is_new_press and old (@now >= end_in_usual_rhythm(@calls))
+// Lets time pass. While the button is down, each note begins just as the last one ends, so the song
+// is the same whatever the frame rate.
+pub fn Dive.advance(edit self, ms: u16, button: Button) {
+  spec is_prompt = button == :pressed and old (@now >= end_in_usual_rhythm(@calls))
   claim @now == old @now + ms
   claim identical(@crossing, old @crossing) and identical(@song, old @song)
   claim @calls.size >= old @calls.size and @calls[..old @calls.size] == old @calls
-  claim if not is_holding { @calls == old @calls }
+  claim if button == :up { @calls == old @calls }
 
   // A press is never ignored while the whale has a note left and its voice is free.
-  claim if is_holding and old (@next_note() is not none and @voice_free_at() <= @now) {
+  claim if button != :up and old (@next_note() is not none and @voice_free_at() <= @now) {
     @calls.size > old @calls.size
   }
 
   // Nor is a new press that the usual rhythm would have had room for.
-  claim if is_holding and is_prompt and old @next_note() is not none {
-    @calls.size > old @calls.size
-  }
+  claim if is_prompt and old @next_note() is not none { @calls.size > old @calls.size }
 
   // That one's note starts at once. Any other starts as soon as the one before it has ended.
   claim every i in old @calls.size..@calls.size {
@@ -60,17 +63,17 @@ pub fn Dive.advance(edit self, ms: u16, is_holding: Bool, is_new_press: Bool = f
   }
 
   // Only the end of the song or of the dive leaves the whale silent while the button is held.
-  claim if is_holding and @calls.size < @song.notes.size {
+  claim if button != :up and @calls.size < @song.notes.size {
     silent_from = max(old @now, end_of_singing(@calls, @calls.size))
     silent_from > @now or silent_from >= @crossing.dive_ms()
   }
 
   end = @now + ms
-  while is_holding and @next_note() is some(note) {
+  while button != :up and @next_note() is some(note) {
     invariant @now
       == if @calls.size == old @calls.size { old @now } else { @calls[@calls.size - 1].sung_at }
 
-    sung_at = @next_start(is_new_press)
+    sung_at = @next_start(button)
     if sung_at > end or sung_at >= @crossing.dive_ms() { break }
     @now = sung_at
     @calls.push(Call { note, sung_at: u32(sung_at), rays: @crossing.rays_at(sung_at) })
@@ -92,46 +95,42 @@ spec fn end_in_usual_rhythm(calls: [Call]) -> Int {
 
 // The dive as `advance` would leave it. This is only for claims, which can't call a function that
 // edits. It's never none, but the prover needs an optional to allow for a call that doesn't return.
-pub fn Dive.after(self, ms: u16, is_holding: Bool, is_new_press: Bool = false) -> Dive? {
+pub fn Dive.after(self, ms: u16, button: Button) -> Dive? {
   var later = self
-  later.advance(ms, is_holding, is_new_press)
+  later.advance(ms, button)
   later
 }
 
 // Two short frames leave the same notes, sung at the same moments, as one long one.
-pub proof fn frame_rate_changes_nothing(
-  dive: Dive,
-  first: u16,
-  second: u16,
-  is_holding: Bool,
-  is_new_press: Bool,
-) {
+pub proof fn frame_rate_changes_nothing(dive: Dive, first: u16, second: u16, button: Button) {
   require Int(first) + second <= 65_535
-  claim if dive.after(first, is_holding, is_new_press) is some(midway)
-      and midway.after(second, is_holding) is some(jerky)
-      and dive.after(first + second, is_holding, is_new_press) is some(smooth) {
+  claim if dive.after(first, button) is some(midway)
+      and midway.after(second, a_frame_later(button)) is some(jerky)
+      and dive.after(first + second, button) is some(smooth) {
     jerky.calls == smooth.calls
   }
 
-  if dive.after(first, is_holding, is_new_press) is some(midway)
-      and midway.after(second, is_holding) is some(jerky)
-      and dive.after(first + second, is_holding, is_new_press) is some(smooth) {
+  if dive.after(first, button) is some(midway)
+      and midway.after(second, a_frame_later(button)) is some(jerky)
+      and dive.after(first + second, button) is some(smooth) {
     prove every i in 0..min(jerky.calls.size, smooth.calls.size) {
       jerky.calls[i] == smooth.calls[i]
     }
   }
 }
 
+spec fn a_frame_later(button: Button) -> Button {
+  if button == :pressed { :held } else { button }
+}
+
 // In the usual rhythm a new press is no different from a held button, so it hurries no note.
 pub proof fn the_usual_rhythm_is_never_hurried(dive: Dive, ms: u16) {
   require every note in dive.song.notes { note.beats == song.usual_rhythm[note.place] }
-  claim if dive.after(ms, true, is_new_press: true) is some(pressed)
-      and dive.after(ms, true) is some(held) {
+  claim if dive.after(ms, :pressed) is some(pressed) and dive.after(ms, :held) is some(held) {
     pressed.calls == held.calls
   }
 
-  if dive.after(ms, true, is_new_press: true) is some(pressed)
-      and dive.after(ms, true) is some(held) {
+  if dive.after(ms, :pressed) is some(pressed) and dive.after(ms, :held) is some(held) {
     prove end_in_usual_rhythm(dive.calls) == end_of_singing(dive.calls, dive.calls.size)
     prove every i in 0..min(pressed.calls.size, held.calls.size) {
       pressed.calls[i] == held.calls[i]
@@ -142,8 +141,8 @@ pub proof fn the_usual_rhythm_is_never_hurried(dive: Dive, ms: u16) {
 // Taps that would sing a song in one rhythm sing it at the same moments in any other.
 pub proof fn rhythm_never_delays_a_tap(one: Dive, other: Dive) {
   require are_in_step(one, other)
-  claim if one.after(0, true, is_new_press: true) is some(tapped)
-      and other.after(0, true, is_new_press: true) is some(also_tapped) {
+  claim if one.after(0, :pressed) is some(tapped)
+      and other.after(0, :pressed) is some(also_tapped) {
     are_in_step(tapped, also_tapped)
   }
 }
@@ -176,9 +175,9 @@ pub fn Dive.voice_free_at(self) -> Int {
 // When the next note would begin if the button were down from now on. A new press needn't wait for
 // the second beat of a note that was made long, since the oceans have room only for the usual
 // rhythm, and any song has to be able to cross them.
-pub fn Dive.next_start(self, is_new_press: Bool) -> Int {
+pub fn Dive.next_start(self, button: Down) -> Int {
   latest = @calls.last() else return @now
-  if is_new_press and @now - latest.sung_at >= song.usual_length_ms(latest.note.place) {
+  if button == :pressed and @now - latest.sung_at >= song.usual_length_ms(latest.note.place) {
     return @now
   }
 
@@ -205,15 +204,9 @@ pub fn Dive.is_over(self) -> Bool {
 }
 
 // Ending a dive never costs a note: no waiting or pressing could have brought the listener another.
-pub proof fn nothing_comes_after_the_end(
-  dive: Dive,
-  ms: u16,
-  is_holding: Bool,
-  is_new_press: Bool,
-  note: Note,
-) {
+pub proof fn nothing_comes_after_the_end(dive: Dive, ms: u16, button: Button, note: Note) {
   require dive.is_over()
-  claim if dive.after(ms, is_holding, is_new_press) is some(later) {
+  claim if dive.after(ms, button) is some(later) {
     later.is_over() and later.heard().notes.has(note) == dive.heard().notes.has(note)
   }
 }

@@ -8,32 +8,32 @@ fn places(song: Song) -> List<Int> { song.notes.map(note => Int(note.place)) }
 // Sings the first note `ms` into the dive, and says what became of it.
 fn first_fate(water: Crossing, ms: u16, pitch: Pitch = 0) -> Fate {
   var dive = Dive(water, Song(List.filled(12, pitch)))
-  dive.advance(ms, false)
-  dive.advance(0, true)
-  dive.advance(6000, false)
+  dive.advance(ms, :up)
+  dive.advance(0, :held)
+  dive.advance(6000, :up)
   dive.fate(0)
 }
 
 test "holding the button sings a note on each beat, and holds the end of a phrase for two" {
   var dive = Dive(easy_crossing(), Song(scales))
-  dive.advance(100, false)
-  dive.advance(2000, true)
+  dive.advance(100, :up)
+  dive.advance(2000, :held)
   expect dive.calls.map(call => call.sung_at) == [100, 480, 860, 1240, 2000]
 }
 
 test "the notes are sung at the same moments whatever the frame rate" (frames: List<u8>) {
   var smooth = Dive(easy_crossing(), Song(scales)), jerky = Dive(easy_crossing(), Song(scales))
-  for ms in frames { jerky.advance(ms, true) }
-  jerky.advance(1000, true)
-  smooth.advance(u16(min(jerky.now, 60_000)), true)
+  for ms in frames { jerky.advance(ms, :held) }
+  jerky.advance(1000, :held)
+  smooth.advance(u16(min(jerky.now, 60_000)), :held)
   expect smooth.calls.map(call => call.sung_at) == jerky.calls.map(call => call.sung_at)
 }
 
 test "tapping quickly doesn't hurry the song" {
   var dive = Dive(easy_crossing(), Song(scales))
   for _ in 0..7 {
-    dive.advance(0, true)
-    dive.advance(100, false)
+    dive.advance(0, :held)
+    dive.advance(100, :up)
   }
 
   expect dive.calls.map(call => call.sung_at) == [0, 400]
@@ -41,7 +41,7 @@ test "tapping quickly doesn't hurry the song" {
 
 test "holding the button sings a song's own rhythm" {
   var dive = Dive(easy_crossing(), Song(scales, long_1_and_7))
-  dive.advance(6000, true, is_new_press: true)
+  dive.advance(6000, :pressed)
   expect dive.calls.map(call => call.sung_at)
     == [0, 760, 1140, 1520, 2280, 2660, 3040, 3800, 4560, 4940, 5320, 5700]
 }
@@ -49,8 +49,8 @@ test "holding the button sings a song's own rhythm" {
 test "a tap waits one beat for a note that was made long, and two for the end of a phrase" {
   var dive = Dive(easy_crossing(), Song(scales, each(song.usual_rhythm, long_1_and_7, all_long)))
   for _ in 0..2000 {
-    dive.advance(0, true, is_new_press: true)
-    dive.advance(1, false)
+    dive.advance(0, :pressed)
+    dive.advance(1, :up)
   }
 
   expect dive.calls.map(call => call.sung_at) == [0, 380, 760, 1140, 1900]
@@ -59,16 +59,16 @@ test "a tap waits one beat for a note that was made long, and two for the end of
 test "a press that's held waits out a long note if it began in the first beat, but not the second" {
   (pressed_at, starts) = each((379, [0, 760, 1520]), (380, [0, 380, 1140]))
   var dive = Dive(easy_crossing(), Song(scales, all_long))
-  dive.advance(0, true, is_new_press: true)
-  dive.advance(u16(pressed_at), false)
-  dive.advance(1200, true, is_new_press: true)
+  dive.advance(0, :pressed)
+  dive.advance(u16(pressed_at), :up)
+  dive.advance(1200, :pressed)
   expect dive.calls.map(call => Int(call.sung_at)) == starts
 }
 
 test "a note that arrives by seven paths is heard once" {
   var dive = Dive(easy_crossing(), Song(scales))
-  dive.advance(0, true)
-  dive.advance(5000, false)
+  dive.advance(0, :held)
+  dive.advance(5000, :up)
   expect dive.calls[0].rays.count(ray => dive.crossing.is_audible(dive.calls[0], ray)) == 7
   expect places(dive.heard()) == [0]
 }
@@ -76,18 +76,18 @@ test "a note that arrives by seven paths is heard once" {
 // The ice is louder than these notes from about 2.2 s to 3.8 s, when the second to the fourth come.
 test "a burst of noise takes the notes that arrive during it, and leaves the rest in order" {
   var dive = Dive(easy_crossing([Noise { racket: :ice, loudest_at: 3000 }]), Song(scales))
-  dive.advance(10_000, true)
+  dive.advance(10_000, :held)
   expect places(dive.heard()) == [0, 4, 5, 6, 7, 8, 9, 10, 11]
   expect dive.fates()[..3] == [:heard, :drowned(:ice), :drowned(:ice)]
 }
 
 test "notes that are left when the whale surfaces are never sung, but one on its way can arrive" {
   var dive = Dive(easy_crossing(), Song(scales))
-  dive.advance(9900, false)
+  dive.advance(9900, :up)
   expect dive.fate(1) == :waiting
-  dive.advance(500, true)
+  dive.advance(500, :held)
   expect dive.fates()[..2] == [:traveling, :unsung] and not dive.is_over()
-  dive.advance(3000, true)
+  dive.advance(3000, :held)
   expect places(dive.heard()) == [0] and dive.is_over()
 }
 
@@ -117,12 +117,12 @@ test "a note can be lost between two tenths of a second at which it would be hea
 test "the noise is measured at the pitch of the next note" {
   var dive = Dive(easy_crossing([Noise { racket: :ship, loudest_at: 1000 }]), Song(scales))
   expect dive.noise_now() == 94
-  dive.advance(1000, true)
+  dive.advance(1000, :held)
   expect dive.calls.size == 3 and dive.noise_now() == 96
 }
 
 test "once every note is sung, the noise is measured at the pitch of the last" {
   var dive = Dive(easy_crossing([Noise { racket: :ship, loudest_at: 8000 }]), Song(scales))
-  dive.advance(8000, true)
+  dive.advance(8000, :held)
   expect dive.calls.size == 12 and dive.noise_now() == 94
 }

@@ -1,6 +1,6 @@
 // A song's journey across the ocean, in which each whale that listens becomes the next to sing.
 import ./crossing { Crossing }
-import ./dive { Dive }
+import ./dive { Button, Dive }
 import ./song { Rhythm, Song, Tune }
 
 pub type Route = List<Crossing> where it.size >= 1
@@ -32,16 +32,16 @@ pub fn Journey.new(take route: Route, take original: Song) -> Journey {
   Journey { dive: Dive(route[0], original), route, original }
 }
 
-pub fn Journey.advance(edit self, ms: u16, is_holding: Bool, is_new_press: Bool = false) {
+pub fn Journey.advance(edit self, ms: u16, button: Button) {
   claim identical(self, Journey { ..old self, dive: @dive })
-  claim (old @dive).after(ms, is_holding, is_new_press) == some(@dive)
-  claim if not is_holding { @dive.calls == old @dive.calls }
-  claim if is_holding
+  claim (old @dive).after(ms, button) == some(@dive)
+  claim if button == :up { @dive.calls == old @dive.calls }
+  claim if button != :up
       and old (@dive.next_note() is not none and @dive.voice_free_at() <= @dive.now) {
     @dive.calls.size > old @dive.calls.size
   }
 
-  @dive.advance(ms, is_holding, is_new_press)
+  @dive.advance(ms, button)
 }
 
 // The same whale starts over. Its listener keeps nothing from the last try.

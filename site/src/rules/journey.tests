@@ -15,7 +15,7 @@ fn icy_journey() -> Journey {
 test "each whale sings only what it heard, without the gaps" {
   var journey = icy_journey()
   for _ in 0..3 {
-    journey.advance(14_000, true)
+    journey.advance(14_000, :held)
     journey.pass_on()
   }
 
@@ -29,36 +29,36 @@ test "each whale sings only what it heard, without the gaps" {
 
 test "a song can't be passed on while it's still being sung, or if none of it was heard" {
   var journey = icy_journey()
-  journey.advance(4000, true)
+  journey.advance(4000, :held)
   journey.pass_on()
   expect journey.passed.is_empty()
 
   journey.dive_again()
-  journey.advance(14_000, false)
+  journey.advance(14_000, :up)
   journey.pass_on()
   expect journey.dive.is_over() and journey.passed.is_empty()
 }
 
 test "two tries don't add up" {
   var journey = icy_journey()
-  journey.advance(14_000, true)
+  journey.advance(14_000, :held)
   journey.dive_again()
-  journey.advance(9500, false)
-  journey.advance(4000, true)
+  journey.advance(9500, :up)
+  journey.advance(4000, :held)
   journey.pass_on()
   expect places(journey.dive.song) == [0, 1]
 }
 
 test "a whale that has lost the first two notes sings the rest at their own lengths" {
   var journey = Journey(atlantic.route, Song(tunes.presets[2].tune, long_1_and_7))
-  journey.advance(2200, false)
-  journey.advance(6000, true)
-  journey.advance(20_000, false)
+  journey.advance(2200, :up)
+  journey.advance(6000, :held)
+  journey.advance(20_000, :up)
   expect journey.dive.fates() == [Fate.astray, Fate.astray] + List.filled(10, Fate.heard)
 
   journey.pass_on()
-  journey.advance(6800, false)
-  journey.advance(2800, true)
+  journey.advance(6800, :up)
+  journey.advance(2800, :held)
   expect journey.dive.calls.map(call => (call.note.place + 1, Int(call.sung_at)))
     == [(3, 6800), (4, 7180), (5, 7940), (6, 8320), (7, 8700), (8, 9460)]
 }
@@ -71,9 +71,9 @@ test "however it's played, each version is the one before with some notes left o
   var journey = icy_journey()
   for move in moves[..min(moves.size, 20)] {
     match move {
-      :swim(ticks) => journey.advance(u16(ticks) * 10, false)
-      :sing(ticks) => journey.advance(u16(ticks) * 10, true)
-      :finish => journey.advance(14_000, false)
+      :swim(ticks) => journey.advance(u16(ticks) * 10, :up)
+      :sing(ticks) => journey.advance(u16(ticks) * 10, :held)
+      :finish => journey.advance(14_000, :up)
       :dive_again => journey.dive_again()
       :pass_on => journey.pass_on()
     }

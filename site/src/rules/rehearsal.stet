@@ -17,6 +17,9 @@ pub fn start(water: Crossing, song: Song) -> Dive {
 // At the surface it starts again, with `song`.
 pub fn carry_on(edit dive: Dive, song: Song, ms: u16) {
   if dive.now >= dive.crossing.dive_ms() { dive = Dive(dive.crossing, song) }
-  dive.advance(0, dive.now >= dive.voice_free_at() + rest_ms and survey.is_good_moment(dive))
-  dive.advance(ms, false)
+  if dive.now >= dive.voice_free_at() + rest_ms and survey.is_good_moment(dive, :pressed) {
+    dive.advance(0, :pressed)
+  }
+
+  dive.advance(ms, :up)
 }

@@ -18,11 +18,11 @@ fn notes_across(
   var journey = Journey(route, Song(tune, rhythm))
   for dive_presses in presses {
     for (down, up) in dive_presses {
-      journey.advance(u16(down - journey.dive.now), false)
-      journey.advance(u16(up - down), true, is_new_press: true)
+      journey.advance(u16(down - journey.dive.now), :up)
+      journey.advance(u16(up - down), :pressed)
     }
 
-    journey.advance(40_000, false)
+    journey.advance(40_000, :up)
     if not journey.has_crossed() { return 0 }
     journey.pass_on()
   }

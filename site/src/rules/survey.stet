@@ -1,7 +1,7 @@
 // Works out in advance when a note would be heard, for the hints and for a whale that sings by
 // itself.
 import ./crossing { Call, Crossing }
-import ./dive { Dive }
+import ./dive { Dive, Down }
 import ./rays { Ray }
 import ./song { Note, Song }
 
@@ -118,17 +118,17 @@ proof fn arrivals_decide(water: Crossing, call: Call) {
   }
 }
 
-// Whether the whale's next note would be heard if the button were held from now on.
-pub fn is_good_moment(dive: Dive, is_new_press: Bool = false) -> Bool {
+// Whether the whale's next note would be heard if the button were down from now on.
+pub fn is_good_moment(dive: Dive, button: Down) -> Bool {
   // The hint is right about what holding the button would do. A second outlasts any note.
-  claim if dive.after(1000, true, is_new_press) is some(held) {
+  claim if dive.after(1000, button) is some(held) {
     result
       == (held.calls.get(dive.calls.size) is some(call)
         and dive.crossing.heard_at(call) is not none)
   }
 
   note = dive.next_note() else return false
-  start = dive.next_start(is_new_press)
+  start = dive.next_start(button)
   if start >= dive.crossing.dive_ms() { return false }
 
   call = Call { note, sung_at: u32(start), rays: dive.crossing.rays_at(start) }

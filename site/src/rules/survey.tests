@@ -1,4 +1,5 @@
 import ./atlantic
+import ./dive { Button }
 import ./helpers { all_long, easy_crossing, scales }
 import ./noise { Noise }
 import ./song { Song }
@@ -14,10 +15,10 @@ test "noise splits a window in two, around the notes that would arrive during it
 
 test "a moment is good just when a note sung then is heard" {
   var dive = Dive(easy_crossing([Noise { racket: :ice, loudest_at: 7000 }]), Song(scales))
-  dive.advance(u16(each(0..22) * 500), false)
-  was_good = is_good_moment(dive)
-  dive.advance(0, true)
-  dive.advance(4000, false)
+  dive.advance(u16(each(0..22) * 500), :up)
+  was_good = is_good_moment(dive, :held)
+  dive.advance(0, :held)
+  dive.advance(4000, :up)
   expect was_good == (dive.fate(0) == :heard)
 }
 
@@ -25,25 +26,29 @@ test "a moment is good just when a note sung then is heard" {
 test "while a note is sounding, the hint is about the one that would follow it" {
   (first_at, is_second_heard) = each((4100, false), (5600, true))
   var dive = Dive(easy_crossing([Noise { racket: :ice, loudest_at: 7000 }]), Song(scales))
-  dive.advance(u16(first_at), false)
-  dive.advance(0, true)
-  was_good = is_good_moment(dive)
-  dive.advance(400, true)
-  dive.advance(4000, false)
+  dive.advance(u16(first_at), :up)
+  dive.advance(0, :held)
+  was_good = is_good_moment(dive, :held)
+  dive.advance(400, :held)
+  dive.advance(4000, :up)
   expect (dive.fate(1) == :heard) == is_second_heard
   expect was_good == is_second_heard
 }
 
 // The second note would begin 0.4 s after the first for a new press, and 0.76 s after it if held.
 test "in the second beat of a long note, the hint depends on whether the button is already down" {
-  (first_at, is_new_press, is_second_heard) =
-    each((3700, true, true), (3700, false, false), (5200, true, false), (5200, false, true))
+  (first_at, button, is_second_heard) = each(
+    (3700, Button.pressed, true),
+    (3700, Button.held, false),
+    (5200, Button.pressed, false),
+    (5200, Button.held, true),
+  )
   var dive = Dive(easy_crossing([Noise { racket: :ice, loudest_at: 7000 }]), Song(scales, all_long))
-  dive.advance(u16(first_at), false)
-  dive.advance(400, true)
-  was_good = is_good_moment(dive, is_new_press)
-  dive.advance(400, true, is_new_press)
-  dive.advance(4000, false)
+  dive.advance(u16(first_at), :up)
+  dive.advance(400, :held)
+  was_good = is_good_moment(dive, button)
+  dive.advance(400, button)
+  dive.advance(4000, :up)
   expect (dive.fate(1) == :heard) == is_second_heard
   expect was_good == is_second_heard
 }
