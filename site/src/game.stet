@@ -2,18 +2,16 @@
 import browser
 import ./address { Choice }
 import ./audio
+import ./clock
 import ./composer
 import ./prefs
 import ./recital
 import ./rules/cues
 import ./rules/dive { Button, Down }
 import ./rules/journey { Journey }
-import ./rules/rehearsal
 import ./rules/song { Song }
 import ./story
-
-// A hidden tab gets no frames, so a long gap counts as a short one.
-const longest_frame_ms = 250
+import ./title_whale
 
 const glide_length_ms = 2800
 
@@ -31,15 +29,11 @@ pub var phase = Phase.welcome
 // What the journey began with. Back can change the address meanwhile, and this stays.
 pub var choice = address.choice
 pub var journey = Journey(address.ocean.route(), composer.chosen)
-pub var demo = rehearsal.start(address.ocean.route()[0], composer.chosen)
 pub var is_paused = false
 var holders = Set<Holder>()
 
 // These are down, but don't count yet.
 var early_holders = Set<Holder>()
-
-// The moment that the game has been brought up to, on the frames' clock.
-var counted = 0.0
 
 // How long the camera has been moving.
 var glide_ms = 0
@@ -116,7 +110,7 @@ pub action hold_after(delay: Duration, holder: Holder) {
   @early_holders.add(holder)
   await sleep(delay)
   for early in replace(edit @early_holders, Set<Holder>()) {
-    catch_up(window.performance.now())
+    clock.catch_up()
     hold(early)
   }
 }
@@ -144,27 +138,9 @@ task pause_on_leaving {
   }
 }
 
-task rehearse_in_the_chosen_ocean {
-  restart on address.ocean
-
-  @demo = rehearsal.start(address.ocean.route()[0], composer.chosen)
-}
-
-task keep_time {
-  @counted = await Window.next_frame()
-  loop { catch_up(await Window.next_frame()) }
-}
-
-fn catch_up(now: F64) {
-  // A frame's time can be a little before a moment that has already been counted.
-  elapsed = max(now - @counted, 0.0).floor()
-  @counted += elapsed
-  tick(u16(elapsed.to_int_clamped(0, longest_frame_ms)))
-}
-
-fn tick(ms: u16) {
+pub fn tick(ms: u16) {
   match @phase {
-    :welcome => rehearsal.carry_on(edit @demo, composer.chosen, ms)
+    :welcome => title_whale.swim(ms)
     :ready => {}
     :finale => @glide_ms = min(@glide_ms + ms, glide_length_ms)
     :handover => {

@@ -8,6 +8,7 @@ import ./paint/panorama
 import ./paint/scene
 import ./recital
 import ./rules/curve
+import ./title_whale
 
 // For someone who asks for less motion, the scenery keeps still and the camera cuts.
 var is_motion_reduced = Window.matches_media("(prefers-reduced-motion: reduce)")
@@ -53,7 +54,7 @@ fn animate(canvas: HTMLCanvasElement) {
 
 fn paint(frame: Frame) {
   match game.phase {
-    :welcome => scene.paint_demo(frame, game.demo)
+    :welcome => scene.paint_title_whale(frame, title_whale.dive)
     :ready | :diving | :review => scene.paint(frame, game.journey, hints.windows)
     :handover => scene.paint_handover(frame, game.journey, game.glide)
     :finale => panorama.paint(frame, game.journey, recital.playing?.1)

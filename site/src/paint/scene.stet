@@ -24,7 +24,7 @@ pub fn paint(frame: Frame, journey: Journey, hints: [(Int, Int)]) {
 }
 
 // The whale fades in and out at the surface, since it jumps back to dive again.
-pub fn paint_demo(frame: Frame, dive: Dive) {
+pub fn paint_title_whale(frame: Frame, dive: Dive) {
   paint_scenery(frame, [dive.crossing])
   frame.pen.global_alpha =
     curve.ease(F64(min(dive.now, dive.crossing.dive_ms() - dive.now)) / 700.0)
