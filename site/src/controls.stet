@@ -1,14 +1,21 @@
-// The ways to sing: Space, the Sing button, or a press anywhere on the sea.
+// Follows a press from a key, a click or a touch to the dive. There are three ways to sing: Space,
+// the Sing button, and a press anywhere on the sea.
+import ./clock
 import ./game
+import ./rules/dive { Button, Down }
 
-const double_click_time = 500ms
+// Anything that can hold the button down. The whale sings until the last of them lets go.
+type Holder = key(Text) | pointer(Int)
 
-// When a pointer was last lifted between dives or in a pause, as it is to click any button that
-// leads to another screen.
-var clicked_at = MonotonicTime.distant_past()
+var holders = Set<Holder>()
 
-// A press that begins within this time from now may be the second of a double click.
-pub fn double_click_left() -> Duration { @clicked_at + double_click_time - Clock.monotonic() }
+pub live is_singing = game.can_sing and not @holders.is_empty()
+
+// The button, as each frame finds it.
+pub live button_now: Button = if @is_singing { :held } else { :up }
+
+// What another press would amount to. A second finger or key isn't a new press.
+pub live next_press: Down = if @holders.is_empty() { :pressed } else { :held }
 
 pub fn press_key(event: KeyEvent) {
   if event.key == "Escape" and not event.repeat and game.phase == :diving {
@@ -22,7 +29,7 @@ pub fn press_key(event: KeyEvent) {
     event.prevent_default()
   } else if event.key == " " and game.is_swimming {
     event.prevent_default()
-    game.hold(:key(event.key))
+    hold(:key(event.key))
   } else if event.key == " "
       and Window.find("button:focus, input:focus, dialog[open]", "").is_empty() {
     // A click on the sea or the words takes the focus from the main button.
@@ -32,40 +39,82 @@ pub fn press_key(event: KeyEvent) {
 }
 
 pub fn release_key(event: KeyEvent) {
-  if game.let_go(:key(event.key)) { event.prevent_default() }
+  if @holders.swap_remove(:key(event.key)) { event.prevent_default() }
 }
 
-pub fn press_pointer(event: PointerEvent) {
-  if event.button == 0 { game.hold(:pointer(event.id)) }
+pub fn press_enter_on_sing(event: KeyEvent) {
+  if not event.repeat { hold(:key(event.key)) }
 }
 
-// Stet drops the second click of a double click on Dive or Resume, but not its press. So one that
-// comes that soon has to outlast the double click.
-fn press_sing(event: PointerEvent) {
-  delay = double_click_left()
-  if delay < 0s { return press_pointer(event) }
-  if event.button == 0 { game.hold_after(delay, :pointer(event.id)) }
+pub fn press_sea(event: PointerEvent) {
+  if event.button == 0 { hold(:pointer(event.id)) }
+}
+
+pub fn press_sing(event: PointerEvent) {
+  if event.button != 0 { return }
+  if half_second_left() < 0s { return hold(:pointer(event.id)) }
+  @early_pointers.add(event.id)
+  count_early_pointers()
 }
 
 pub fn release_pointer(event: PointerEvent) {
-  _ = game.let_go(:pointer(event.id))
+  _ = @holders.swap_remove(:pointer(event.id))
+  _ = @early_pointers.swap_remove(event.id)
   if not game.is_swimming { @clicked_at = Clock.monotonic() }
 }
 
-pub view SingButton() {
-  <button
-    class="sing"
-    class.singing={game.is_singing}
-    aria-disabled={not game.can_sing}
-    autofocus
-    on.pointerdown={press_sing(event)}
-    // With this handler, the button follows a pointer that slides off it.
-    on.pointermove={}
-    on.contextmenu.prevent={}
-    on.keydown.enter.prevent={if not event.repeat { game.hold(:key(event.key)) }}
-    // A screen reader clicks without pressing anything.
-    on.click={if event.click_count == 0 { game.sing_one_note() }}
-  >
-    if game.can_sing { "Hold to sing" } else { "Listening…" }
-  </button>
+// A screen reader clicks without pressing anything, so its click is a press that takes no time.
+pub fn click_sing(event: PointerEvent) {
+  if event.click_count == 0 and game.is_swimming { game.swim(0, @next_press) }
+}
+
+fn hold(holder: Holder) {
+  if not game.is_swimming { return }
+
+  // A press can be over before the next frame, so the dive gets it at once.
+  game.swim(0, @next_press)
+  @holders.add(holder)
+}
+
+pub fn let_all_go() {
+  @holders = Set<Holder>()
+  @early_pointers = Set<Int>()
+}
+
+// For half a second after a click, a press may be the second of a double click, and land on what
+// has taken the clicked button's place. Stet drops a button's second click only if it ends in time,
+// and never drops a press or a slider's move. So the rest of this file guards Sing and the song.
+const half_second = 500ms
+
+// When a pointer was last lifted between dives or in a pause, as it is to click any button that
+// leads to another screen.
+var clicked_at = MonotonicTime.distant_past()
+
+// These went down on Sing during the half second, and don't count yet.
+var early_pointers = Set<Int>()
+
+// While this is true, the first screen has a shield over the song.
+pub var is_song_shielded = false
+
+fn half_second_left() -> Duration { @clicked_at + half_second - Clock.monotonic() }
+
+// Every early pointer is waiting out the same click, so one wait serves them all. Those that are
+// still down count from its end, which may fall between two frames.
+action count_early_pointers() {
+  restart if running
+
+  await sleep(half_second_left())
+  for id in replace(edit @early_pointers, Set<Int>()) {
+    clock.catch_up()
+    hold(:pointer(id))
+  }
+}
+
+// Call this as the first screen comes back. It does nothing unless a click has brought it.
+pub action shield_song() {
+  restart if running
+
+  @is_song_shielded = half_second_left() > 0s
+  await sleep(half_second_left())
+  @is_song_shielded = false
 }

@@ -1,5 +1,5 @@
 // The strip under the sea, which has the words, the song and the buttons.
-import ./controls { SingButton }
+import ./controls
 import ./game
 import ./prefs
 import ./score { DiveScore }
@@ -67,6 +67,23 @@ view Actions() {
     :review => <button class="primary" autofocus on.click={game.start_dive()}>"Dive again"</button>
     :welcome | :handover | :finale => {}
   }
+}
+
+view SingButton() {
+  <button
+    class="sing"
+    class.singing={controls.is_singing}
+    aria-disabled={not game.can_sing}
+    autofocus
+    on.pointerdown={controls.press_sing(event)}
+    // With this handler, the button follows a pointer that slides off it.
+    on.pointermove={}
+    on.contextmenu.prevent={}
+    on.keydown.enter.prevent={controls.press_enter_on_sing(event)}
+    on.click={controls.click_sing(event)}
+  >
+    if game.can_sing { "Hold to sing" } else { "Listening…" }
+  </button>
 }
 
 view Tally() {

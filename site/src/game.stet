@@ -1,13 +1,12 @@
-// The state of the game, and the moves that change it.
-import browser
+// The journey, the phase that it has reached, and the moves that change them.
 import ./address { Choice }
 import ./audio
-import ./clock
 import ./composer
+import ./controls
 import ./prefs
 import ./recital
 import ./rules/cues
-import ./rules/dive { Button, Down }
+import ./rules/dive { Button }
 import ./rules/journey { Journey }
 import ./rules/song { Song }
 import ./story
@@ -21,19 +20,12 @@ const clearing_ms = 5000
 // During a handover, the listener swims up for a breath and becomes the singer.
 pub type Phase = welcome | ready | diving | review | handover | finale
 
-// Anything that can hold the button down. The whale sings until the last of them lets go.
-pub type Holder = key(Text) | pointer(Int)
-
 pub var phase = Phase.welcome
 
 // What the journey began with. Back can change the address meanwhile, and this stays.
 pub var choice = address.choice
 pub var journey = Journey(address.ocean.route(), composer.chosen)
 pub var is_paused = false
-var holders = Set<Holder>()
-
-// These are down, but don't count yet.
-var early_holders = Set<Holder>()
 
 // How long the camera has been moving.
 var glide_ms = 0
@@ -46,10 +38,6 @@ pub live listener = story.whales[@leg + 1]
 pub live fates = @journey.dive.fates()
 pub live is_swimming = @phase == :diving and not @is_paused
 pub live can_sing = @is_swimming and @journey.dive.next_note() is not none
-pub live is_singing = @can_sing and not @holders.is_empty()
-
-// What another press would amount to. A second finger or key isn't a new press.
-pub live next_press: Down = if @holders.is_empty() { :pressed } else { :held }
 pub live glide = F64(@glide_ms) / F64(glide_length_ms)
 
 pub fn begin() {
@@ -68,13 +56,13 @@ pub fn start_dive() {
 
 pub fn pause() {
   @is_paused = @phase == :diving
-  let_all_go()
+  controls.let_all_go()
 }
 
 pub fn resume() {
   audio.wake()
   @is_paused = false
-  let_all_go()
+  controls.let_all_go()
 }
 
 pub fn pass_on() {
@@ -94,40 +82,8 @@ fn arrive() {
 
 pub fn start_over() {
   recital.stop()
+  controls.shield_song()
   @phase = :welcome
-}
-
-pub fn hold(holder: Holder) {
-  if not @is_swimming { return }
-  sing_one_note()
-  @holders.add(holder)
-}
-
-// It counts from the end of the delay, if it's still down then. That may fall between two frames.
-pub action hold_after(delay: Duration, holder: Holder) {
-  restart if running
-
-  @early_holders.add(holder)
-  await sleep(delay)
-  for early in replace(edit @early_holders, Set<Holder>()) {
-    clock.catch_up()
-    hold(early)
-  }
-}
-
-// A press can be over before the next frame, so its note starts at once.
-pub fn sing_one_note() {
-  if @is_swimming { advance(0, @next_press) }
-}
-
-// Returns whether it was holding the button.
-pub fn let_go(holder: Holder) -> Bool {
-  @holders.swap_remove(holder) or @early_holders.swap_remove(holder)
-}
-
-fn let_all_go() {
-  @holders = Set<Holder>()
-  @early_holders = Set<Holder>()
 }
 
 // This also lets go of the button, since a key that's released in another window is never reported.
@@ -147,16 +103,15 @@ pub fn tick(ms: u16) {
       @glide_ms += ms
       if @glide_ms >= glide_length_ms { @phase = :ready }
     }
-    :diving => if @is_swimming {
-      advance(ms, if @is_singing { :held } else { :up })
-    }
+    :diving => if @is_swimming { swim(ms, controls.button_now) }
     :review => if @journey.dive.now < @journey.dive.crossing.dive_ms() + clearing_ms {
-      advance(ms, :up)
+      swim(ms, :up)
     }
   }
 }
 
-fn advance(ms: u16, button: Button) {
+// Moves the dive on, and plays whatever makes a sound meanwhile.
+pub fn swim(ms: u16, button: Button) {
   for cue in cues.advance(edit @journey, ms, button) { audio.play(cue) }
 }
 

@@ -1,4 +1,5 @@
 // Advice on how to sing. With hints on, the page shows when the next note would be heard.
+import ./controls
 import ./game
 import ./prefs
 import ./rules/survey { Survey }
@@ -22,7 +23,7 @@ pub view Advice() {
 }
 
 view Prompt() {
-  live is_good = survey.is_good_moment(game.journey.dive, game.next_press)
+  live is_good = survey.is_good_moment(game.journey.dive, controls.next_press)
 
   <p class="prompt" class.now={@is_good} role="status">
     if @is_good { "Sing now" } else { "Wait" }

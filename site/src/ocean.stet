@@ -35,7 +35,7 @@ pub view Ocean() {
     role="img"
     aria-label={@description}
     class.playing={game.is_swimming}
-    on.pointerdown={controls.press_pointer(event)}
+    on.pointerdown={controls.press_sea(event)}
     on.pointermove={}
     on.contextmenu={if game.is_swimming { event.prevent_default() }}
     on.mount={await animate(element)}

@@ -42,24 +42,10 @@ pub view Welcome() {
         if @is_listening { "Stop" } else { "Listen" }
       </button>
     </div>
-    <Shield/>
+    // The shield takes any press that begins too soon. Without its handlers, a finger would click
+    // whatever is under it when it's lifted, and a mouse would take the focus from Begin.
+    if controls.is_song_shielded {
+      <div class="shield" on.touchstart.prevent={} on.mousedown.prevent={}></div>
+    }
   </section>
-}
-
-// If a click has brought back the first screen, this lies over the song and takes any press that
-// begins too soon. Stet drops a button's second click only if it ends in time, and never a
-// slider's.
-view Shield() {
-  var is_up = controls.double_click_left() > 0s
-
-  task lower {
-    await sleep(controls.double_click_left())
-    @is_up = false
-  }
-
-  // Otherwise a finger would click whatever is under it when it's lifted, and a mouse would take
-  // the focus from Begin.
-  if @is_up {
-    <div class="shield" on.touchstart.prevent={} on.mousedown.prevent={}></div>
-  }
 }
