@@ -2,7 +2,8 @@
 import icons { Icon }
 import ./address { Choice }
 import ./game
-import ./prefs
+import ./picker
+import ./player_bests
 import ./recital { Part }
 import ./rules/oceans { Ocean }
 import ./rules/song { Song }
@@ -52,12 +53,12 @@ pub view Finale() {
       </button>
       <div class="again">
         <button class="quiet" on.click={sing_again_in(game.choice.ocean)}>"Sing again"</button>
-        <button class="quiet" on.click={sing_again_in(prefs.draw_new_ocean(game.choice.ocean))}>
+        <button class="quiet" on.click={sing_again_in(picker.draw_new_ocean(game.choice.ocean))}>
           "New ocean"
         </button>
       </div>
       <div class="keepsakes">
-        <small>"Your best is {prefs.best(game.choice.ocean)} of {song.full_length}."</small>
+        <small>"Your best is {player_bests.best(game.choice.ocean)} of {song.full_length}."</small>
         <button class="link" on.click={address.copy_link(game.choice)}>"Copy a link"</button>
       </div>
     </div>

@@ -3,7 +3,7 @@ import ./address { Choice }
 import ./audio
 import ./composer
 import ./controls
-import ./prefs
+import ./player_bests
 import ./recital
 import ./rules/cues
 import ./rules/dive { Button }
@@ -76,7 +76,7 @@ pub fn pass_on() {
 fn arrive() {
   crossed = @journey.dive.heard()
   @phase = :finale
-  prefs.record_crossing(@choice.ocean, crossed.notes.size)
+  player_bests.record_crossing(@choice.ocean, crossed.notes.size)
   recital.play([:original, :crossed], @journey.original, crossed)
 }
 

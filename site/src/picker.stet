@@ -1,7 +1,15 @@
-// The controls on the first screen that choose an ocean.
+// Choosing an ocean, and the controls on the first screen that do so.
 import ./address { Choice }
-import ./prefs
+import ./player_bests
+import ./rules/bests
 import ./rules/oceans { Ocean }
+
+// Another ocean than `current`, and one with no best if there is one.
+pub fn draw_new_ocean(current: Ocean) -> Ocean {
+  in_order = List.filled_by(oceans.last_number, i => player_bests.best(:numbered(i + 1)))
+  numbers = bests.new_numbers(current, in_order)
+  :numbered(numbers[Random.below(numbers.size)])
+}
 
 pub view OceanPicker() {
   var typed = ""
@@ -44,7 +52,7 @@ pub view OceanPicker() {
         on.change={enter()}
       />
     </label>
-    <button on.click={choose(prefs.draw_new_ocean(address.ocean))}>"New ocean"</button>
+    <button on.click={choose(draw_new_ocean(address.ocean))}>"New ocean"</button>
     <p class="ocean-name sr-only" role="status">{address.ocean.name()}</p>
     if @is_refused or address.has_bad_ocean {
       <p class="refusal" role="alert">"Oceans are numbered 1 to {oceans.last_number}."</p>

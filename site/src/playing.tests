@@ -83,6 +83,10 @@ pub fn finish_dive(tab: BrowserTab) { expect becomes_true(30s, () => tab.is_visi
 
 pub fn heading(tab: BrowserTab) -> Text { tab.texts(css("h2")).join(" | ") }
 
+pub fn is_on(tab: BrowserTab, switch: Str) -> Bool {
+  tab.attribute(switch, "aria-pressed") == "true"
+}
+
 pub fn tally(tab: BrowserTab) -> Text { tab.texts(css(".tally li")).join(", ") }
 
 // The canvas shows 10,000 units across, and 2,400 meters under a sky that takes a fifth of it.

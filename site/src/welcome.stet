@@ -3,7 +3,7 @@ import ./address
 import ./composer { Composer, Presets }
 import ./controls
 import ./game
-import ./prefs
+import ./player_bests
 import ./recital
 import ./rules/song
 
@@ -17,7 +17,7 @@ pub view Title() {
 }
 
 pub view Welcome() {
-  live best = prefs.best(address.ocean)
+  live best = player_bests.best(address.ocean)
   live is_listening = recital.is_playing(:original)
 
   <section class="dock welcome">

@@ -1,13 +1,14 @@
-// How a numbered ocean's best result is saved. It's the most notes that have crossed, or 0 for
-// none.
+// What a best is, how a numbered ocean's is saved, and which oceans are still to cross.
 import ./oceans { Number, Ocean }
 import ./song
 
+// The most notes that have crossed an ocean, or 0 for none.
 pub type Best = Int where 0 <= it <= song.full_length
 
 pub const key_prefix = "song-across-the-deep/ocean/"
 
-// Each ocean has a key of its own, so that saving or damaging one best can't touch another.
+// Each numbered ocean has a key of its own, so that saving or damaging one best can't touch
+// another.
 pub fn key_of(number: Number) -> Text { "{key_prefix}{number}" }
 
 pub proof fn keys_differ(number: Number, other: Number) {
@@ -15,10 +16,9 @@ pub proof fn keys_differ(number: Number, other: Number) {
 }
 
 // A best that no journey could have earned counts as none.
-pub fn read(saved: Str?) -> Best {
-  text = saved else return 0
-  Best.of(text.to_int() else 0) else 0
-}
+pub fn from_saved(number: Int?) -> Best { Best.of(number else 0) else 0 }
+
+pub fn read(saved: Str?) -> Best { from_saved(saved?.to_int()) }
 
 pub proof fn a_best_reads_back(best: Best) { claim read("{best}") == best }
 
