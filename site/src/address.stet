@@ -3,20 +3,26 @@ import browser
 import router
 import widgets/toasts
 import ./rules/oceans { Ocean }
-import ./rules/song { Rhythm, Tune, usual_rhythm }
+import ./rules/song { Rhythm, Song, Tune, usual_rhythm }
 import ./rules/tunes
 
 pub data Choice { tune: Tune, rhythm: Rhythm, ocean: Ocean }
 
-pub live tune: Tune = tunes.from_digits(router.query("song") else "") else tunes.presets[0].tune
-pub live rhythm: Rhythm = tunes.rhythm_from_digits(router.query("beats") else "") else usual_rhythm
-pub live ocean = oceans.from_digits(router.query("ocean") else "") else Ocean.classic
+pub fn Choice.song(self) -> Song { Song(@tune, @rhythm) }
+
+pub live choice = Choice {
+  tune: tunes.tune_from_digits(router.query("song") else "") else tunes.presets[0].tune,
+  rhythm: tunes.rhythm_from_digits(router.query("beats") else "") else usual_rhythm,
+  ocean: oceans.from_digits(router.query("ocean") else "") else Ocean.classic,
+}
+
+pub live chosen_song = @choice.song()
+pub live ocean = @choice.ocean
 pub live has_bad_ocean = router.query("ocean") is not none and @ocean == :classic
-pub live choice = Choice { tune: @tune, rhythm: @rhythm, ocean: @ocean }
 
 fn query_of(wanted: Choice) -> Href {
   digits = tunes.to_digits(wanted.tune)
-  beats = tunes.rhythm_to_digits(wanted.rhythm)
+  beats = tunes.to_digits(wanted.rhythm)
   is_usual = wanted.rhythm == usual_rhythm
   match wanted.ocean {
     :classic if is_usual => "?song={digits}"

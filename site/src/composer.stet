@@ -1,5 +1,5 @@
-// The song that the first whale will sing. Whatever makes a sound here hushes the note before it,
-// since quick presses would otherwise pile up notes until the sound clipped.
+// The first screen's controls that change the song. Whatever makes a sound here hushes the note
+// before it, since quick presses would otherwise pile up notes until the sound clipped.
 import ./address { Choice }
 import ./audio
 import ./recital
@@ -8,8 +8,6 @@ import ./rules/tunes
 import ./scale
 import ./score { Bead }
 import ./sound/speaker { Speaker }
-
-pub live chosen = Song(address.tune, address.rhythm)
 
 // Back returns to the song that a preset replaces.
 fn choose(preset: Tune) {
@@ -35,12 +33,12 @@ fn rewrite(changed: Choice, place: Place) {
   recital.stop()
   audio.wake()
   Speaker.hush()
-  Speaker.sing(@chosen.notes[place], :singer)
+  Speaker.sing(address.chosen_song.notes[place], :singer)
 }
 
 pub fn listen() {
   Speaker.hush()
-  recital.play([:original], @chosen, @chosen)
+  recital.play([:original], address.chosen_song, address.chosen_song)
 }
 
 pub view Presets() {
@@ -48,7 +46,7 @@ pub view Presets() {
     for preset in tunes.presets key preset.title {
       <button
         class="quiet small"
-        aria-pressed={Song(preset.tune) == @chosen}
+        aria-pressed={Song(preset.tune) == address.chosen_song}
         on.click={choose(preset.tune)}
       >
         {preset.title}
@@ -61,7 +59,7 @@ pub view Presets() {
 pub view Composer() {
   <div class="staff">
     <ol class="score composer" aria-label="The song">
-      for note in @chosen.notes key note.place {
+      for note in address.chosen_song.notes key note.place {
         name = scale.tone(note.pitch).label
         <Bead
           note={note}
@@ -82,7 +80,7 @@ pub view Composer() {
       }
     </ol>
     <div class="lengths" role="group" aria-label="Long and short notes">
-      for note in @chosen.notes key note.place {
+      for note in address.chosen_song.notes key note.place {
         <LengthSwitch note={note}/>
       }
     </div>

@@ -22,7 +22,7 @@ fn toggle(part: Part) {
 
 // Back may have changed the address since the journey began, so its song is put there again.
 fn sing_again_in(ocean: Ocean) {
-  address.change_to(Choice { ..game.choice, ocean })
+  address.change_to(Choice { ..game.began_with, ocean })
   game.start_over()
 }
 
@@ -52,14 +52,19 @@ pub view Finale() {
         if recital.is_playing(:together) { "Stop" } else { "Hear both together" }
       </button>
       <div class="again">
-        <button class="quiet" on.click={sing_again_in(game.choice.ocean)}>"Sing again"</button>
-        <button class="quiet" on.click={sing_again_in(picker.draw_new_ocean(game.choice.ocean))}>
+        <button class="quiet" on.click={sing_again_in(game.began_with.ocean)}>"Sing again"</button>
+        <button
+          class="quiet"
+          on.click={sing_again_in(picker.draw_new_ocean(game.began_with.ocean))}
+        >
           "New ocean"
         </button>
       </div>
       <div class="keepsakes">
-        <small>"Your best is {player_bests.best(game.choice.ocean)} of {song.full_length}."</small>
-        <button class="link" on.click={address.copy_link(game.choice)}>"Copy a link"</button>
+        <small>
+          "Your best is {player_bests.best(game.began_with.ocean)} of {song.full_length}."
+        </small>
+        <button class="link" on.click={address.copy_link(game.began_with)}>"Copy a link"</button>
       </div>
     </div>
   </section>

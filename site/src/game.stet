@@ -1,14 +1,12 @@
 // The journey, the phase that it has reached, and the moves that change them.
-import ./address { Choice }
+import ./address
 import ./audio
-import ./composer
 import ./controls
 import ./player_bests
 import ./recital
 import ./rules/cues
 import ./rules/dive { Button }
 import ./rules/journey { Journey }
-import ./rules/song { Song }
 import ./story
 import ./title_whale
 
@@ -22,16 +20,17 @@ pub type Phase = welcome | ready | diving | review | handover | finale
 
 pub var phase = Phase.welcome
 
-// What the journey began with. Back can change the address meanwhile, and this stays.
-pub var choice = address.choice
-pub var journey = Journey(address.ocean.route(), composer.chosen)
+// Back can change the address during a journey, so this is the choice as it was at Begin.
+pub var began_with = address.choice
+pub live route = @began_with.ocean.route()
+
+pub var journey = new_journey()
 pub var is_paused = false
 
 // How long the camera has been moving.
 var glide_ms = 0
 
-pub live route = @choice.ocean.route()
-pub live chapters = story.chapters(@choice.ocean)
+pub live chapters = story.chapters(@began_with.ocean)
 pub live leg = @journey.passed.size
 pub live singer = story.whales[@leg]
 pub live listener = story.whales[@leg + 1]
@@ -40,11 +39,13 @@ pub live is_swimming = @phase == :diving and not @is_paused
 pub live can_sing = @is_swimming and @journey.dive.next_note() is not none
 pub live glide = F64(@glide_ms) / F64(glide_length_ms)
 
+fn new_journey() -> Journey { Journey(@route, @began_with.song()) }
+
 pub fn begin() {
   recital.stop()
   audio.wake()
-  @choice = address.choice
-  @journey = Journey(@route, Song(@choice.tune, @choice.rhythm))
+  @began_with = address.choice
+  @journey = new_journey()
   @phase = :ready
 }
 
@@ -76,7 +77,7 @@ pub fn pass_on() {
 fn arrive() {
   crossed = @journey.dive.heard()
   @phase = :finale
-  player_bests.record_crossing(@choice.ocean, crossed.notes.size)
+  player_bests.record_crossing(@began_with.ocean, crossed.notes.size)
   recital.play([:original, :crossed], @journey.original, crossed)
 }
 

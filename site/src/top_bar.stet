@@ -14,7 +14,7 @@ pub view TopBar() {
     } else {
       <hgroup>
         <h1>"Song Across the Deep"</h1>
-        <p class="ocean-name">{game.choice.ocean.name()}</p>
+        <p class="ocean-name">{game.began_with.ocean.name()}</p>
       </hgroup>
       <Route/>
     }

@@ -10,31 +10,28 @@ pub const presets: List<Preset> = [
 ]
 
 // A link has one digit for each note's pitch, and may have one for each note's length.
-pub fn to_digits(tune: Tune) -> Text { tune.map(pitch => "{pitch}").join("") }
+pub fn to_digits(numbers: [Int]) -> Text { numbers.map(number => "{number}").join("") }
 
-pub fn rhythm_to_digits(rhythm: Rhythm) -> Text { rhythm.map(beats => "{beats}").join("") }
+pub fn tune_from_digits(text: Str) -> Tune? { Tune.of(try numbers_in(text, Pitch.of)) }
 
-pub fn from_digits(text: Str) -> Tune? {
-  var pitches = List<Pitch>()
-  for digit in text.bytes { pitches.push(try Pitch.of(Int(digit) - '0')) }
-  Tune.of(pitches)
-}
+pub fn rhythm_from_digits(text: Str) -> Rhythm? { Rhythm.of(try numbers_in(text, Beats.of)) }
 
-pub fn rhythm_from_digits(text: Str) -> Rhythm? {
-  var lengths = List<Beats>()
-  for digit in text.bytes { lengths.push(try Beats.of(Int(digit) - '0')) }
-  Rhythm.of(lengths)
+// It's none if `check` refuses any of the digits.
+fn numbers_in<T>(text: Str, check: fn(Int) -> T?) -> List<T>? {
+  var numbers = List<T>()
+  for digit in text.bytes { numbers.push(try check(Int(digit) - '0')) }
+  numbers
 }
 
 expect to_digits(presets[0].tune) == "134565434210"
 
 test "a tune comes back from its link" (pitches: [Pitch; 12]) {
   tune = Tune.of(pitches.map(pitch => pitch)) else panic("there are twelve")
-  expect from_digits(to_digits(tune)) == tune
+  expect tune_from_digits(to_digits(tune)) == tune
 }
 
 test "a link that's short, long or out of range has no tune" {
-  expect from_digits(
+  expect tune_from_digits(
     each("", "13456543421", "1345654342100", "134565434218", "13456543421/", "é3456543421")
   ) is none
 }

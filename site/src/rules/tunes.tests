@@ -1,10 +1,10 @@
 import ./helpers { long_1_and_7, nth_rhythm }
 
-expect rhythm_to_digits(long_1_and_7) == "211211221112"
+expect to_digits(long_1_and_7) == "211211221112"
 
 test "every rhythm comes back from its link" {
   for number in 0..512 {
-    expect rhythm_from_digits(rhythm_to_digits(nth_rhythm(number))) == nth_rhythm(number)
+    expect rhythm_from_digits(to_digits(nth_rhythm(number))) == nth_rhythm(number)
   }
 }
 
