@@ -1,52 +1,8 @@
-import test_tabs { BrowserTab, css, wait }
-import ./playing {
-  become, classic_holds, cross_safely, dive_and_hold, heading, is_on, labels, open_page, wide_notes,
-}
+import test_tabs { wait }
+import ./playing { heading, is_on, labels, ocean_named, open_page, wide_notes }
 import ./rules/tunes
-import ./story
 
 with test_tabs
-
-fn ocean_named(tab: BrowserTab) -> Text { tab.texts(css(".ocean-name")).join(" | ") }
-
-test "an address with no ocean opens Classic, which plays as it always has" {
-  set_time_limit(5m)
-  tab = open_page("/?song=145676453576")
-  tab.click("Begin")
-  expect ocean_named(tab) == "Classic"
-  for leg, holds in classic_holds {
-    dive_and_hold(tab, holds)
-    expect tab.texts(css(".tally li"))[2] == "{12 - leg} heard"
-    if leg < 4 { become(tab, story.whales[leg + 1].name) }
-  }
-}
-
-// Every song is played over every ocean in rules/replay.tests. These three go through the page.
-fn expect_to_cross_whole(tab: BrowserTab, number: Int) {
-  tab.set_frame_rate(10)
-  tab.click("Begin")
-  expect ocean_named(tab) == "Ocean {number}"
-  cross_safely(tab, :numbered(number), 12, frame_ms: 100)
-  expect heading(tab) == "The whole song crossed the ocean"
-  expect ocean_named(tab) == "Ocean {number}"
-  expect tab.texts(css(".legs li"))
-    == story.chapters(:numbered(number)).map(chapter => "{chapter.title} none lost")
-}
-
-test "the lowest song crosses Ocean 1 whole" {
-  set_time_limit(10m)
-  expect_to_cross_whole(open_page("/?song=000000000000&ocean=1"), 1)
-}
-
-test "the highest song crosses Ocean 417 whole" {
-  set_time_limit(10m)
-  expect_to_cross_whole(open_page("/?song=777777777777&ocean=417"), 417)
-}
-
-test "a song of both crosses Ocean 999 whole" {
-  set_time_limit(10m)
-  expect_to_cross_whole(open_page("/?song=070707070707&ocean=999"), 999)
-}
 
 test "a preset or a moved note keeps the ocean, and so does the link" {
   set_time_limit(3m)

@@ -1,13 +1,13 @@
 import site
 import widgets/dialog
 import widgets/toasts
+import ./canvas { Canvas }
 import ./controls
 import ./dock { Dock }
 import ./finale { Finale }
 import ./game
 import ./gauges { Gauges }
-import ./hints { Advice }
-import ./ocean { Ocean }
+import ./hints { Coaching }
 import ./sound/speaker { Speaker, WebAudio }
 import ./top_bar { TopBar }
 import ./welcome { Title, Welcome }
@@ -26,11 +26,11 @@ view Page() {
     on.pointercancel={controls.release_pointer(event)}
   >
     <div class="stage">
-      <Ocean/>
+      <Canvas/>
       <TopBar/>
       if game.phase == :welcome { <Title/> }
       if game.phase is :ready | :diving | :review { <Gauges/> }
-      if game.phase is :ready | :diving { <Advice/> }
+      if game.phase is :ready | :diving { <Coaching/> }
     </div>
     match game.phase {
       :welcome => <Welcome/>

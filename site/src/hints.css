@@ -1,5 +1,5 @@
 /* It lies over the seabed, just above the gauges, and a press on it reaches the sea. */
-.advice {
+.coaching {
   position: absolute;
   inset: auto 0 2rem;
   display: grid;
@@ -22,6 +22,6 @@
 .tapping { padding: 0.1rem 0.6rem; border-radius: 1rem; background: #04080fcc; font-size: 0.9rem; text-align: center }
 
 @media (width < 60rem) {
-  .advice:has(.tapping) { bottom: 1.5rem }
+  .coaching:has(.tapping) { bottom: 1.5rem }
   .tapping { font-size: 0.72rem }
 }

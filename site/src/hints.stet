@@ -1,4 +1,5 @@
-// Advice on how to sing. With hints on, the page shows when the next note would be heard.
+// Help with when to sing. With hints on, there's gold on the whale's track, and a prompt that says
+// "Sing now" or "Wait". The sentence about tapping shows with hints on or off.
 import ./controls
 import ./game
 import ./prefs
@@ -11,10 +12,10 @@ live whale_song = game.journey.dive.song
 live next = game.journey.dive.next_note()
 
 // The stretches of the dive to light up, as their first and last milliseconds.
-pub live windows = if @chart is some(chart) { chart.gold(@whale_song, @next) } else { [] }
+pub live gold = if @chart is some(chart) { chart.gold(@whale_song, @next) } else { [] }
 
-pub view Advice() {
-  <div class="advice">
+pub view Coaching() {
+  <div class="coaching">
     if prefs.has_hints and game.can_sing { <Prompt/> }
     if @whale_song.has_note_made_long() {
       <p class="tapping">"With long notes, tapping moves on sooner than holding."</p>

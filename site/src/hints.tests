@@ -37,7 +37,7 @@ test "hints are suggested after a loss, until they're on" {
   expect not tab.is_visible("Show me when to sing")
 }
 
-// This finds out by singing, and owes nothing to the survey that the hints come from.
+// This finds out by singing, and owes nothing to the survey that the gold comes from.
 fn is_heard(water: Crossing, pitch: Pitch, ms: Int) -> Bool {
   var trial = Dive(water, Song(List.filled(12, pitch)))
   trial.advance(u16(ms), :up)
@@ -54,21 +54,21 @@ fn is_gold(tab: BrowserTab, water: Crossing, ms: Int) -> Bool {
 
 // Reads the track every half second. The whale covers its ends, and a stretch's round cap blurs the
 // moments next to it, so those aren't read.
-fn expect_hints_for(tab: BrowserTab, leg: Size, pitches: [Pitch], ocean: Ocean = :classic) {
+fn expect_gold_for(tab: BrowserTab, leg: Size, pitches: [Pitch], ocean: Ocean = :classic) {
   water = ocean.route()[leg]
   tab.resize(1280, 800)
   wait(200ms)
 
-  var heard = List<Int>(), gold = List<Int>()
+  var heard = List<Int>(), in_gold = List<Int>()
   for ms in 3000..water.dive_ms() - 3000 by 500 {
     outcomes =
       [-300, 0, 300].map(offset => pitches.all(pitch => is_heard(water, pitch, ms + offset)))
     if outcomes.has(not outcomes[0]) { continue }
     if outcomes[0] { heard.push(ms) }
-    if is_gold(tab, water, ms) { gold.push(ms) }
+    if is_gold(tab, water, ms) { in_gold.push(ms) }
   }
 
-  expect gold == heard and heard.size >= 5
+  expect in_gold == heard and heard.size >= 5
   tab.resize(500, 640)
 }
 
@@ -80,19 +80,19 @@ test "on every crossing, the gold is where the next note would be heard" {
   tab.click("Begin")
   tab.click("Hints")
   for leg in 0..5 {
-    expect_hints_for(tab, leg, [0])
+    expect_gold_for(tab, leg, [0])
     tab.click("Dive")
     tab.press("space")
     tab.click("Pause")
-    expect_hints_for(tab, leg, [7])
+    expect_gold_for(tab, leg, [7])
 
     tab.click("Restart the dive")
     send_two_notes(tab, leg)
 
-    // Afterward the hints are for both notes. The whale has to rise out of their way.
+    // Afterward the gold is for both notes. The whale has to rise out of their way.
     if leg is 2 | 3 {
       wait(20s)
-      expect_hints_for(tab, leg, [0, 7])
+      expect_gold_for(tab, leg, [0, 7])
     }
 
     if leg < 4 { become(tab, story.whales[leg + 1].name) }
@@ -105,7 +105,7 @@ test "after a journey over Ocean 999, Ocean 417 has its own seas, words and gold
   tab = open_page("/?song=073333333333&ocean=999")
   tab.click("Begin")
   tab.click("Hints")
-  expect_hints_for(tab, 0, [0], ocean: :numbered(999))
+  expect_gold_for(tab, 0, [0], ocean: :numbered(999))
   cross_safely(tab, :numbered(999), 1)
   tab.click("Sing again")
   tab.type("Ocean", "417")
@@ -115,7 +115,7 @@ test "after a journey over Ocean 999, Ocean 417 has its own seas, words and gold
   for leg, water in ocean.route() {
     chapter = story.chapters(ocean)[leg]
     expect heading(tab) == chapter.title and tab.is_visible(chapter.advice)
-    expect_hints_for(tab, leg, [0], ocean)
+    expect_gold_for(tab, leg, [0], ocean)
     dive_safely(tab, water, 2)
     expect labels(tab)[..2] == ["heard", "heard"]
     if leg < 4 { become(tab, story.whales[leg + 1].name) }
@@ -146,7 +146,7 @@ test "after a dive, notes that were lost on earlier crossings don't narrow the g
   swim_to(tab, 3)
   tab.click("Dive")
   finish_dive(tab)
-  expect_hints_for(tab, 3, [0])
+  expect_gold_for(tab, 3, [0])
 }
 
 test "a stretch that's a single tenth of a second is drawn too" {

@@ -87,6 +87,8 @@ pub fn is_on(tab: BrowserTab, switch: Str) -> Bool {
   tab.attribute(switch, "aria-pressed") == "true"
 }
 
+pub fn ocean_named(tab: BrowserTab) -> Text { tab.texts(css(".ocean-name")).join(" | ") }
+
 pub fn tally(tab: BrowserTab) -> Text { tab.texts(css(".tally li")).join(", ") }
 
 // The canvas shows 10,000 units across, and 2,400 meters under a sky that takes a fifth of it.
@@ -111,7 +113,8 @@ pub fn wide_notes(tab: BrowserTab, score: Str = ".score") -> List<Int> {
   List.filled_by(12, i => i + 1).filter(number => widths[number - 1] > 1.5 * beat)
 }
 
-// When the button goes down and up on each crossing of Classic, in two tickets' cases.
+// When the button goes down and up on each crossing of Classic. Breach in the usual rhythm loses a
+// note with these on every crossing but the first.
 pub const classic_holds: List<List<(Int, Int)>> = [
   [(3400, 9400)],
   [(6800, 9400), (15_200, 18_600)],

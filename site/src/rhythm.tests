@@ -84,7 +84,7 @@ test "bad beats open the usual rhythm with the song and the ocean, and a bad son
   expect labels(tab)[..3] == ["low C", "E", "G"] and wide_notes(tab) == [1, 4, 7, 8, 12]
 }
 
-// In the usual rhythm, address.tests gets 12, 11, 10, 9 and 8 notes across with the same holds.
+// In the usual rhythm, journeys.tests gets 12, 11, 10, 9 and 8 notes across with the same holds.
 fn hold_across_classic(tab: BrowserTab) {
   for leg, holds in classic_holds {
     dive_and_hold(tab, holds)

@@ -3,10 +3,10 @@
 import parallel
 import /site/src/rules/crossing { Call, Crossing }
 import /site/src/rules/drafts { Leg }
-import /site/src/rules/fairness
+import /site/src/rules/fairness { one_of_each_pitch }
 import /site/src/rules/oceans
 import /site/src/rules/sea { Sea }
-import /site/src/rules/song { Note }
+import /site/src/rules/song
 import /site/src/rules/survey { Survey, step_ms }
 
 // The rule is 4.8 s. This keeps to it even if the last tenth is counted to its end.
@@ -20,8 +20,6 @@ const ridge_tenths = 15
 const noise_tenths = 5
 
 const fine_step_ms = 10
-
-const pitches = List.filled_by(8, pitch => Note { place: 0, pitch })
 
 fn main() {
   for line in parallel.filled_by(oceans.last_number, i => line_for(i + 1)) { Console.print(line) }
@@ -45,13 +43,15 @@ fn is_fit(water: Crossing, leg: Leg) -> Bool {
     return taps[0] <= first_chance_ms and has_no_holes(water, chart)
   }
 
-  pitches.all(note => chart.windows([note]).all(((from, to)) => to - from <= longest_gold_ms))
+  one_of_each_pitch.all(
+    note => chart.gold_for([note]).all(((from, to)) => to - from <= longest_gold_ms)
+  )
     and (if water.noises.is_empty() { ridge_stops_notes(water) } else { each_noise_drowns(water) })
     and has_no_holes(water, chart)
 }
 
 fn call_at(water: Crossing, ms: Int) -> Call {
-  Call { note: pitches[0], sung_at: u32(ms), rays: water.rays_at(ms) }
+  Call { note: one_of_each_pitch[0], sung_at: u32(ms), rays: water.rays_at(ms) }
 }
 
 // Notes are lost against the seabed that a level one would have let through.
@@ -76,7 +76,7 @@ fn each_noise_drowns(water: Crossing) -> Bool {
     var drowned = 0
     for ms in 0..water.dive_ms() by step_ms {
       var call = call_at(water, ms)
-      for note in pitches {
+      for note in one_of_each_pitch {
         call.note = note
         if alone.heard_at(call) is none and without.heard_at(call) is not none {
           drowned += 1
@@ -96,7 +96,7 @@ fn has_no_holes(water: Crossing, chart: Survey) -> Bool {
   for (from, to) in fairness.safe_stretches(chart) {
     for ms in from - step_ms..=to + step_ms by fine_step_ms {
       var call = call_at(water, ms)
-      for note in pitches {
+      for note in one_of_each_pitch {
         call.note = note
         if water.heard_at(call) is none { return false }
       }

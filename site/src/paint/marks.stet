@@ -35,16 +35,16 @@ pub fn paint_track(frame: Frame, dive: Dive) {
   }
 }
 
-pub fn paint_hints(frame: Frame, crossing: Crossing, windows: [(Int, Int)]) {
+pub fn paint_gold(frame: Frame, crossing: Crossing, gold: [(Int, Int)]) {
   pen = frame.pen
   pen.save()
-  (gold, thickness) = (tint("255 214 102", 0.9), 1.5 + 2.0 * frame.zoom())
-  pen.stroke_style = gold
-  pen.fill_style = gold
+  (color, thickness) = (tint("255 214 102", 0.9), 1.5 + 2.0 * frame.zoom())
+  pen.stroke_style = color
+  pen.fill_style = color
   pen.line_width = thickness
   pen.line_cap = :round
   pen.line_join = :round
-  for (from, to) in windows {
+  for (from, to) in gold {
     stroke_track(frame, crossing, from, to)
 
     // A line with no length isn't drawn, so a single tenth of a second gets a dot.

@@ -15,11 +15,11 @@ import ./water
 import ./weather
 import ./whale { Pose }
 
-// `hints` are the stretches of the dive to light up.
-pub fn paint(frame: Frame, journey: Journey, hints: [(Int, Int)]) {
+// `gold` has the stretches of the dive to light up.
+pub fn paint(frame: Frame, journey: Journey, gold: [(Int, Int)]) {
   paint_scenery(frame, journey.route)
   here = frame.in_sea(journey.passed.size)
-  marks.paint_hints(here, journey.dive.crossing, hints)
+  marks.paint_gold(here, journey.dive.crossing, gold)
   paint_dive(here, journey.dive)
 }
 

@@ -1,18 +1,18 @@
 import ./crossing { Call }
 import ./dive { Dive }
-import ./helpers { all_long, scales }
-import ./song { Note, Pitch, Rhythm, Song, Tune }
+import ./helpers { all_long, any_note_of, scales }
+import ./song { Pitch, Rhythm, Song, Tune }
 import ./survey { Survey }
 
 fn one_pitch(pitch: Pitch) -> Tune { List.filled(12, pitch) }
 
-// Plays as a careful person might, by starting each note well inside a window.
+// Plays as a careful person might, by starting each note well inside the gold.
 fn notes_heard_with_care(water: Crossing, tune: Tune, rhythm: Rhythm) -> Int {
   chart = Survey(water)
   var dive = Dive(water, Song(tune, rhythm))
   while not dive.is_over() {
     is_safe = dive.next_note() is some(note)
-      and chart.windows([note]).any(((from, to)) => from + 100 <= dive.now <= to - 100)
+      and chart.gold_for([note]).any(((from, to)) => from + 100 <= dive.now <= to - 100)
     if is_safe { dive.advance(0, :pressed) }
     dive.advance(20, :up)
   }
@@ -39,7 +39,7 @@ test "every song that can be written can get over every crossing whole" {
     var latest_end = 0
     for pitch in 0..8 {
       note = Song(one_pitch(pitch)).notes[place]
-      starts = chart.windows([note])
+      starts = chart.gold_for([note])
         .filter(((from, to)) => max(free_at, from + 100) <= to - 100)
         .map(((from, _)) => max(free_at, from + 100))
       expect not starts.is_empty()
@@ -50,19 +50,19 @@ test "every song that can be written can get over every crossing whole" {
   }
 }
 
-// The hints are worked out, and proved, only at each tenth of a second. This tries every
+// The gold is worked out, and proved, only at each tenth of a second. This tries every
 // millisecond.
 test "a note that's sung in the gold is heard, but for two pitches and 17 ms under the ice" {
   set_time_limit(5m)
   var misses = List<(Int, Int, Int)>()
   for leg, water in route {
     chart = Survey(water)
-    golds = List.filled_by(8, pitch => chart.windows([Note { place: 0, pitch }]))
+    golds = List.filled_by(8, pitch => chart.gold_for([any_note_of(pitch)]))
     for ms in 0..water.dive_ms() {
       rays = water.rays_at(ms)
       for pitch in 0..8 {
         if not golds[pitch].any(((from, to)) => from <= ms <= to) { continue }
-        call = Call { note: Note { place: 0, pitch }, sung_at: u32(ms), rays }
+        call = Call { note: any_note_of(pitch), sung_at: u32(ms), rays }
         if water.heard_at(call) is none { misses.push((leg, pitch, ms)) }
       }
     }
@@ -76,7 +76,7 @@ test "whichever pitches a song has, there's gold after its dive" {
   chart = Survey(route[each(0..5)])
   for pitches in 1..256 {
     notes = Song(scales).notes.filter(note => ((pitches >> note.pitch) & 1) == 1)
-    expect not chart.windows(notes).is_empty()
+    expect not chart.gold_for(notes).is_empty()
   }
 }
 

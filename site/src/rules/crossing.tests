@@ -1,7 +1,7 @@
-import ./helpers { easy_crossing }
+import ./helpers { any_note_of, easy_crossing }
 
 fn call_at(ms: u32, pitch: Pitch) -> Call {
-  Call { note: Note { place: 0, pitch }, sung_at: ms, rays: easy_crossing().rays_at(ms) }
+  Call { note: any_note_of(pitch), sung_at: ms, rays: easy_crossing().rays_at(ms) }
 }
 
 test "the singer swims forward while it follows its dive" {

@@ -6,6 +6,9 @@ import ./survey { Survey, step_ms }
 
 const margin_ms = 200
 
+// A note's place and length make no difference to whether it's heard, so these stand for all notes.
+pub const one_of_each_pitch = List.filled_by(8, pitch => Note { place: 0, pitch })
+
 // A tenth of a second is safe if a note of any pitch would be heard when begun at each tenth within
 // 0.2 s of it.
 spec fn is_safe(water: Crossing, ms: Int) -> Bool {
@@ -15,8 +18,11 @@ spec fn is_safe(water: Crossing, ms: Int) -> Bool {
 }
 
 spec fn carries_any_pitch(water: Crossing, ms: Int) -> Bool {
-  every pitch: Pitch { survey.would_be_heard(water, Note { place: 0, pitch }, ms) }
+  every pitch: Pitch { survey.would_be_heard(water, any_note_of(pitch), ms) }
 }
+
+// This one stands for every note of its pitch, as `only_pitch_matters` proves that it can.
+spec fn any_note_of(pitch: Pitch) -> Note { Note { place: 0, pitch } }
 
 // A note that's begun at a safe tenth is heard, whatever its pitch and whatever else is sung. So
 // any song can cross where there's room for twelve such taps, and they needn't each be tried.
@@ -32,14 +38,14 @@ pub proof fn a_safe_tap_is_heard(dive: Dive, index: Size) {
 
 proof fn only_pitch_matters(water: Crossing, call: Call) {
   claim if call.rays == water.rays_at(call.sung_at) and carries_any_pitch(water, call.sung_at) {
-    survey.would_be_heard(water, Note { place: 0, pitch: call.note.pitch }, call.sung_at)
+    survey.would_be_heard(water, any_note_of(call.note.pitch), call.sung_at)
       and any ray in call.rays { water.is_audible(call, ray) }
   }
 }
 
 // The stretches of safe tenths, as their first and last milliseconds.
 pub fn safe_stretches(chart: Survey) -> List<(Int, Int)> {
-  chart.windows(List.filled_by(8, pitch => Note { place: 0, pitch }))
+  chart.gold_for(one_of_each_pitch)
     .map(((from, to)) => (from + margin_ms, to - margin_ms))
     .filter(((from, to)) => from <= to)
 }

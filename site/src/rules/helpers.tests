@@ -1,7 +1,7 @@
 import ./crossing { Crossing }
 import ./noise { Noise }
 import ./sea { Sea }
-import ./song { Rhythm, Tune }
+import ./song { Note, Pitch, Rhythm, Tune }
 
 pub const scales: Tune = [0, 1, 2, 3, 4, 5, 6, 7, 7, 6, 5, 4]
 
@@ -16,6 +16,9 @@ pub fn nth_rhythm(number: Int) -> Rhythm {
     1 + ((number >> (place - place / 4)) & 1)
   })
 }
+
+// A note's place and length make no difference to whether it's heard, so any will do.
+pub fn any_note_of(pitch: Pitch) -> Note { Note { place: 0, pitch } }
 
 // For ten seconds the whale stays in the middle of the channel, level with its listener.
 pub fn easy_crossing(noises: List<Noise> = []) -> Crossing {

@@ -1,7 +1,8 @@
-// These try all 999 oceans. They go by the ticket's words, and owe nothing to the search.
+// These try all 999 oceans. They go by README.md's rules, and owe nothing to the search.
 import ./crossing { Call, Crossing }
+import ./helpers { any_note_of }
 import ./sea
-import ./song { Note, Pitch }
+import ./song { Pitch }
 
 fn route_of(number: Int) -> Route { Ocean.numbered(number).route() }
 
@@ -91,7 +92,7 @@ fn most_tenths_of_gold(heard: [[Bool; 8]], pitch: Pitch) -> Int {
 
 fn calls_of(water: Crossing) -> List<Call> {
   List.filled_by(water.dive_ms().ceil_div(100), tenth => Call {
-    note: Note { place: 0, pitch: 0 },
+    note: any_note_of(0),
     sung_at: u32(tenth * 100),
     rays: water.rays_at(tenth * 100),
   })

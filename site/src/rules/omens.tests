@@ -1,6 +1,6 @@
 import ./atlantic
 import ./crossing { Call, carries }
-import ./song { Note }
+import ./helpers { any_note_of }
 
 const crack = Noise { racket: :ice, loudest_at: 10_000 }
 
@@ -22,7 +22,7 @@ fn drowned_with_glow_up_to(glow: Int) -> List<Int> {
   for ms in 0..water.dive_ms() by 100 {
     rays = water.rays_at(ms)
     is_drowned = [0, 1, 2, 3, 4, 5, 6, 7].any(pitch => {
-      call = Call { note: Note { place: 0, pitch }, sung_at: u32(ms), rays }
+      call = Call { note: any_note_of(pitch), sung_at: u32(ms), rays }
       rays.any(ray => carries(ray, pitch)) and water.heard_at(call) is none
     })
 
@@ -40,8 +40,8 @@ test "the real ice drowns no note that was sung with the floe dark, but at the b
   expect drowned_with_glow_up_to(0) == [111, 112, 113, 114, 115]
 }
 
-// In its first second a glow is at most a quarter of its height. README.md asks the owner about
-// these.
+// In its first second a glow is at most a quarter of its height. The hoop warns of these notes,
+// since the floe can't.
 test "each crack drowns some notes that were sung while its glow was too faint to see" {
   expect drowned_with_glow_up_to(full_strain / 4)
     == List.filled_by(8, i => 68 + i) + List.filled_by(16, i => 110 + i) + [180]

@@ -47,7 +47,7 @@ fn latest_taps(chart: Survey) -> Presses {
 }
 
 fn holds_through_the_gold(chart: Survey) -> Presses {
-  chart.windows(Song(scales).notes)
+  chart.gold_for(Song(scales).notes)
     .filter(((from, to)) => to - from >= 400)
     .map(((from, to)) => (from + 100, to - 100))
 }

@@ -31,8 +31,8 @@ fn arriving_rays(crossing: Crossing, ms: Int) -> List<Ray> {
     .map(ray => Ray { path: [], end: ray.end, ending: ray.ending })
 }
 
-// The stretches that the hints call "where to sing". They're for the next note while there is one,
-// and after that for every note of the whale's song.
+// The gold that the page shows with hints on. It's for the next note while there is one, and after
+// that for every note of the whale's song.
 pub fn Survey.gold(self, song: Song, next: Note?) -> List<(Int, Int)> {
   claim every step in 0..@arrivals.size {
     covers(result, step * step_ms) == match next {
@@ -42,40 +42,41 @@ pub fn Survey.gold(self, song: Song, next: Note?) -> List<(Int, Int)> {
   }
 
   // There's no gold outside the dive, where nothing can be sung.
-  claim every window in result { 0 <= window.0 <= window.1 < @crossing.dive_ms() }
+  claim every stretch in result { 0 <= stretch.0 <= stretch.1 < @crossing.dive_ms() }
 
-  if next is some(note) { @windows([note]) } else { @windows(song.notes) }
+  if next is some(note) { @gold_for([note]) } else { @gold_for(song.notes) }
 }
 
-// The stretches of the dive in which every one of the notes would be heard, as their first and last
-// milliseconds.
-pub fn Survey.windows(self, notes: [Note]) -> List<(Int, Int)> {
-  claim every window in result { 0 <= window.0 <= window.1 < @crossing.dive_ms() }
+// The gold for some notes is the stretches of the dive in which every one of them would be heard.
+// Each is given as its first and last milliseconds.
+pub fn Survey.gold_for(self, notes: [Note]) -> List<(Int, Int)> {
+  claim every stretch in result { 0 <= stretch.0 <= stretch.1 < @crossing.dive_ms() }
   claim every step in 0..@arrivals.size {
     covers(result, step * step_ms) == would_all_be_heard(@crossing, notes, step * step_ms)
   }
 
-  var windows = List<(Int, Int)>()
+  var stretches = List<(Int, Int)>()
   for step in 0..@arrivals.size {
-    invariant every window in windows { 0 <= window.0 <= window.1 <= (step - 1) * step_ms }
+    invariant every stretch in stretches { 0 <= stretch.0 <= stretch.1 <= (step - 1) * step_ms }
 
-    // The windows are already right about every step that has been looked at.
+    // The stretches are already right about every step that has been looked at.
     invariant every earlier in 0..step {
-      covers(windows, earlier * step_ms) == would_all_be_heard(@crossing, notes, earlier * step_ms)
+      covers(stretches, earlier * step_ms)
+        == would_all_be_heard(@crossing, notes, earlier * step_ms)
     }
 
     ms = step * step_ms
     if not @are_heard(notes, step) { continue }
-    if windows.last() is some((_, to)) and to == ms - step_ms {
-      windows[windows.size - 1].1 = ms
+    if stretches.last() is some((_, to)) and to == ms - step_ms {
+      stretches[stretches.size - 1].1 = ms
     } else {
-      windows.push((ms, ms))
+      stretches.push((ms, ms))
     }
 
-    prove covers(windows, ms)
+    prove covers(stretches, ms)
   }
 
-  windows
+  stretches
 }
 
 fn Survey.are_heard(self, notes: [Note], step: Size) -> Bool {
@@ -93,8 +94,8 @@ fn Survey.are_heard(self, notes: [Note], step: Size) -> Bool {
   true
 }
 
-spec fn covers(windows: [(Int, Int)], ms: Int) -> Bool {
-  any window in windows { window.0 <= ms <= window.1 }
+spec fn covers(stretches: [(Int, Int)], ms: Int) -> Bool {
+  any stretch in stretches { stretch.0 <= ms <= stretch.1 }
 }
 
 pub spec fn would_be_heard(water: Crossing, note: Note, ms: Int) -> Bool {

@@ -1,16 +1,16 @@
 import ./atlantic
 import ./dive { Button }
-import ./helpers { all_long, easy_crossing, scales }
+import ./helpers { all_long, any_note_of, easy_crossing, scales }
 import ./noise { Noise }
 import ./song { Song }
 
 // A note takes about two seconds to cross, and the ice is louder than it for 0.8 s on either side.
 // At 5.8 s the straight ray is still drowned, but a longer one comes just late enough.
-test "noise splits a window in two, around the notes that would arrive during it" {
-  note = Note { place: 0, pitch: 0 }
+test "noise splits the gold in two, around the notes that would arrive during it" {
+  note = any_note_of(0)
   icy = easy_crossing([Noise { racket: :ice, loudest_at: 7000 }])
-  expect Survey(easy_crossing()).windows([note]) == [(0, 9900)]
-  expect Survey(icy).windows([note]) == [(0, 4200), (5800, 9900)]
+  expect Survey(easy_crossing()).gold_for([note]) == [(0, 9900)]
+  expect Survey(icy).gold_for([note]) == [(0, 4200), (5800, 9900)]
 }
 
 test "a moment is good just when a note sung then is heard" {

@@ -42,7 +42,7 @@ test "a note that was heard leaves its path in its own color" {
 
 // At 6.5 s the singer is 900 m down, at x = 1,079. At 2.5 s, which is too soon, it's 324 m
 // down, at x = 784.
-test "hints light the track where a note would be heard, and nowhere else" {
+test "with hints on, the gold lights the track where a note would be heard, and nowhere else" {
   set_time_limit(3m)
   tab = open_game()
   wait(400ms)

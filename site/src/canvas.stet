@@ -30,7 +30,7 @@ live description = match game.phase {
   else => "The sea from {game.singer.home} to {game.listener.home}"
 }
 
-pub view Ocean() {
+pub view Canvas() {
   <canvas
     role="img"
     aria-label={@description}
@@ -55,7 +55,7 @@ fn animate(canvas: HTMLCanvasElement) {
 fn paint(frame: Frame) {
   match game.phase {
     :welcome => scene.paint_title_whale(frame, title_whale.dive)
-    :ready | :diving | :review => scene.paint(frame, game.journey, hints.windows)
+    :ready | :diving | :review => scene.paint(frame, game.journey, hints.gold)
     :handover => scene.paint_handover(frame, game.journey, game.glide)
     :finale => panorama.paint(frame, game.journey, recital.playing?.1)
   }
