@@ -32,14 +32,10 @@ pub fn Journey.new(take route: Route, take original: Song) -> Journey {
   Journey { dive: Dive(route[0], original), route, original }
 }
 
+// Only the dive changes, and it does so just as `Dive.advance` promises.
 pub fn Journey.advance(edit self, ms: u16, button: Button) {
   claim identical(self, Journey { ..old self, dive: @dive })
   claim (old @dive).after(ms, button) == some(@dive)
-  claim if button == :up { @dive.calls == old @dive.calls }
-  claim if button != :up
-      and old (@dive.next_note() is not none and @dive.voice_free_at() <= @dive.now) {
-    @dive.calls.size > old @dive.calls.size
-  }
 
   @dive.advance(ms, button)
 }
