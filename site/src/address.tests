@@ -1,6 +1,7 @@
 import test_tabs { wait }
-import ./playing { heading, is_on, labels, ocean_named, open_page, wide_notes }
 import ./rules/tunes
+import ./testing/opening { open_page }
+import ./testing/reading { heading, is_on, labels, ocean_named, wide_notes }
 
 with test_tabs
 

@@ -1,8 +1,7 @@
 import test_tabs { BrowserTab, css, wait }
-import ./playing {
-  become, dive_and_sing, open_game, open_page, finish_dive, heading, labels, lose_three_notes,
-  sing_for, start_diving, tally,
-}
+import ./testing/opening { open_game, open_page, start_diving }
+import ./testing/playing { become, dive_and_sing, finish_dive, lose_three_notes, sing_for }
+import ./testing/reading { heading, labels, tally }
 
 with test_tabs
 

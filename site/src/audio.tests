@@ -1,6 +1,8 @@
 import test_tabs { wait }
-import ./playing { SilentSpeaker, lose_three_notes, open_game, open_page, sing_for, start_diving }
 import ./sound/speaker { Voice }
+import ./testing/listening { SilentSpeaker }
+import ./testing/opening { open_game, open_page, start_diving }
+import ./testing/playing { lose_three_notes, sing_for }
 
 // The places of the notes that have been played in this voice, in the order of playing.
 fn played(voice: Voice) -> List<Int> {

@@ -1,10 +1,9 @@
 import test_tabs { BrowserTab, TestColor, css, wait }
-import ./playing {
-  become, color_in_sea, dive_and_sing, finish_dive, labels, open_game, open_page, send_two_notes,
-  sing_for, start_diving, swim_to,
-}
 import ./rules/atlantic
 import ./rules/rays { Ray }
+import ./testing/opening { open_game, open_page, start_diving }
+import ./testing/playing { become, dive_and_sing, finish_dive, send_two_notes, sing_for, swim_to }
+import ./testing/reading { color_in_sea, labels }
 
 with test_tabs
 

@@ -1,5 +1,7 @@
 import test_tabs { css, wait }
-import ./playing { SilentSpeaker, labels, open_page }
+import ./testing/listening { SilentSpeaker }
+import ./testing/opening { open_page }
+import ./testing/reading { labels }
 
 with test_tabs, Speaker = SilentSpeaker {}
 

@@ -1,8 +1,7 @@
 import test_tabs { BrowserTab, becomes_true, css, role, wait }
-import ./playing {
-  Pointer, finish_dive, heading, labels, middle, open_game, open_page, press_at, start_diving,
-  swim_to, tally,
-}
+import ./testing/opening { Pointer, middle, open_game, open_page, press_at, start_diving }
+import ./testing/playing { finish_dive, swim_to }
+import ./testing/reading { heading, labels, tally }
 
 with test_tabs
 

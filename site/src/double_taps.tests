@@ -1,8 +1,8 @@
 // The buttons that bring back the first screen put the song's controls under the pointer.
 import test_tabs { BoundingBox, BrowserTab, css, wait }
-import ./playing {
-  Pointer, heading, labels, middle, open_page, press_at, swim_to, wide_notes, window_sizes,
-}
+import ./testing/opening { Pointer, middle, open_page, press_at, window_sizes }
+import ./testing/playing { send_two_notes, swim_to }
+import ./testing/reading { heading, labels, wide_notes }
 
 with test_tabs
 
@@ -12,7 +12,7 @@ fn finish_journey(tab: BrowserTab) {
   tab.click("Begin")
   swim_to(tab, 4)
   tab.click("Dive")
-  playing.send_two_notes(tab, 4)
+  send_two_notes(tab, 4)
   tab.click("Hear what crossed")
   wait(1s)
 }

@@ -1,8 +1,9 @@
 import test_tabs { BoundingBox, BrowserTab, css, open_blank_tab, role, wait }
-import ./playing {
-  SilentSpeaker, cross_safely, cross_the_ocean, heading, labels, open_game, open_page, tally,
-}
 import ./sound/speaker { Speaker, Voice }
+import ./testing/listening { SilentSpeaker }
+import ./testing/opening { open_game, open_page }
+import ./testing/playing { cross_safely, cross_the_ocean }
+import ./testing/reading { heading, labels, tally }
 
 const whole_song = [0, 1, 2, 3, 4, 5, 6, 7, 8, 9, 10, 11]
 const survivors = [4, 5, 6, 7]

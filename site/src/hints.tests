@@ -1,14 +1,15 @@
 import test_tabs { BrowserTab, css, wait }
-import ./playing {
-  become, color_in_sea, cross_safely, dive_and_sing, dive_safely, finish_dive, heading, labels,
-  open_game, open_page, send_two_notes, sing_for, start_diving, swim_to,
-}
 import ./rules/atlantic
 import ./rules/crossing { Crossing }
 import ./rules/dive { Dive }
 import ./rules/oceans { Ocean }
 import ./rules/song { Pitch, Song }
 import ./story
+import ./testing/opening { open_game, open_page, start_diving }
+import ./testing/playing {
+  become, cross_safely, dive_and_sing, dive_safely, finish_dive, send_two_notes, sing_for, swim_to,
+}
+import ./testing/reading { color_in_sea, heading, labels }
 
 with test_tabs
 

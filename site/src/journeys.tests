@@ -1,9 +1,9 @@
 // Whole songs that are played through the page, from the first crossing to the last.
 import test_tabs { BrowserTab, css }
-import ./playing {
-  become, classic_holds, cross_safely, dive_and_hold, heading, ocean_named, open_page,
-}
 import ./story
+import ./testing/opening { open_page }
+import ./testing/playing { become, classic_holds, cross_safely, dive_and_hold }
+import ./testing/reading { heading, ocean_named }
 
 with test_tabs
 

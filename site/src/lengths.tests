@@ -1,8 +1,10 @@
 // The switches on the first screen that make a note long or short.
 import test_tabs { BoundingBox, BrowserTab, css, wait }
-import ./playing { SilentSpeaker, labels, middle, open_page, press_at, wide_notes, window_sizes }
 import ./rules/song { Note }
 import ./sound/speaker { Speaker }
+import ./testing/listening { SilentSpeaker }
+import ./testing/opening { middle, open_page, press_at, window_sizes }
+import ./testing/reading { labels, wide_notes }
 
 with test_tabs
 

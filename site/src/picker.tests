@@ -1,5 +1,6 @@
 import test_tabs { BrowserTab, css, wait }
-import ./playing { color_in_sea, heading, open_page }
+import ./testing/opening { open_page }
+import ./testing/reading { color_in_sea, heading }
 
 with test_tabs
 

@@ -1,9 +1,10 @@
 import test_tabs { BrowserTab, becomes_true, css, wait }
-import ./playing {
-  become, cross_safely, cross_the_ocean, finish_dive, heading, is_on, open_game, open_page,
-  send_two_notes, swim_to,
-}
 import ./story
+import ./testing/opening { open_game, open_page }
+import ./testing/playing {
+  become, cross_safely, cross_the_ocean, finish_dive, send_two_notes, swim_to,
+}
+import ./testing/reading { heading, is_on }
 
 with test_tabs
 

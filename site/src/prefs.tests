@@ -1,5 +1,6 @@
 import test_tabs
-import ./playing { is_on, open_game, open_page }
+import ./testing/opening { open_game, open_page }
+import ./testing/reading { is_on }
 
 const slot = "song-across-the-deep"
 

@@ -1,11 +1,11 @@
 // Songs with notes that were made long, from their links to their finales.
 import test_tabs { BrowserTab, css, role, wait }
-import ./playing {
-  SilentSpeaker, become, classic_holds, cross_safely, dive_and_hold, heading, labels, open_page,
-  tally, wide_notes,
-}
 import ./sound/speaker { Speaker, Voice }
 import ./story
+import ./testing/listening { SilentSpeaker }
+import ./testing/opening { open_page }
+import ./testing/playing { become, classic_holds, cross_safely, dive_and_hold }
+import ./testing/reading { heading, labels, tally, wide_notes }
 
 with test_tabs
 

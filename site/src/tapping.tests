@@ -1,8 +1,8 @@
 // The sentence that tells a whale with notes that were made long to tap.
 import test_tabs { BrowserTab, css, wait }
-import ./playing {
-  become, dive_and_hold, heading, middle, open_page, press_at, tally, window_sizes,
-}
+import ./testing/opening { middle, open_page, press_at, window_sizes }
+import ./testing/playing { become, dive_and_hold }
+import ./testing/reading { heading, tally }
 
 with test_tabs
 

@@ -1,12 +1,14 @@
 // These read the hoop from the canvas.
 import test_tabs { BrowserTab, TestColor, css, wait }
-import ../playing { become, labels, open_game, send_two_notes, swim_to }
 import ../rules/aim { Hoop }
 import ../rules/atlantic
 import ../rules/dive { Dive }
 import ../rules/song { Song }
 import ../rules/tunes
 import ../story
+import ../testing/opening { open_game }
+import ../testing/playing { become, send_two_notes, swim_to }
+import ../testing/reading { labels }
 
 with test_tabs
 

@@ -1,5 +1,6 @@
 import test_tabs { BrowserTab, css, wait }
-import ../playing { cross_the_ocean, open_page }
+import ../testing/opening { open_page }
+import ../testing/playing { cross_the_ocean }
 
 with test_tabs
 

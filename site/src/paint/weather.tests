@@ -1,7 +1,9 @@
 // These compare the picture with the gauge, which shows the noise that decides what's heard. They
 // ask for reduced motion, so that no wave or raindrop moves under the pixels that they read.
 import test_tabs { BrowserTab, css, wait }
-import ../playing { color_in_sea, labels, open_page, swim_to }
+import ../testing/opening { open_page }
+import ../testing/playing { swim_to }
+import ../testing/reading { color_in_sea, labels }
 
 with test_tabs
 
