@@ -1,13 +1,7 @@
 import test_tabs { wait }
-import ./sound/speaker { Voice }
-import ./testing/listening { SilentSpeaker }
+import ./testing/listening { SilentSpeaker, sung_by }
 import ./testing/opening { open_game, open_page, start_diving }
 import ./testing/playing { lose_three_notes, sing_for }
-
-// The places of the notes that have been played in this voice, in the order of playing.
-fn played(voice: Voice) -> List<Int> {
-  Speaker.sing.calls.filter(call => call.args.voice == voice).map(call => Int(call.args.note.place))
-}
 
 fn is_silenced() -> Bool { Speaker.set_muted.calls.last()?.args.is_muted else false }
 
@@ -15,8 +9,8 @@ test "every note is sung aloud, and those that arrive are heard once from afar"
     with test_tabs, Speaker = SilentSpeaker {} {
   set_time_limit(3m)
   lose_three_notes(start_diving())
-  expect played(:singer) == [0, 1, 2, 3, 4, 5, 6, 7, 8, 9, 10, 11]
-  expect played(:listener) == [3, 4, 5, 6, 7, 8, 9, 10, 11]
+  expect sung_by(:singer) == [1, 2, 3, 4, 5, 6, 7, 8, 9, 10, 11, 12]
+  expect sung_by(:listener) == [4, 5, 6, 7, 8, 9, 10, 11, 12]
   expect Speaker.thud.calls.is_empty()
 }
 
@@ -24,7 +18,7 @@ test "a note from the surface ends in a thud" with test_tabs, Speaker = SilentSp
   set_time_limit(3m)
   sing_for(start_diving(), 100ms)
   wait(2s)
-  expect Speaker.thud.calls.size == 1 and played(:listener).is_empty()
+  expect Speaker.thud.calls.size == 1 and sung_by(:listener).is_empty()
 }
 
 // A reload hides the page as it goes, and Chromium won't reach a fake then. So this has real audio.

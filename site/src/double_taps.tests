@@ -1,7 +1,7 @@
 // The buttons that bring back the first screen put the song's controls under the pointer.
 import test_tabs { BoundingBox, BrowserTab, css, wait }
 import ./testing/opening { Pointer, middle, open_page, press_at, window_sizes }
-import ./testing/playing { send_two_notes, swim_to }
+import ./testing/playing { cross_with_two_notes, swim_to }
 import ./testing/reading { heading, labels, wide_notes }
 
 with test_tabs
@@ -10,10 +10,7 @@ const own_song = "/?song=201231201320"
 
 fn finish_journey(tab: BrowserTab) {
   tab.click("Begin")
-  swim_to(tab, 4)
-  tab.click("Dive")
-  send_two_notes(tab, 4)
-  tab.click("Hear what crossed")
+  cross_with_two_notes(tab)
   wait(1s)
 }
 

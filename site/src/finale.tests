@@ -1,21 +1,12 @@
 import test_tabs { BoundingBox, BrowserTab, css, open_blank_tab, role, wait }
-import ./sound/speaker { Speaker, Voice }
-import ./testing/listening { SilentSpeaker }
+import ./sound/speaker { Speaker }
+import ./testing/listening { SilentSpeaker, sung_during }
 import ./testing/opening { open_game, open_page }
 import ./testing/playing { cross_safely, cross_the_ocean }
-import ./testing/reading { heading, labels, tally }
+import ./testing/reading { chosen, heading, labels, tally }
 
-const whole_song = [0, 1, 2, 3, 4, 5, 6, 7, 8, 9, 10, 11]
-const survivors = [4, 5, 6, 7]
-
-// The places of the notes that this voice plays during `steps`.
-fn played_during(voice: Voice, steps: fn()) -> List<Int> {
-  before = Speaker.sing.calls.size
-  steps()
-  Speaker.sing.calls[before..]
-    .filter(call => call.args.voice == voice)
-    .map(call => Int(call.args.note.place))
-}
+const whole_song = [1, 2, 3, 4, 5, 6, 7, 8, 9, 10, 11, 12]
+const survivors = [5, 6, 7, 8]
 
 // Getting to the end is slow, so one journey serves for all of these checks.
 test "the finale shows and plays the original beside what crossed"
@@ -55,26 +46,25 @@ fn check_figures(tab: BrowserTab) {
 // The original's first note began as the finale opened. Each version takes 5.7 s.
 fn check_opening_recital(tab: BrowserTab) {
   expect tab.name_of(css(".original .sounding")) == "Note 1: low C"
-  expect played_during(:singer, () => wait(6s)) == whole_song[1..]
+  expect sung_during(:singer, () => wait(6s)) == whole_song[1..]
 
   // The missing notes are rests, so the first survivor comes 1.9 s in, after a gap of 0.9 s.
-  expect played_during(:last_whale, () => wait(2200ms)).is_empty()
-  expect played_during(:last_whale, () => wait(6s)) == survivors
+  expect sung_during(:last_whale, () => wait(2200ms)).is_empty()
+  expect sung_during(:last_whale, () => wait(6s)) == survivors
   expect tab.count(css(".sounding")) == 0
 }
 
 fn check_play_buttons(tab: BrowserTab) {
-  expect played_during(:singer, () => press_and_wait(tab, "As Isa heard it", 7s)).is_empty()
-  expect played_during(:last_whale, () => press_and_wait(tab, "As Marea sang it", 7s)).is_empty()
-  expect played_during(:singer, () => press_and_wait(tab, "Hear both together", 7s)) == whole_song
-  expect played_during(:last_whale, () => press_and_wait(tab, "Hear both together", 2400ms))
-    == [4, 5]
-  expect played_during(:singer, () => press_and_wait(tab, "Stop", 7s)).is_empty()
+  expect sung_during(:singer, () => press_and_wait(tab, "As Isa heard it", 7s)).is_empty()
+  expect sung_during(:last_whale, () => press_and_wait(tab, "As Marea sang it", 7s)).is_empty()
+  expect sung_during(:singer, () => press_and_wait(tab, "Hear both together", 7s)) == whole_song
+  expect sung_during(:last_whale, () => press_and_wait(tab, "Hear both together", 2400ms)) == [5, 6]
+  expect sung_during(:singer, () => press_and_wait(tab, "Stop", 7s)).is_empty()
 }
 
 fn check_starting_over(tab: BrowserTab) {
   tab.click("Hear both together")
-  expect played_during(:singer, () => press_and_wait(tab, "Sing again", 3s)).is_empty()
+  expect sung_during(:singer, () => press_and_wait(tab, "Sing again", 3s)).is_empty()
   expect tab.is_visible("Your best is 4 of 12")
   tab.click("Begin")
   expect heading(tab) == "The Sound Channel"
@@ -118,10 +108,6 @@ test "the finale opens in full view on a phone held sideways" with test_tabs {
 
 const lullaby_in_417 = "/?song=201231201321&ocean=417"
 
-fn chosen(tab: BrowserTab) -> Text {
-  tab.texts(css(".ocean-name, .presets [aria-pressed=true]")).join(", ")
-}
-
 test "the finale of a numbered ocean fits a phone held either way" with test_tabs {
   set_time_limit(5m)
   tab = open_page(lullaby_in_417)
@@ -157,10 +143,10 @@ test "the finale's link and buttons go by the journey, even after Back" with tes
 
   if each(true, false) {
     tab.press_in("Sing again", "space")
-    expect chosen(tab) == "Ocean 52, Lullaby" and tab.is_visible("Your best is 1 of 12")
+    expect chosen(tab) == "Lullaby in Ocean 52" and tab.is_visible("Your best is 1 of 12")
   } else {
     tab.press_in("New ocean", "space")
-    expect chosen(tab).ends_with(", Lullaby") and chosen(tab) != "Ocean 52, Lullaby"
+    expect chosen(tab).starts_with("Lullaby in ") and chosen(tab) != "Lullaby in Ocean 52"
   }
 
   expect tab.is_focused("Begin")
@@ -180,7 +166,7 @@ test "New ocean goes where there's no best yet, and then to any other number" wi
   tab.click("Begin")
   cross_safely(tab, :numbered(417), 1)
   tab.click("New ocean")
-  expect heading(tab) == "Choose a song" and chosen(tab) == "Ocean 600, Lullaby"
+  expect heading(tab) == "Choose a song" and chosen(tab) == "Lullaby in Ocean 600"
 
   tab.store(:local, "song-across-the-deep/ocean/600", "3")
   for _ in 0..5 {

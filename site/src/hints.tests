@@ -1,13 +1,13 @@
 import test_tabs { BrowserTab, css, wait }
 import ./rules/atlantic
 import ./rules/crossing { Crossing }
-import ./rules/dive { Dive }
+import ./rules/helpers { fate_of_one_note }
 import ./rules/oceans { Ocean }
-import ./rules/song { Pitch, Song }
+import ./rules/song { Pitch }
 import ./story
 import ./testing/opening { open_game, open_page, start_diving }
 import ./testing/playing {
-  become, cross_safely, dive_and_sing, dive_safely, finish_dive, send_two_notes, sing_for, swim_to,
+  cross_safely, dive_and_sing, dive_safely, finish_dive, pass_on, send_two_notes, sing_for, swim_to,
 }
 import ./testing/reading { color_in_sea, heading, labels }
 
@@ -38,15 +38,6 @@ test "hints are suggested after a loss, until they're on" {
   expect not tab.is_visible("Show me when to sing")
 }
 
-// This finds out by singing, and owes nothing to the survey that the gold comes from.
-fn is_heard(water: Crossing, pitch: Pitch, ms: Int) -> Bool {
-  var trial = Dive(water, Song(List.filled(12, pitch)))
-  trial.advance(u16(ms), :up)
-  trial.advance(0, :held)
-  trial.advance(6000, :up)
-  trial.fate(0) == :heard
-}
-
 fn is_gold(tab: BrowserTab, water: Crossing, ms: Int) -> Bool {
   at = water.singer_at(ms)
   color = color_in_sea(tab, F64(at.x), F64(at.depth))
@@ -62,8 +53,9 @@ fn expect_gold_for(tab: BrowserTab, leg: Size, pitches: [Pitch], ocean: Ocean = 
 
   var heard = List<Int>(), in_gold = List<Int>()
   for ms in 3000..water.dive_ms() - 3000 by 500 {
-    outcomes =
-      [-300, 0, 300].map(offset => pitches.all(pitch => is_heard(water, pitch, ms + offset)))
+    outcomes = [-300, 0, 300].map(
+      offset => pitches.all(pitch => fate_of_one_note(water, ms + offset, pitch) == :heard)
+    )
     if outcomes.has(not outcomes[0]) { continue }
     if outcomes[0] { heard.push(ms) }
     if is_gold(tab, water, ms) { in_gold.push(ms) }
@@ -96,7 +88,7 @@ test "on every crossing, the gold is where the next note would be heard" {
       expect_gold_for(tab, leg, [0, 7])
     }
 
-    if leg < 4 { become(tab, story.whales[leg + 1].name) }
+    pass_on(tab, leg)
   }
 }
 
@@ -119,7 +111,7 @@ test "after a journey over Ocean 999, Ocean 417 has its own seas, words and gold
     expect_gold_for(tab, leg, [0], ocean)
     dive_safely(tab, water, 2)
     expect labels(tab)[..2] == ["heard", "heard"]
-    if leg < 4 { become(tab, story.whales[leg + 1].name) }
+    pass_on(tab, leg)
   }
 }
 
@@ -153,7 +145,8 @@ test "after a dive, notes that were lost on earlier crossings don't narrow the g
 test "a stretch that's a single tenth of a second is drawn too" {
   set_time_limit(3m)
   water = atlantic.route[0]
-  expect [17_500, 17_600, 17_700].map(ms => is_heard(water, 7, ms)) == [false, true, false]
+  expect [17_500, 17_600, 17_700].map(ms => fate_of_one_note(water, ms, pitch: 7) == :heard)
+    == [false, true, false]
   tab = open_page("/?song=777777777777")
   tab.click("Begin")
   tab.click("Hints")

@@ -2,7 +2,7 @@
 import test_tabs { BrowserTab, css }
 import ./story
 import ./testing/opening { open_page }
-import ./testing/playing { become, classic_holds, cross_safely, dive_and_hold }
+import ./testing/playing { classic_holds, cross_safely, dive_and_hold, pass_on }
 import ./testing/reading { heading, ocean_named }
 
 with test_tabs
@@ -15,7 +15,7 @@ test "an address with no ocean opens Classic, which plays as it always has" {
   for leg, holds in classic_holds {
     dive_and_hold(tab, holds)
     expect tab.texts(css(".tally li"))[2] == "{12 - leg} heard"
-    if leg < 4 { become(tab, story.whales[leg + 1].name) }
+    pass_on(tab, leg)
   }
 }
 

@@ -1,20 +1,11 @@
 import test_tabs { BrowserTab, css, wait }
 import ./testing/opening { open_page }
-import ./testing/reading { color_in_sea, heading }
+import ./testing/reading { chosen, color_in_sea, heading, ocean_named }
 
 with test_tabs
 
 const refusal = "Oceans are numbered 1 to 999."
 const bad_numbers: List<Text> = ["0", "1000", "-3", "4.5", "abc", ""]
-
-// The preset and the ocean that are chosen. The field and the Classic button have to agree.
-fn chosen(tab: BrowserTab) -> Text {
-  name = tab.texts(css(".ocean-name")).join(" | ")
-  is_classic = tab.attribute("Classic", "aria-pressed") == "true"
-  expect tab.value("Ocean") == (name.strip_prefix("Ocean ") else "")
-  expect is_classic == (name == "Classic")
-  "{tab.texts(css(".presets [aria-pressed=true]")).join(" | ")} in {name}"
-}
 
 fn enter_number(tab: BrowserTab, text: Str) {
   tab.type("Ocean", text)
@@ -39,7 +30,7 @@ test "the song and the ocean keep each other, Back undoes a change, and a journe
   tab.click("Begin")
   tab.back()
   expect tab.address() == "/?song=201231201321&ocean=417"
-  expect tab.texts(css(".ocean-name")) == ["Ocean 417"]
+  expect ocean_named(tab) == "Ocean 417"
   expect tab.attribute(css(".bead:nth-of-type(5)"), "style") is some(style)
     and style.contains("--pitch: 7")
 }
@@ -92,7 +83,7 @@ test "a number that's typed counts without Enter, if Begin comes next" {
   tab = open_page("/")
   tab.type("Ocean", "52")
   tab.click("Begin")
-  expect heading(tab) == "The Sound Channel" and tab.texts(css(".ocean-name")) == ["Ocean 52"]
+  expect heading(tab) == "The Sound Channel" and ocean_named(tab) == "Ocean 52"
 }
 
 test "the keyboard reaches and works all three controls, and Space there doesn't begin" {

@@ -1,8 +1,7 @@
 import test_tabs { BrowserTab, becomes_true, css, wait }
-import ./story
 import ./testing/opening { open_game, open_page }
 import ./testing/playing {
-  become, cross_safely, cross_the_ocean, finish_dive, send_two_notes, swim_to,
+  cross_safely, cross_the_ocean, cross_with_two_notes, finish_dive, pass_on,
 }
 import ./testing/reading { heading, is_on }
 
@@ -53,10 +52,9 @@ test "a saved best of 99 counts as none, and the next journey replaces it" {
     }
 
     finish_dive(tab)
-    if leg < 4 { become(tab, story.whales[leg + 1].name) }
+    pass_on(tab, leg)
   }
 
-  tab.click("Hear what crossed")
   expect best_in_finale(tab) == "Your best is 8 of 12."
   expect tab.stored(:local, slot) == `{"is_muted":false,"has_hints":true,"best":8}`
 }
@@ -174,10 +172,7 @@ test "Classic's best counts until a reload if the browser won't save it, and a n
   set_time_limit(5m)
   tab = open_game()
   tab.set_storage_full(true)
-  swim_to(tab, 4)
-  tab.click("Dive")
-  send_two_notes(tab, 4)
-  tab.click("Hear what crossed")
+  cross_with_two_notes(tab)
   expect best_in_finale(tab) == "Your best is 2 of 12."
   expect tab.is_visible("Your changes couldn't be saved on this device.")
   tab.press_in("Sing again", "enter")

@@ -1,20 +1,14 @@
 // Songs with notes that were made long, from their links to their finales.
 import test_tabs { BrowserTab, css, role, wait }
 import ./sound/speaker { Speaker, Voice }
-import ./story
-import ./testing/listening { SilentSpeaker }
+import ./testing/listening { SilentSpeaker, sung_by }
 import ./testing/opening { open_page }
-import ./testing/playing { become, classic_holds, cross_safely, dive_and_hold }
-import ./testing/reading { heading, labels, tally, wide_notes }
+import ./testing/playing { classic_holds, cross_safely, dive_and_hold, pass_on }
+import ./testing/reading { chosen, heading, labels, tally, wide_notes }
 
 with test_tabs
 
 const long_breach = "/?song=145676453576&beats=211211221112"
-
-// The ocean, and the preset if one is chosen.
-fn chosen(tab: BrowserTab) -> Text {
-  tab.texts(css(".ocean-name, .presets [aria-pressed=true]")).join(", ")
-}
 
 // Presses a button that plays a song back. The voice has to sing just these notes, each given by
 // its number and its milliseconds after the press, and none may be more than 5 ms early or late.
@@ -37,10 +31,6 @@ fn expect_to_play(tab: BrowserTab, button: Str, voice: Voice, notes: [(Int, Int)
   expect sung_by(voice)[before..] == notes.map(((number, _)) => number)
 }
 
-fn sung_by(voice: Voice) -> List<Int> {
-  Speaker.sing.calls.filter(call => call.args.voice == voice).map(call => call.args.note.place + 1)
-}
-
 const whole_song: List<(Int, Int)> = [
   (1, 0), (2, 760), (3, 1140), (4, 1520), (5, 2280), (6, 2660), (7, 3040), (8, 3800), (9, 4560),
   (10, 4940), (11, 5320), (12, 5700),
@@ -57,13 +47,13 @@ test "an ocean keeps the rhythm, a preset has the usual one, and Back undoes tha
   pitches = labels(tab)
   tab.type("Ocean", "52")
   tab.press("enter")
-  expect chosen(tab) == "Ocean 52" and wide_notes(tab) == [1, 4, 7, 8, 12]
+  expect chosen(tab) == "No preset in Ocean 52" and wide_notes(tab) == [1, 4, 7, 8, 12]
   tab.click("Lullaby")
   wait(1s)
-  expect chosen(tab) == "Ocean 52, Lullaby" and wide_notes(tab) == [4, 8, 12]
+  expect chosen(tab) == "Lullaby in Ocean 52" and wide_notes(tab) == [4, 8, 12]
   expect tab.address() == "/?song=201231201321&ocean=52"
   tab.back()
-  expect chosen(tab) == "Ocean 52" and wide_notes(tab) == [1, 4, 7, 8, 12]
+  expect chosen(tab) == "No preset in Ocean 52" and wide_notes(tab) == [1, 4, 7, 8, 12]
   expect labels(tab) == pitches and tab.address() == "{long_breach}&ocean=52"
 
   for button in ["New ocean", "Classic"] {
@@ -77,7 +67,7 @@ test "bad beats open the usual rhythm with the song and the ocean, and a bad son
   tab = open_page("/")
   for bad in ["21121122111", "2112112211122", "311211221112", "211111221112", "abc", ""] {
     tab.visit("/?song=201231201321&ocean=417&beats={bad}")
-    expect chosen(tab) == "Ocean 417, Lullaby" and wide_notes(tab) == [4, 8, 12]
+    expect chosen(tab) == "Lullaby in Ocean 417" and wide_notes(tab) == [4, 8, 12]
   }
 
   tab.visit("/?song=99&beats=211211221112")
@@ -90,10 +80,8 @@ fn hold_across_classic(tab: BrowserTab) {
     dive_and_hold(tab, holds)
     expect tab.texts(css(".tally li"))[2] == "{[12, 9, 8, 7, 6][leg]} heard"
     expect wide_notes(tab) == [1, 4, 7, 8, 12]
-    if leg < 4 { become(tab, story.whales[leg + 1].name) }
+    pass_on(tab, leg)
   }
-
-  tab.click("Hear what crossed")
 }
 
 test "whales hold the rhythm, and the finale plays it, links to it and keeps it"

@@ -2,12 +2,10 @@
 import test_tabs { BrowserTab, TestColor, css, wait }
 import ../rules/aim { Hoop }
 import ../rules/atlantic
-import ../rules/dive { Dive }
-import ../rules/song { Song }
+import ../rules/helpers { fate_of_one_note }
 import ../rules/tunes
-import ../story
 import ../testing/opening { open_game }
-import ../testing/playing { become, send_two_notes, swim_to }
+import ../testing/playing { pass_on, send_two_notes, swim_to }
 import ../testing/reading { labels }
 
 with test_tabs
@@ -63,13 +61,9 @@ test "the hoop isn't lit for a note that the ice will drown" {
   expect not was_lit
 }
 
-// This finds out by singing the first note, and owes nothing to the hoop's rule.
+// What the hoop should say of Homeward's first note.
 fn hoop_deserved(leg: Size, ms: Int) -> Hoop {
-  var trial = Dive(atlantic.route[leg], Song(tunes.presets[0].tune))
-  trial.advance(u16(ms), :up)
-  trial.advance(0, :held)
-  trial.advance(10_000, :up)
-  match trial.fate(0) {
+  match fate_of_one_note(atlantic.route[leg], ms, tunes.presets[0].tune[0]) {
     :heard => :lit
     :drowned(_) => :warning
     else => :dark
@@ -93,6 +87,6 @@ test "in every frame of every crossing, a phone's hoop shows what would become o
     tab.click("Restart the dive")
     send_two_notes(tab, leg)
     expect hoop_shown(tab, leg) == :dark
-    if leg < 4 { become(tab, story.whales[leg + 1].name) }
+    pass_on(tab, leg)
   }
 }

@@ -1,18 +1,7 @@
 import ./atlantic
-import ./helpers { all_long, easy_crossing, long_1_and_7, scales }
+import ./helpers { all_long, easy_crossing, fate_of_one_note, long_1_and_7, places, scales }
 import ./noise { Noise }
 import ./oceans { Ocean }
-
-fn places(song: Song) -> List<Int> { song.notes.map(note => Int(note.place)) }
-
-// Sings the first note `ms` into the dive, and says what became of it.
-fn first_fate(water: Crossing, ms: u16, pitch: Pitch = 0) -> Fate {
-  var dive = Dive(water, Song(List.filled(12, pitch)))
-  dive.advance(ms, :up)
-  dive.advance(0, :held)
-  dive.advance(6000, :up)
-  dive.fate(0)
-}
 
 test "holding the button sings a note on each beat, and holds the end of a phrase for two" {
   var dive = Dive(easy_crossing(), Song(scales))
@@ -95,22 +84,22 @@ test "a lost note says how it was lost" {
   var ridged = easy_crossing(), lonely = easy_crossing()
   ridged.sea.seabed[100] = 300
   lonely.sea.listener_depth = 1500
-  expect first_fate(ridged, 0) == :seabed
-  expect first_fate(lonely, 0) == :astray
-  expect first_fate(easy_crossing([Noise { racket: :ship, loudest_at: 5000 }]), 3000)
+  expect fate_of_one_note(ridged, 0) == :seabed
+  expect fate_of_one_note(lonely, 0) == :astray
+  expect fate_of_one_note(easy_crossing([Noise { racket: :ship, loudest_at: 5000 }]), 3000)
     == :drowned(:ship)
 }
 
 // At 11.5 s this note arrives so faint that a calm sea would cover it, as a crack is coming on.
 test "a note that no sea would have carried isn't blamed on the ice" {
   icy = atlantic.route[4]
-  expect first_fate(Crossing { ..icy, noises: [] }, 11_500, pitch: 4) == :drowned(none)
-  expect first_fate(icy, 11_500, pitch: 4) == :drowned(none)
+  expect fate_of_one_note(Crossing { ..icy, noises: [] }, 11_500, pitch: 4) == :drowned(none)
+  expect fate_of_one_note(icy, 11_500, pitch: 4) == :drowned(none)
 }
 
 test "a note can be lost between two tenths of a second at which it would be heard" {
   water = Ocean.numbered(636).route()[1]
-  expect [7100, 7150, 7200].map(ms => first_fate(water, u16(ms), pitch: 7))
+  expect [7100, 7150, 7200].map(ms => fate_of_one_note(water, ms, pitch: 7))
     == [:heard, :drowned(:ship), :heard]
 }
 

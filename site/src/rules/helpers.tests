@@ -1,7 +1,8 @@
 import ./crossing { Crossing }
+import ./dive { Dive, Fate }
 import ./noise { Noise }
 import ./sea { Sea }
-import ./song { Note, Pitch, Rhythm, Tune }
+import ./song { Note, Pitch, Rhythm, Song, Tune }
 
 pub const scales: Tune = [0, 1, 2, 3, 4, 5, 6, 7, 7, 6, 5, 4]
 
@@ -29,4 +30,17 @@ pub fn easy_crossing(noises: List<Noise> = []) -> Crossing {
   }
 
   Crossing { sea: water, dive: [(0, 800), (10_000, 800)], noises }
+}
+
+pub fn places(song: Song) -> List<Int> { song.notes.map(note => Int(note.place)) }
+
+// What becomes of a note that's begun `ms` into a dive. This finds out by singing it, and owes
+// nothing to the rules of the gold or the hoop.
+pub fn fate_of_one_note(water: Crossing, ms: Int, pitch: Pitch = 0) -> Fate {
+  var trial = Dive(water, Song(List.filled(12, pitch)))
+  trial.advance(u16(ms), :up)
+  trial.advance(0, :pressed)
+  trial.advance(6000, :up)
+  expect trial.fate(0) != :traveling
+  trial.fate(0)
 }

@@ -1,10 +1,8 @@
 import ./atlantic
 import ./dive { Fate }
-import ./helpers { easy_crossing, long_1_and_7, scales }
+import ./helpers { easy_crossing, long_1_and_7, places, scales }
 import ./noise { Noise }
 import ./tunes
-
-fn places(song: Song) -> List<Int> { song.notes.map(note => Int(note.place)) }
 
 // In the first two seas, ice drowns the notes that arrive from about 2.2 s to 3.8 s.
 fn icy_journey() -> Journey {

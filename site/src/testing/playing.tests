@@ -39,6 +39,11 @@ pub fn become(tab: BrowserTab, whale: Str) {
   expect becomes_true(4s, () => tab.is_visible("Dive"))
 }
 
+// After the dive of this crossing, goes on to the next one, or to the finale.
+pub fn pass_on(tab: BrowserTab, leg: Size) {
+  if leg < 4 { become(tab, story.whales[leg + 1].name) } else { tab.click("Hear what crossed") }
+}
+
 // Dives, and taps the first few notes at the earliest safe tenths. With five frames a second a tap
 // may be a tenth late, which a safe one forgives.
 pub fn dive_safely(tab: BrowserTab, water: Crossing, notes: Size, frame_ms: Int = 200) {
@@ -58,10 +63,8 @@ pub fn dive_safely(tab: BrowserTab, water: Crossing, notes: Size, frame_ms: Int 
 pub fn cross_safely(tab: BrowserTab, ocean: Ocean, notes: Size, frame_ms: Int = 200) {
   for leg, water in ocean.route() {
     dive_safely(tab, water, notes, frame_ms)
-    if leg < 4 { become(tab, story.whales[leg + 1].name) }
+    pass_on(tab, leg)
   }
-
-  tab.click("Hear what crossed")
 }
 
 // When the button goes down and up on each crossing of Classic. Breach in the usual rhythm loses a
@@ -98,9 +101,11 @@ pub fn swim_to(tab: BrowserTab, leg: Size) {
   for earlier in 0..leg {
     tab.click("Dive")
     send_two_notes(tab, earlier)
-    become(tab, story.whales[earlier + 1].name)
+    pass_on(tab, earlier)
   }
 }
+
+pub fn cross_with_two_notes(tab: BrowserTab) { swim_to(tab, 5) }
 
 // Plays all five crossings, and brings notes 5 to 8 across. Notes 1 to 3 are sung too shallow, 11
 // and 12 too deep for the ridge, 4 under a ship, 10 as the whale rises, and 9 as the ice cracks.

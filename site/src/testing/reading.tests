@@ -9,6 +9,16 @@ pub fn is_on(tab: BrowserTab, switch: Str) -> Bool {
 
 pub fn ocean_named(tab: BrowserTab) -> Text { tab.texts(css(".ocean-name")).join(" | ") }
 
+// The first screen's song and ocean, as in "Lullaby in Ocean 52". The field and the Classic button
+// have to agree with it.
+pub fn chosen(tab: BrowserTab) -> Text {
+  ocean = ocean_named(tab)
+  expect tab.value("Ocean") == (ocean.strip_prefix("Ocean ") else "")
+  expect is_on(tab, "Classic") == (ocean == "Classic")
+  presets = tab.texts(css(".presets [aria-pressed=true]"))
+  "{if presets.is_empty() { "No preset" } else { presets.join(" | ") }} in {ocean}"
+}
+
 pub fn tally(tab: BrowserTab) -> Text { tab.texts(css(".tally li")).join(", ") }
 
 // The canvas shows 10,000 units across, and 2,400 meters under a sky that takes a fifth of it.
