@@ -144,20 +144,33 @@ class Tab:
           .find(it => (it.ariaLabel ?? it.textContent) === {json.dumps(label)})
           .getBoundingClientRect().toJSON()""")
 
-    def click(self, label):
+    def middle(self, label):
         box = self.box(label)
-        x, y = box["x"] + box["width"] / 2, box["y"] + box["height"] / 2
+        return box["x"] + box["width"] / 2, box["y"] + box["height"] / 2
+
+    def click(self, label):
+        x, y = self.middle(label)
         for kind in ["mousePressed", "mouseReleased"]:
             self.call("Input.dispatchMouseEvent", type=kind, x=x, y=y, button="left", clickCount=1)
 
         self.wait(0)
 
     def tap(self, label):
-        box = self.box(label)
-        finger = {"x": box["x"] + box["width"] / 2, "y": box["y"] + box["height"] / 2}
-        self.call("Input.dispatchTouchEvent", type="touchStart", touchPoints=[finger])
-        self.call("Input.dispatchTouchEvent", type="touchEnd", touchPoints=[])
+        self.finger_down(*self.middle(label))
+        self.finger_up()
         self.wait(0)
+
+    def finger_down(self, x, y, radius=1):
+        self.send_touch("touchStart", [{"x": x, "y": y, "radiusX": radius, "radiusY": radius}])
+
+    def finger_move(self, x, y):
+        self.send_touch("touchMove", [{"x": x, "y": y}])
+
+    def finger_up(self):
+        self.send_touch("touchEnd", [])
+
+    def send_touch(self, kind, fingers):
+        self.call("Input.dispatchTouchEvent", type=kind, touchPoints=fingers)
 
     def press(self, name):
         self.key_down(name)

@@ -45,20 +45,19 @@ class Controls(SiteTest):
         for control, edge, miss in [("Pitch of note 12", "top", -3), ("Long note 1", "bottom", 3), ("Breach", "top", -3)]:
             with self.subTest(control):
                 tab = self.open_tab("/?song=201231201320")
-                box = tab.box(control)
-                finger = {"x": box["x"] + box["width"] / 2, "y": box[edge] + miss, "radiusX": 15, "radiusY": 15}
+                x, y = tab.middle(control)[0], tab.box(control)[edge] + miss
                 tab.click("Begin")
                 tab.wait(1)
                 tab.click("Start over")
                 tab.wait(0.45)
-                tab.call("Input.dispatchTouchEvent", type="touchStart", touchPoints=[finger])
+                tab.finger_down(x, y, radius=15)
                 tab.wait(0.15)
-                tab.call("Input.dispatchTouchEvent", type="touchEnd", touchPoints=[])
+                tab.finger_up()
                 tab.wait(1)
                 self.assertEqual(tab.run("location.search"), "?song=201231201320")
 
-                tab.call("Input.dispatchTouchEvent", type="touchStart", touchPoints=[finger])
-                tab.call("Input.dispatchTouchEvent", type="touchEnd", touchPoints=[])
+                tab.finger_down(x, y, radius=15)
+                tab.finger_up()
                 tab.wait(1)
                 self.assertNotEqual(tab.run("location.search"), "?song=201231201320")
 

@@ -69,12 +69,6 @@ def now(tab):
     return tab.run("recorder.now()")
 
 
-def sing_for(tab, seconds):
-    tab.key_down("space")
-    tab.wait(seconds)
-    tab.key_up("space")
-
-
 def first_beat(tab, start):
     """The steady part of a note, after the whale has slid up to it."""
     return Clip(tab, start + 0.17, 0.15)

@@ -4,6 +4,7 @@ import contextlib
 import unittest
 
 from chromium import SiteTest
+from playing import sing_for
 
 
 class Freezes(SiteTest):
@@ -30,9 +31,7 @@ class Freezes(SiteTest):
 
         tab.click("Dive")
         tab.wait(3.2)
-        tab.key_down("space")
-        tab.wait(5.2)
-        tab.key_up("space")
+        sing_for(tab, 5.2)
         tab.wait(5)
         with self.busy_for_under_a_second(tab):
             tab.click("Become Cahow")

@@ -5,6 +5,7 @@ import time
 import unittest
 
 from chromium import SiteTest
+from playing import cross_classic
 
 LONGEST_LINK = "/?song=145676453576&beats=211211221112&ocean=417"
 SIZES = [(320, 568), (390, 664), (390, 800), (568, 320), (667, 375), (844, 390), (960, 540), (1280, 800)]
@@ -31,13 +32,6 @@ def box_of(tab, selector):
 
 def messages_box(tab):
     return tab.run("document.querySelector('.toasts').getBoundingClientRect().toJSON()")
-
-
-def finish_dive(tab, good_moment):
-    tab.wait(good_moment)
-    tab.press("space")
-    while "Dive again" not in tab.texts(".actions button"):
-        tab.wait(1)
 
 
 class Messages(SiteTest):
@@ -105,18 +99,12 @@ class Messages(SiteTest):
                 self.copy(tab)
 
             self.check_every_size(tab, "Begin")
-            tab.click("Begin")
-            for leg, good_moment in enumerate([3.4, 7, 3.4, 3.8, 4.4]):
-                if leg == 1:
-                    self.check_the_screens_of_a_dive(tab)
-
-                tab.click("Restart the dive" if leg == 1 else "Dive")
-                finish_dive(tab, good_moment)
-                onward = tab.texts(".actions button")[0]
-                self.check_every_size(tab, onward)
-                tab.click(onward)
-                tab.wait(3)
-
+            cross_classic(
+                tab,
+                singing=0,
+                start_dive=lambda leg: self.check_the_screens_of_a_dive(tab) if leg == 1 else tab.click("Dive"),
+                before_going_on=lambda button: self.check_every_size(tab, button),
+            )
             self.check_every_size(tab, "Hear both together")
             self.assertEqual(len(tab.texts(".toast")), warnings)
 
@@ -130,6 +118,7 @@ class Messages(SiteTest):
         tab.click("Keep going")
         tab.wait(1)
         self.check_every_size(tab, "Resume")
+        tab.click("Restart the dive")
 
     def test_either_message_fits_with_the_longest_link_and_any_hand_closes_it(self):
         for is_allowed in [False, True]:

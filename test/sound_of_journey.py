@@ -2,33 +2,29 @@
 """Records a whole journey on the built page, and measures its rackets and its finale."""
 import unittest
 
-from ears import BEAT, CALM, SINGING, Clip, SoundTest, first_beat, now, sing_for
+from ears import BEAT, CALM, SINGING, Clip, SoundTest, first_beat, now
+from playing import cross_classic
+
+# The second of each dive at which a racket is loudest. The first two crossings are quiet.
+LOUDEST_AT = [None, None, 9.5, 14.5, 10.5]
 
 
 class Journey(SoundTest):
     # Getting to the end is slow, so one journey serves for the rackets and the finale.
     def test_a_journey_has_its_rackets_and_ends_with_both_songs(self):
         tab = self.open_song("724444444444")
-        tab.click("Begin")
-        rackets = []
-        for good_moment, loudest_at in [(3.4, None), (7, None), (3.4, 9.5), (3.8, 14.5), (4.4, 10.5)]:
+        rackets, handovers = [], []
+
+        def start_dive(leg):
             tab.click("Dive")
-            if loudest_at:
+            if loudest_at := LOUDEST_AT[leg]:
                 rackets.append(now(tab) + loudest_at)
                 tab.wait(loudest_at + 0.5)
                 tab.click("Pause")
                 tab.wait(2)
                 tab.click("Restart the dive")
 
-            tab.wait(good_moment)
-            sing_for(tab, 0.5)
-            while "Dive again" not in tab.texts(".actions button"):
-                tab.wait(1)
-
-            last_handover = now(tab)
-            tab.click(tab.texts(".actions button")[0])
-            tab.wait(3)
-
+        cross_classic(tab, 0.5, start_dive, before_going_on=lambda _: handovers.append(now(tab)))
         self.assertEqual(tab.texts("h2"), ["2 of 12 notes crossed the ocean"])
         tab.wait(12)
         together = now(tab)
@@ -39,7 +35,7 @@ class Journey(SoundTest):
         for peak, (low, high) in zip(rackets, [(55, 250), (1500, 3600), (400, 1400)], strict=True):
             self.check_racket(tab, peak, low, high)
 
-        self.check_finale(tab, last_handover)
+        self.check_finale(tab, handovers[-1])
         self.assertTrue(0.2 < Clip(tab, together, 2).peak() < 1, "both songs at once mustn't clip")
 
     def check_racket(self, tab, peak, low, high):

@@ -2,7 +2,8 @@
 """Records the notes that the built page synthesizes, and measures them."""
 import unittest
 
-from ears import BEAT, CALM, SEMITONES, SILENT, SINGING, Clip, SoundTest, first_beat, hertz, sing_for, strength
+from ears import BEAT, CALM, SEMITONES, SILENT, SINGING, Clip, SoundTest, first_beat, hertz, strength
+from playing import sing_for
 
 
 class Notes(SoundTest):

@@ -2,7 +2,8 @@
 """Records the moments when the built page's sound starts, or starts again."""
 import unittest
 
-from ears import CALM, SILENT, SINGING, Clip, SoundTest, first_beat, now, sing_for
+from ears import CALM, SILENT, SINGING, Clip, SoundTest, first_beat, now
+from playing import sing_for
 
 
 def raise_a_note(tab):
@@ -58,13 +59,13 @@ class Starts(SoundTest):
 
     def test_notes_that_were_dragged_before_sound_was_allowed_are_not_saved_up(self):
         tab = self.open_song("044444444444", longest_seconds=2)
-        box = tab.run("document.querySelector('.composer input').getBoundingClientRect().toJSON()")
+        box = tab.box("Pitch of note 1")
         for step in range(8):
-            finger = {"x": box["left"] + box["width"] / 2, "y": box["bottom"] - 4 - step * (box["height"] - 8) / 7}
-            tab.call("Input.dispatchTouchEvent", type="touchMove" if step else "touchStart", touchPoints=[finger])
+            touch = tab.finger_move if step else tab.finger_down
+            touch(box["left"] + box["width"] / 2, box["bottom"] - 4 - step * (box["height"] - 8) / 7)
             tab.wait(0.1)
 
-        tab.call("Input.dispatchTouchEvent", type="touchEnd", touchPoints=[])
+        tab.finger_up()
         tab.wait(1)
         self.assertEqual(tab.run("document.querySelector('.composer input').ariaValueText"), "high D")
         tab.click("Begin")
