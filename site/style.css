@@ -7,6 +7,14 @@
   --abyss: #04080f;
   --ink: #e8f2f8;
   --faint-ink: #9db4c6;
+
+  /* A control's border, and its ground when it's under the mouse or is the one that's chosen. */
+  --edge: #34506a;
+  --hover-ground: #12263a;
+  --chosen-ground: #0b2c3a;
+
+  /* This marks whatever is on, or is singing. */
+  --glow: #c8fff6;
 }
 
 body { margin: 0; background: var(--abyss) }
@@ -22,7 +30,7 @@ body { margin: 0; background: var(--abyss) }
 .game :is(h1, h2, p) { margin: 0 }
 .game :is(h1, h2) { font-family: var(--font-heading); font-weight: 400; letter-spacing: 0.01em; line-height: 1.15 }
 
-.game dialog { border-color: #34506a; background: #0a1a2c }
+.game dialog { border-color: var(--edge); background: #0a1a2c }
 .game dialog h2 { margin-bottom: 0.5rem; font-size: 1.4rem }
 
 /* Messages keep to the window's top half, clear of the main button and of a dialog's. If they pile
@@ -55,17 +63,7 @@ body { margin: 0; background: var(--abyss) }
   -webkit-tap-highlight-color: transparent;
 }
 
-/* Its height is the same all through a journey, so that the sea above it never jumps. */
-.dock {
-  display: grid;
-  grid-template-columns: min(25rem, 35vw) minmax(0, 38rem) 13rem;
-  justify-content: space-between;
-  align-items: center;
-  gap: 0.5rem 3vw;
-  min-height: 11.5rem;
-  padding: 0.75rem 2rem;
-}
-
+/* The dock and the finale both have words in a `telling`, and buttons in their `actions`. */
 .telling { display: grid; gap: 0.35rem; align-content: start }
 .telling h2 { font-size: 1.75rem }
 .telling .link { font-size: inherit }
@@ -78,58 +76,21 @@ body { margin: 0; background: var(--abyss) }
   text-transform: uppercase;
 }
 
-.song { display: grid; gap: 0.75rem }
-
-.score { display: flex; height: 6rem; margin: 0; padding: 0; list-style: none }
-
-.tally {
-  display: flex;
-  justify-content: center;
-  gap: 1.25rem;
-  margin: 0;
-  padding: 0;
-  list-style: none;
-  color: var(--faint-ink);
-  font-size: 0.8rem;
-  font-variant-numeric: tabular-nums;
-}
-
-.tally li { margin: 0 }
-.tally b { color: var(--ink) }
-
 .actions { display: grid; gap: 0.6rem; text-align: center }
 .actions small { color: var(--faint-ink) }
 .actions button { min-height: 2.75rem; border-radius: 3rem; font-size: 0.95rem }
 .actions .primary { min-height: 3.25rem }
-.game button.quiet { border: 1px solid #34506a; background: transparent; color: var(--ink) }
-.game button.quiet:hover { background: #12263a }
-.game button.quiet[aria-pressed="true"] { border-color: var(--primary); background: #0b2c3a }
-
-.actions .sing {
-  min-height: 5rem;
-  border: 2px solid var(--primary);
-  background: #0b2c3a;
-  color: var(--ink);
-  font: italic 1.45rem var(--font-heading);
-  transition: background-color 0.1s, box-shadow 0.2s, opacity 0.3s;
-}
-
-.actions .sing.singing { background: #c8fff6; color: var(--abyss); box-shadow: 0 0 2.5rem #4fd6cf99 }
-.actions .sing[aria-disabled="true"] { opacity: 0.35 }
+.game button.quiet { border: 1px solid var(--edge); background: transparent; color: var(--ink) }
+.game button.quiet:hover { background: var(--hover-ground) }
+.game button.quiet[aria-pressed="true"] { border-color: var(--primary); background: var(--chosen-ground) }
 
 @media (width < 60rem) {
-  .dock { grid-template: 7.25rem auto 4rem / minmax(0, 1fr); padding: 0.75rem 1rem 1rem }
   .telling { align-self: start }
   .telling h2 { font-size: 1.4rem }
-  .telling .link { font-size: inherit }
-.telling p { font-size: 0.82rem }
-  .song { gap: 0.4rem }
-  .score { height: 4rem }
-  .tally { gap: 0.9rem }
+  .telling p { font-size: 0.82rem }
   .actions { grid-auto-flow: column; grid-auto-columns: 1fr; align-items: center }
   .actions small { display: none }
   .actions :is(button, .primary) { min-height: 3.25rem }
-  .actions .sing { min-height: 4rem }
 }
 
 /* A phone on its side has no height to spare. */
@@ -137,16 +98,10 @@ body { margin: 0; background: var(--abyss) }
   .game { grid-template-rows: minmax(12rem, 1fr) auto }
   .game:has(.finale) { grid-template-rows: minmax(7rem, 1fr) auto }
   .toasts { --top: 2.5rem; --toasts-inset: var(--top) 12.5rem auto 1rem }
-  .dock { grid-template: 6.5rem / 5fr 4fr 10rem; gap: 1rem; min-height: 0; padding: 0.4rem 1rem }
   .telling { gap: 0.15rem; align-self: center }
   .telling h2 { font-size: 1.1rem }
-  .telling .link { font-size: inherit }
-.telling p { font-size: 0.72rem; line-height: 1.25 }
-  .song { gap: 0.3rem }
-  .score { height: 4rem }
-  .tally { gap: 0.6rem; font-size: 0.68rem }
+  .telling p { font-size: 0.72rem; line-height: 1.25 }
   .actions { grid-auto-flow: row; gap: 0.3rem }
   .actions small { display: none }
   .actions :is(button, .primary) { min-height: 2.5rem; font-size: 0.85rem }
-  .actions .sing { min-height: 4rem; font-size: 1.2rem }
 }

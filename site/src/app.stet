@@ -3,7 +3,7 @@ import widgets/dialog
 import widgets/toasts
 import ./canvas { Canvas }
 import ./controls
-import ./dock { Dock }
+import ./dock { JourneyDock }
 import ./finale { Finale }
 import ./game
 import ./gauges { Gauges }
@@ -35,7 +35,7 @@ view Page() {
     match game.phase {
       :welcome => <Welcome/>
       :finale => <Finale/>
-      else => <Dock/>
+      else => <JourneyDock/>
     }
     <dialog.ConfirmDialog/>
     <toasts.ToastList/>

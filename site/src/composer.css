@@ -2,13 +2,15 @@
 .presets button { border-radius: 2rem }
 
 /* Each note has a column of its own, over its number. A long one fills that, and a short one half. */
-.composer, .lengths { display: grid; grid-template-columns: repeat(12, minmax(0, 1fr)) }
+.score.composer, .lengths { display: grid; grid-template-columns: repeat(12, minmax(0, 1fr)) }
 .composer :global(.bead) { --margin: 4%; justify-self: center; width: calc(var(--beats) * 50%) }
 
 /* In the narrowest columns it's flatter too, so that a long one still looks long. */
 .composer { container-type: inline-size }
 .composer :global(.bead)::before { max-height: 4.5cqw }
 
+/* The slider is inside its bead, but has to fill the whole column. So it's twice as wide as a short
+   bead, and just as wide as a long one. */
 .composer input {
   position: absolute;
   inset: 0 auto 0 50%;
@@ -35,7 +37,7 @@
   height: 1.75rem;
   min-height: 0;
   padding: 0;
-  border: 1px solid #34506a;
+  border: 1px solid var(--edge);
   border-radius: 0.4rem;
   color: var(--ink);
   font-size: 0.7rem;
@@ -45,7 +47,7 @@
 
 .lengths button::after { content: ""; width: 35%; height: 0.25rem; border-radius: 1rem; background: var(--tone) }
 .lengths button[aria-checked="true"]::after { width: 70% }
-.lengths button[aria-checked="true"]:enabled { border-color: var(--primary); background: #0b2c3a }
+.lengths button[aria-checked="true"]:enabled { border-color: var(--primary); background: var(--chosen-ground) }
 .lengths button:disabled { border-color: transparent; color: var(--faint-ink); opacity: 1 }
 
 /* It may need two lines, and borrows their room from around it, so that the sea doesn't jump at Begin. */

@@ -6,7 +6,7 @@ import ./recital
 import ./rules/song { Note, Pitch, Place, Song, Tune, usual_rhythm }
 import ./rules/tunes
 import ./scale
-import ./score { Bead }
+import ./score { Bead, Score }
 import ./sound/speaker { Speaker }
 
 // Back returns to the song that a preset replaces.
@@ -58,7 +58,7 @@ pub view Presets() {
 // Each bead has an invisible slider over it, which takes the pointer, a finger and the arrow keys.
 pub view Composer() {
   <div class="staff">
-    <ol class="score composer" aria-label="The song">
+    <Score class="composer" aria-label="The song">
       for note in address.chosen_song.notes key note.place {
         name = scale.tone(note.pitch).label
         <Bead
@@ -78,7 +78,7 @@ pub view Composer() {
           />
         </Bead>
       }
-    </ol>
+    </Score>
     <div class="lengths" role="group" aria-label="Long and short notes">
       for note in address.chosen_song.notes key note.place {
         <LengthSwitch note={note}/>

@@ -5,15 +5,18 @@ import ./prefs
 import ./score { DiveScore }
 import ./words
 
-pub view Dock() {
-  <section class="dock">
+// Its children are a `telling`, a `song` and `actions`, on the first screen as in a journey.
+pub view Dock(children: view(), ...section) {<section class="dock" ...>children()</section>}
+
+pub view JourneyDock() {
+  <Dock>
     <div class="telling" role="status"><Telling/></div>
     <div class="song">
       <DiveScore/>
       <Tally/>
     </div>
     <div class="actions"><Actions/></div>
-  </section>
+  </Dock>
 }
 
 view Telling() {

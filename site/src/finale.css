@@ -43,7 +43,7 @@
   .versions { gap: 0.3rem }
   .version { gap: 0.15rem }
   .version button { min-height: 1.75rem; padding-block: 0; font-size: 0.78rem }
-  .version .score { height: 2.9rem }
+  .version :global(.score) { height: 2.9rem }
   .finale .actions { grid-template-columns: 1fr }
   .finale .again button { font-size: 0.78rem }
 }

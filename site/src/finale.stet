@@ -8,7 +8,7 @@ import ./recital { Part }
 import ./rules/oceans { Ocean }
 import ./rules/song { Song }
 import ./scale
-import ./score { Bead }
+import ./score { Bead, Score }
 import ./story
 import ./words
 
@@ -78,7 +78,7 @@ view Version(part: Part, version: Song, title: Str) {
       <Icon name={if @is_playing { icons.square } else { icons.play }}/>
       {title}
     </button>
-    <ol class="score" aria-label={title}>
+    <Score aria-label={title}>
       for note in @original.notes key note.place {
         is_kept = version.notes.has(note)
         <Bead
@@ -88,6 +88,6 @@ view Version(part: Part, version: Song, title: Str) {
           is_sounding={recital.is_sounding(part, note)}
         />
       }
-    </ol>
+    </Score>
   </div>
 }

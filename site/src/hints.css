@@ -10,7 +10,7 @@
 
 .prompt {
   padding: 0.3rem 1.25rem;
-  border: 1px solid #34506a;
+  border: 1px solid var(--edge);
   border-radius: 2rem;
   background: var(--abyss);
   color: var(--faint-ink);

@@ -6,7 +6,7 @@
   min-height: 0;
   margin: 0;
   padding: 0 0.75rem;
-  border: 1px solid #34506a;
+  border: 1px solid var(--edge);
   border-radius: 2rem;
   background: #07142acc;
   color: var(--ink);
@@ -15,8 +15,8 @@
   white-space: nowrap;
 }
 
-.picker button:hover { background: #12263a }
-.picker :is(button[aria-pressed="true"], label.chosen) { border-color: var(--primary); background: #0b2c3a }
+.picker button:hover { background: var(--hover-ground) }
+.picker :is(button[aria-pressed="true"], label.chosen) { border-color: var(--primary); background: var(--chosen-ground) }
 
 .picker label { display: flex; align-items: center; gap: 0.3rem; cursor: text }
 .picker label:focus-within { outline: 2px solid var(--primary); outline-offset: 2px }

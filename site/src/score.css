@@ -1,3 +1,5 @@
+.score { display: flex; height: 6rem; margin: 0; padding: 0; list-style: none }
+
 .bead {
   --size: 1rem;
   position: relative;
@@ -21,9 +23,6 @@
 .lit::before { background-color: var(--tone); box-shadow: 0 0 0.8rem -0.1rem var(--tone) }
 .gone::before { border: 1px dashed #52657a }
 
-.bead:has(input) { background: linear-gradient(#ffffff1c 0 0) center / 1px 100% no-repeat }
-.bead:has(input:hover)::before, .bead:has(:focus-visible)::before { outline: 2px solid white; outline-offset: 2px }
-
 .bead.sounding { border-radius: 0.6rem; background: #ffffff14 }
 .sounding.lit::before { border-color: white; box-shadow: 0 0 1.4rem 0.2rem var(--tone) }
 
@@ -38,5 +37,6 @@
 }
 
 @media (width < 60rem), (height < 32rem) {
+  .score { height: 4rem }
   .bead { --size: 0.8rem }
 }

@@ -8,6 +8,8 @@ import ./words
 // A bead is `gone` if its note was lost before it reached this whale.
 pub type Look = hollow | next | flying | lit | lost | gone
 
+pub view Score(children: view(), ...ol) {<ol class="score" ...>children()</ol>}
+
 pub view Bead(note: Note, look: Look, label: Str, is_sounding: Bool = false, children: view()) {
   <li
     class="bead {look.name}"
@@ -25,7 +27,7 @@ pub view Bead(note: Note, look: Look, label: Str, is_sounding: Bool = false, chi
 pub view DiveScore() {
   live next = if game.can_sing { game.journey.dive.next_note() } else { none }
 
-  <ol class="score" aria-label="The song">
+  <Score aria-label="The song">
     for note in game.journey.original.notes key note.place {
       if game.journey.dive.song.notes.find(note) is some(index) {
         fate = game.fates[index]
@@ -38,7 +40,7 @@ pub view DiveScore() {
         <Bead note={note} look={:gone} label="lost earlier"/>
       }
     }
-  </ol>
+  </Score>
 }
 
 table look_of(fate: Fate) -> Look {

@@ -13,7 +13,7 @@
 .top h1 { font-size: 1.25rem; font-style: italic; white-space: nowrap }
 
 .top button { border-radius: 2rem; background: none; color: #b4c4d4 }
-.top button[aria-pressed="true"] { color: #c8fff6 }
+.top button[aria-pressed="true"] { color: var(--glow) }
 .top button:hover { background: #ffffff1f }
 
 .route { display: flex; margin: 0 1rem; padding: 0; list-style: none; font-size: 0.8rem }
@@ -32,7 +32,7 @@
 }
 
 .count:empty { width: 0.6rem; height: 0.6rem }
-[aria-current] .count { border: 0; background: #c8fff6; color: var(--abyss); font-weight: 700 }
+[aria-current] .count { border: 0; background: var(--glow); color: var(--abyss); font-weight: 700 }
 
 @media (width < 60rem) {
   .top { padding: 0.4rem 0.5rem 0 1rem }

@@ -36,6 +36,6 @@
   }
 
   .welcome .telling { gap: 0.05rem }
-  .welcome .song { display: contents }
+  .dock.welcome .song { display: contents }
   .welcome .actions { grid-area: actions }
 }

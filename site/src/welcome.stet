@@ -2,6 +2,7 @@
 import ./address
 import ./composer { Composer, Presets }
 import ./controls
+import ./dock { Dock }
 import ./game
 import ./player_bests
 import ./recital
@@ -20,7 +21,7 @@ pub view Welcome() {
   live best = player_bests.best(address.ocean)
   live is_listening = recital.is_playing(:original)
 
-  <section class="dock welcome">
+  <Dock class="welcome">
     <div class="telling">
       <p class="eyebrow">
         if @best > 0 {
@@ -47,5 +48,5 @@ pub view Welcome() {
     if controls.is_song_shielded {
       <div class="shield" on.touchstart.prevent={} on.mousedown.prevent={}></div>
     }
-  </section>
+  </Dock>
 }
