@@ -1,4 +1,4 @@
-import test_tabs { BrowserTab, css, wait }
+import test_tabs { BrowserTab, becomes_true, css, wait }
 import ./rules/atlantic
 import ./rules/crossing { Crossing }
 import ./rules/helpers { fate_of_one_note }
@@ -9,7 +9,7 @@ import ./testing/opening { open_game, open_page, start_diving }
 import ./testing/playing {
   cross_safely, dive_and_sing, dive_safely, finish_dive, pass_on, send_two_notes, sing_for, swim_to,
 }
-import ./testing/reading { color_in_sea, heading, labels }
+import ./testing/reading { chosen, color_in_sea, heading, labels }
 
 with test_tabs
 
@@ -153,4 +153,19 @@ test "a stretch that's a single tenth of a second is drawn too" {
   tab.resize(1280, 800)
   wait(400ms)
   expect is_gold(tab, water, 17_600)
+}
+
+test "README.md's example plays as it says, even for someone who is a second late" {
+  set_time_limit(3m)
+  tab = open_page("/?song=201231201321")
+  expect chosen(tab) == "Lullaby in Classic"
+  for button in ["Begin", "Hints", "Dive"] { tab.click(button) }
+  expect becomes_true(4s, () => tab.is_visible("Sing now"))
+  wait(each(0s, 1s))
+  tab.key_down("space")
+  expect becomes_true(6s, () => tab.is_visible("Listening…"))
+  tab.key_up("space")
+  finish_dive(tab)
+  expect heading(tab) == "Cahow heard all 12 notes"
+  expect tab.is_visible("Nothing was lost on this crossing.") and tab.is_focused("Become Cahow")
 }
