@@ -67,7 +67,7 @@ Classic is the default ocean, and 999 numbered ones each have five crossings of 
 
 - On the first screen you can choose Classic, type a number, or press "New ocean". Each keeps the song, and the whale behind the title sings in the chosen ocean.
 - "New ocean" draws from the other numbers where you have no best, or if there are none, from all the others.
-- A typed number counts on Enter or on leaving the field, and spaces around it are ignored. Anything else is replaced by the chosen ocean's number, and the page says "Oceans are numbered 1 to 999."
+- A typed number counts on Enter or on leaving the field, and spaces around it are ignored. Anything else leaves your choice as it was and puts the field back, and the page says "Oceans are numbered 1 to 999."
 - A number always gives the same ocean, whatever the song, the device or what was played before.
 - A numbered ocean's first crossing has no noise, and only its last has ice. Between them, in an order that varies, are a quiet ridge that stops notes, a crossing with ships or a squall, and one with both a ship and a squall. Every ship, squall and crack can drown a note that a calm sea would let through.
 - Its dives last 18 to 26 s. Each sea's bed and channel meet the next's, and whales stay over 300 m above the seabed.
